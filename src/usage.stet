@@ -1,0 +1,82 @@
+// Who pays for a file on each day of a month. Folders end here: however many holdings a title has
+// of a file, it has one standing on each day.
+
+// A title's tie to a file on one day. Those with the highest rank pay for that day.
+pub table Standing | rank: Int {
+  absent           | 0
+  in_trash         | 1
+  holding          | 2
+}
+
+// A day of a month, counting from 0.
+pub type DayIndex = Int where 0 <= it < 31
+pub type Calendar = [Standing; 31]
+
+pub type FileUse {
+  pub readonly id: Text,
+  pub readonly size: Size,
+  pub readonly calendars: Map<Text, Calendar>,  // by title
+}
+
+pub fn FileUse.new(id: Str, size: Size) -> FileUse { FileUse { id, size, calendars: Map() } }
+
+// Counts one of a title's holdings.
+pub fn FileUse.add(edit self, title: Str, calendar: Calendar) {
+  claim every day in 0..31 {
+    @rank(title, day) == max((old self).rank(title, day), calendar[day].rank)
+  }
+
+  claim every other: Text {
+    if other != title { @calendars.get(other) == (old @calendars).get(other) }
+  }
+
+  // Another folder, on days when the title has the file anyway, changes nothing that's billed from.
+  claim if (old @calendars).has(title)
+      and every day in 0..31 { calendar[day].rank <= (old self).rank(title, day) } {
+    identical(self, old self)
+  }
+
+  proof maps_go_by_entries()
+  var merged: Calendar = @calendars.get(title) else [:absent; 31]
+  for day in 0..31 {
+    if calendar[day].rank > merged[day].rank { merged[day] = calendar[day] }
+  }
+
+  prove if @calendars.get(title) is some(earlier)
+      and every day in 0..31 { calendar[day].rank <= earlier[day].rank } {
+    merged == earlier
+  }
+
+  @calendars.put(title, merged)
+}
+
+spec fn FileUse.rank(self, title: Str, day: DayIndex) -> Int {
+  if @calendars.get(title) is some(calendar) { calendar[day].rank } else { 0 }
+}
+
+// The titles that pay for a file on one day, in equal parts.
+pub data Payers { standing: Standing, count: Size }
+
+pub fn Payers.include(self, standing: Standing) -> Bool {
+  standing is not :absent and standing == @standing
+}
+
+pub fn FileUse.payers(self, day: DayIndex) -> Payers {
+  claim result.count == @calendars.count((_, calendar) => result.include(calendar[day]))
+
+  // A holder always pays, and a title with the file in its trash pays just when nobody holds it.
+  claim every _, calendar in @calendars {
+    result.include(calendar[day]) == match calendar[day] {
+      :holding => true
+      :in_trash => every _, other in @calendars { other[day] is not :holding }
+      :absent => false
+    }
+  }
+
+  holders = @calendars.count((_, calendar) => calendar[day] is :holding)
+  if holders > 0 { return Payers { standing: :holding, count: holders } }
+  Payers {
+    standing: :in_trash,
+    count: @calendars.count((_, calendar) => calendar[day] is :in_trash),
+  }
+}
