@@ -2,6 +2,18 @@
 
 pub type Usd = Decimal(2)
 
+// A picture costs far less than a cent a day, so shares are kept in units of 10^-12 dollars.
+pub type Picodollars = i128
+
+pub const picodollars_per_cent = 10_000_000_000
+
+// Writes an amount in dollars, with all twelve places.
+pub fn in_dollars(amount: Picodollars) -> Text {
+  dollar = 100 * picodollars_per_cent
+  sign = if amount < 0 { "-" } else { "" }
+  "{sign}{amount.abs() / dollar}.{Int(amount.abs() % dollar).zero_pad(12)}"
+}
+
 // Divides `cents` in proportion to `weights`, by the method of largest remainders. Each share is
 // first rounded down. The cents that are left go to the shares that lost the most by that, and in
 // a tie to the earlier one.

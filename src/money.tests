@@ -1,3 +1,6 @@
+expect in_dollars(1_500_000_000_007) == "1.500000000007"
+expect in_dollars(-5_000_000_000) == "-0.005000000000"
+
 expect apportion(100, [1, 1, 1]) == [34, 33, 33]
 expect apportion(2, [1, 1, 1]) == [1, 1, 0]
 expect apportion(10, [1, 2, 0, 4]) == [1, 3, 0, 6]

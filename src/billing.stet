@@ -1,0 +1,149 @@
+// Prices a month's storage, and divides it among the titles. Nothing here reads the store or the
+// clock, so the same files and tariff always give the same bill.
+import server/store
+import ./money { Picodollars, Usd, picodollars_per_cent }
+import ./tariff { Femtodollars, Tariff }
+import ./usage { FileUse }
+
+const femtodollars_per_picodollar = 1_000
+
+// The first `days` days of a month.
+pub data Period { days: Size, days_in_month: Size }
+  where days <= days_in_month and 1 <= days_in_month <= 31
+
+// What the whole group stored on one day, and what a month of such days would cost.
+pub data Day { bytes: Size, monthly_cost: Femtodollars }
+
+// What one file cost one title. `trash_cost` is the part of `cost` that's for `days_in_trash`.
+pub data Line {
+  file: Text,
+  size: Size,
+  days_alone: Int = 0,
+  days_shared: Int = 0,
+  days_in_trash: Int = 0,
+  cost: Picodollars = 0,
+  trash_cost: Picodollars = 0,
+}
+
+// What a title pays. `usage` and `trash_usage` are the totals of its lines, before rounding.
+pub data Charge {
+  title: Text,
+  files: Size,
+  usage: Picodollars,
+  trash_usage: Picodollars,
+  amount: Usd,
+}
+
+pub type Bill {
+  pub readonly period: Period,
+  pub readonly days: List<Day>,
+  pub readonly list_total: Usd,  // with no volume discount
+  pub readonly total: Usd,
+  pub readonly charges: List<Charge>,  // in the order of the titles' ids
+}
+  claim @charges.sum(charge => charge.amount.units) == @total.units
+
+pub Bill is store.Row
+
+// A bill, and the lines behind each title's charge.
+pub data Itemized { bill: Bill, lines: Map<Text, List<Line>> }
+
+pub fn itemize(tariff: Tariff, period: Period, files: [FileUse]) -> Itemized {
+  days =
+    daily_bytes(period, files).map(bytes => Day { bytes, monthly_cost: tariff.monthly_cost(bytes) })
+  var lines = Map<Text, List<Line>>()
+  for file in files {
+    payers = List.filled_by(period.days, day => file.payers(day))
+    for title, calendar in file.calendars {
+      line = line_for(file, calendar, payers, days, period)
+      if line.days_alone + line.days_shared + line.days_in_trash > 0 {
+        lines.get_or_insert(title, []).push(line)
+      }
+    }
+  }
+
+  // The total comes from the tariff and the bytes, and not from the shares.
+  total = rounded(days.sum(day => day.monthly_cost), period)
+  list_total = rounded(days.sum(day => tariff.list_cost(day.bytes)), period)
+  Itemized {
+    bill: Bill { period, days, list_total, total, charges: charges_for(total, lines) },
+    lines,
+  }
+}
+
+// A file counts once on each day that it's stored, however many titles have it.
+fn daily_bytes(period: Period, files: [FileUse]) -> List<Size> {
+  var bytes = List<Size>.filled(period.days, 0)
+  for file in files {
+    for day in 0..period.days {
+      if file.payers(day).count > 0 { bytes[day] += file.size }
+    }
+  }
+
+  bytes
+}
+
+fn line_for(
+  file: FileUse,
+  calendar: usage.Calendar,
+  payers: [usage.Payers],
+  days: [Day],
+  period: Period,
+) -> Line {
+  require payers.size == days.size and days.size <= 31
+
+  // A title is charged nothing unless it's among a day's payers.
+  claim if every day in 0..days.size { not payers[day].include(calendar[day]) } { result.cost == 0 }
+
+  var line = Line { file: file.id, size: file.size }
+  for day, today in payers {
+    if not today.include(calendar[day]) { continue }
+    cost = days[day].share(file.size, today.count, period)
+    line.cost += cost
+    if today.standing is :in_trash {
+      line.days_in_trash += 1
+      line.trash_cost += cost
+    } else if today.count == 1 {
+      line.days_alone += 1
+    } else {
+      line.days_shared += 1
+    }
+  }
+
+  line
+}
+
+// What each of `payers` titles owes for `size` of this day's bytes. Every byte costs the same,
+// which is how the volume discount is shared. It's rounded down, so that equal holders owe the
+// same.
+pub fn Day.share(self, size: Size, payers: Size, period: Period) -> Picodollars {
+  if size == 0 { return 0 }
+  @monthly_cost * size
+    / (i128(@bytes) * payers * period.days_in_month * femtodollars_per_picodollar)
+}
+
+// Turns a sum of days' monthly costs into what those days cost. Half a cent rounds up.
+fn rounded(monthly_costs: Femtodollars, period: Period) -> Usd {
+  cent = i128(period.days_in_month) * femtodollars_per_picodollar * picodollars_per_cent
+  Usd.units(Int((monthly_costs + cent / 2) / cent))
+}
+
+fn charges_for(total: Usd, lines: Map<Text, List<Line>>) -> List<Charge> {
+  claim result.sum(charge => charge.amount.units) == total.units
+
+  titles = lines.keys().sorted()
+  usages = titles.map(title => lines[title].sum(line => line.cost))
+  cents = money.apportion(total.units, usages)
+  var charges = List<Charge>()
+  for at, title in titles {
+    charges.push(Charge {
+      title,
+      files: lines[title].size,
+      usage: usages[at],
+      trash_usage: lines[title].sum(line => line.trash_cost),
+      amount: Usd.units(cents[at]),
+    })
+  }
+
+  charges
+}
