@@ -16,8 +16,24 @@ pub data Title { name: TitleName }
 // The role of the people who manage titles and the bill.
 pub const administrator = 1
 
-pub type State { pub titles: store.Table<Text, Title> = store.Table() }
+// A member's place among a title's editors.
+pub data Seat { since: Moment }
+pub data SeatIndexes { title: store.Index<Text> }
+
+pub SeatIndexes is store.Indexes<(Text, Text), Seat> {
+  fn add_keys(edit self, key: (Text, Text), _seat: Seat) { @title.add(key.1) }
+}
+
+pub type State {
+  pub titles: store.Table<Text, Title> = store.Table(),
+
+  // By member and title.
+  pub seats: store.Table<(Text, Text), Seat, store.InMemory, SeatIndexes> = store.Table(),
+}
+
 pub State is store.Tables
+
+pub fn State.edits(self, member: Str, title: Str) -> Bool { @seats.has((member, title)) }
 
 pub const database = saved_state.Database<State>.new()
 
@@ -26,7 +42,12 @@ pub State is saved_state.Stored {
 
   fn rules(before: State, after: State, edit tx: Tx) {
     // A new table won't compile until it's listed here.
-    State { titles } = after
+    State { titles, seats } = after
+
+    by_administrator = tx.role >= administrator
+      or (titles.all_changes(before.titles, (_, _, _) => false)
+        and seats.all_changes(before.seats, (_, _, _) => false))
+    tx.guard_rule("only an administrator changes titles and editors", by_administrator)
 
     titles_stay = titles.all_old_rows(before.titles, _ => false)
     tx.guard_rule("a title is never changed or removed", titles_stay)
