@@ -4,18 +4,21 @@
 import cores
 import settings
 import system
+import server/attachments
 import server/auth
 import server/config
 import server/http
 import server/members
 import server/saved_state
 import ./accounts
+import ./folders
 import ./state { administrator, database }
 import ./titles
 
 fn add_routes(edit router: http.Router<Text>) {
   accounts.add_routes(edit router)
   titles.add_routes(edit router)
+  folders.add_routes(edit router)
   router.health("/healthz", () => true)
 }
 
@@ -35,7 +38,14 @@ fn main() {
 
   // Check the settings first, since opening the data may upgrade it, and that can't be undone.
   http_config.validate(host)
-  with saved_state.Store = database.open() {
+
+  // Titles pay for the bytes that they store, so those have no quota.
+  files = attachments.Options {
+    max_bytes_per_owner: system.no_limit,
+    max_files_per_owner: 5_000_000,
+  }
+
+  with saved_state.Store = database.open(saved_state.Options { files }) {
     members.add_admin_from_env("ADMIN_NAME", "ADMIN_PASSWORD", database, role: administrator)
     cores.each(config.core_count(port), _ => {
       http.serve(

@@ -1,6 +1,9 @@
 // These tests run the real server on a simulated network, disk and clock, from 1 March 2027.
 import json
-import server/scenarios { Reply, TestClient, anonymous, as_user, kill, start }
+import server/scenarios {
+  Reply, TestClient, anonymous, as_user, becomes_true, count_files_containing, kill, power_loss,
+  start,
+}
 
 with scenarios
 
@@ -51,5 +54,58 @@ test "an account gives no access until an administrator makes it an editor" {
     expect vogue.put("/titles/wired/editors/{id}", "").status() == 403
     expect boss.delete("/titles/vogue/editors/{id}").status() == 204
     expect vogue.get("/titles").status() == 403
+  })
+}
+
+// Uploads to the title that this editor was made for.
+fn upload(editor: TestClient, path: Str, contents: Str) -> Reply {
+  editor.put("/titles/{editor.name}/files{path}", contents, :bytes)
+}
+
+fn held_paths(editor: TestClient, selection: Str = "/") -> List<Text> {
+  reply = editor.get("/titles/{editor.name}/holdings?path={selection}")
+  List.filled_by(reply.int_at("holdings.size"), i => reply.text_at("holdings.{i}.path"))
+}
+
+test "the same bytes are stored once, whoever uploads them" {
+  with_server(() => {
+    (vogue, wired) = (editor_of("vogue"), editor_of("wired"))
+    first = upload(vogue, "/a.jpg", "a red fox")
+    second = upload(wired, "/zoo/fox%201.jpg", "a red fox")
+    expect first.status() == 201 and second.status() == 201
+    expect first.text_at("file") == second.text_at("file")
+    expect becomes_true(1m, () => count_files_containing("a red fox") == 1)
+
+    power_loss()
+    start([])
+    expect wired.get("/titles/wired/files/zoo/fox%201.jpg").body == "a red fox"
+    expect held_paths(wired) == ["/zoo/fox 1.jpg"]
+    expect vogue.get("/titles/wired/files/zoo/fox%201.jpg").status() == 403
+    expect vogue.put("/titles/wired/files/b.jpg", "b", :bytes).status() == 403
+  })
+}
+
+test "an upload can be repeated, but doesn't replace another file" {
+  with_server(() => {
+    vogue = editor_of("vogue")
+    expect upload(vogue, "/a.jpg", "one").status() == 201
+    expect upload(vogue, "/a.jpg", "one").status() == 200
+    expect upload(vogue, "/a.jpg", "two").status() == 409
+    expect upload(vogue, "/a/", "two").status() == 400
+    expect vogue.get("/titles/vogue/files/a.jpg").body == "one"
+  })
+}
+
+test "a folder has its subfolders, but not the names that only start like it" {
+  with_server(() => {
+    vogue = editor_of("vogue")
+    for path in ["/a", "/a/1", "/a/b/2", "/ab/3"] { _ = upload(vogue, path, "x") }
+    _ = upload(editor_of("vogue-uk"), "/a/4", "x")
+    expect held_paths(vogue, "/a/") == ["/a/1", "/a/b/2"]
+    expect held_paths(vogue, "/a") == ["/a"]
+    expect held_paths(vogue).size == 4
+
+    next = vogue.get("/titles/vogue/holdings?limit=3").text_at("next")
+    expect vogue.get("/titles/vogue/holdings?from={next}").text_at("holdings.0.path") == "/ab/3"
   })
 }

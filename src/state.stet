@@ -1,6 +1,8 @@
 // The stored data, and the rules that every change to it has to pass.
+import server/attachments
 import server/saved_state { Tx }
 import server/store
+import ./holding { Holding, HoldingIndexes }
 
 const id_characters = ascii_set("abcdefghijklmnopqrstuvwxyz0123456789-")
 
@@ -29,6 +31,10 @@ pub type State {
 
   // By member and title.
   pub seats: store.Table<(Text, Text), Seat, store.InMemory, SeatIndexes> = store.Table(),
+
+  // The one copy of each file, by its SHA-256.
+  pub contents: store.Table<Text, attachments.File> = store.Table(),
+  pub holdings: store.Table<Text, Holding, store.InMemory, HoldingIndexes> = store.Table(),
 }
 
 pub State is store.Tables
@@ -39,10 +45,11 @@ pub const database = saved_state.Database<State>.new()
 
 pub State is saved_state.Stored {
   keeps_members = true
+  keeps_files = true
 
   fn rules(before: State, after: State, edit tx: Tx) {
     // A new table won't compile until it's listed here.
-    State { titles, seats } = after
+    State { titles, seats, contents, holdings } = after
 
     by_administrator = tx.role >= administrator
       or (titles.all_changes(before.titles, (_, _, _) => false)
@@ -56,5 +63,18 @@ pub State is saved_state.Stored {
       titles.size() <= 1_000,
       message: "There are too many titles.",
     )
+
+    by_editors = holdings.all_changes(before.holdings, (_, _, new) => {
+      new is some(holding) and before.edits(tx.user_id, holding.title)
+    })
+
+    tx.guard_rule("only a title's editors change its holdings", by_editors)
+
+    stored_once = contents.all_changes(before.contents, (id, _, new) => new?.sha256 == id)
+    tx.guard_rule("a file is stored under its own hash", stored_once)
+
+    is_stored =
+      holdings.all_new_values(before.holdings, holding => holding.file, file => contents.has(file))
+    tx.guard_rule("a file that's held is stored", is_stored)
   }
 }

@@ -1,0 +1,101 @@
+// The routes for the files in a title's folders.
+import error
+import json { Json }
+import server/attachments
+import server/http { Request, Response, SignedIn }
+import server/rules
+import server/verbs { Verbs }
+import ./access
+import ./holding { Holding }
+import ./library { Placed }
+import ./paths { FilePath, Selection }
+import ./state { database }
+
+const max_file_bytes = 2 << 30
+
+pub fn add_routes(edit router: http.Router<Text>) {
+  router.with(http.Options { max_body: max_file_bytes, stream_body: true }, group => {
+    group.write_stream("PUT /titles/:title/files/*", upload)
+  })
+
+  router.stream("GET /titles/:title/files/*", download)
+  router.read("GET /titles/:title/holdings", list)
+}
+
+data HoldingView is Json { id: Text, path: Text, file: Text, size: Int, since: Moment }
+
+fn view(id: Str, holding: Holding) -> HoldingView {
+  HoldingView {
+    id,
+    path: holding.path,
+    file: holding.file,
+    size: holding.size,
+    since: holding.since,
+  }
+}
+
+pub fn placed_response(placed: Placed) -> Response {
+  http.json_of(if placed.is_new { 201 } else { 200 }, view(placed.id, placed.holding))
+}
+
+fn upload(
+  caller: SignedIn<Text>,
+  edit out: http.Stream,
+  request: Request,
+  title: Str,
+  rest: http.Rest,
+) {
+  path = FilePath.of("/{rest.text}") else fail error.bad_request("that isn't a file's path")
+  attachments.receive(
+    request,
+    rules.caller(caller),
+    database.upload_folder(),
+    max_file_bytes,
+    edit out,
+    database,
+    (state, tx) => access.desk_in(state, tx, title).title,
+    (state, tx, file) => {
+      desk = access.desk_in(state, tx, title)
+      placed_response(library.upload(edit state, edit tx, desk, path, file))
+    },
+  )
+}
+
+fn download(
+  caller: SignedIn<Text>,
+  edit out: http.Stream,
+  request: Request,
+  title: Str,
+  rest: http.Rest,
+) {
+  (file, path) = database.read(request, state => {
+    (_, holding) =
+      error.found(library.held_at(state, access.desk(state, caller, title), "/{rest.text}"))
+    (library.contents(state, holding.file), holding.path)
+  })
+
+  send(request, file, paths.file_name(path), edit out)
+}
+
+pub fn send(request: Request, file: attachments.File, name: Str, edit out: http.Stream) {
+  attachments.send(
+    request,
+    database.upload_folder(),
+    file,
+    "application/octet-stream",
+    name,
+    edit out,
+  )
+}
+
+pub type PageSize = Int where 1 <= it <= 1_000
+data Wanted is http.Query { path: Selection = "/", from: Text = "", limit: PageSize = 100 }
+data Holdings is Json { holdings: List<HoldingView>, next: Text? }
+
+fn list(caller: SignedIn<Text>, request: Request, title: Str, wanted: Wanted) -> Holdings {
+  database.read(request, state => {
+    held = library.selected(state, access.desk(state, caller, title), wanted.path)
+    page = held.page(wanted.from, wanted.limit, (id, holding) => view(id, holding))
+    Holdings { holdings: page.items, next: page.next }
+  })
+}

@@ -1,0 +1,21 @@
+// Where a title keeps its files. A folder is only the start that its files' paths share.
+
+// A file's place, such as /spring/cover.jpg.
+pub type FilePath = Text
+  where is_path(it) and not it.ends_with("/"), "must be a path such as /spring/cover.jpg"
+
+// One file, or with a slash at the end, all that's in a folder and its subfolders.
+pub type Selection = Text
+  where is_path(it), "must be a file such as /spring/cover.jpg, or a folder such as /spring/"
+
+fn is_path(path: Str) -> Bool {
+  path.starts_with("/")
+    and path.size <= 1_024
+    and not path.contains("//")
+    and not path.split('/').any(part => part == "." or part == "..")
+    and not path.char_list().any(character => character.is_unsafe_to_print())
+}
+
+pub fn is_folder(selection: Selection) -> Bool { selection.ends_with("/") }
+
+pub fn file_name(path: FilePath) -> Str { path.cut_last('/').1 else panic("a path has a slash") }

@@ -1,0 +1,9 @@
+expect FilePath.of("/été 2027/cover.jpg") is not none
+expect FilePath.of("/spring/") is none and Selection.of("/spring/") is not none
+expect Selection.of("/") is not none
+expect file_name("/spring/cover.jpg") == "cover.jpg"
+
+test "a path has one spelling" {
+  path = each("", "a.jpg", "//a.jpg", "/a//", "/a/../b", "/./a", "/a\nb", "/" + "a".repeat(1_024))
+  expect Selection.of(path) is none and FilePath.of(path) is none
+}
