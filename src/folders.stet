@@ -22,15 +22,27 @@ pub fn add_routes(edit router: http.Router<Text>) {
   router.read("GET /titles/:title/holdings", list)
 }
 
-data HoldingView is Json { id: Text, path: Text, file: Text, size: Int, since: Moment }
+pub data HoldingView is Json {
+  id: Text,
+  path: Text,
+  file: Text,
+  size: Int,
+  since: Moment,
+  released_at: Moment?,
+  in_trash_until: Moment?,
+}
 
-fn view(id: Str, holding: Holding) -> HoldingView {
+pub fn view(id: Str, holding: Holding) -> HoldingView {
+  Holding { path, file, size, since, .. } = holding
+  release = holding.release()
   HoldingView {
     id,
-    path: holding.path,
-    file: holding.file,
-    size: holding.size,
-    since: holding.since,
+    path,
+    file,
+    size,
+    since,
+    released_at: release?.at,
+    in_trash_until: release?.until,
   }
 }
 
@@ -89,12 +101,12 @@ pub fn send(request: Request, file: attachments.File, name: Str, edit out: http.
 }
 
 pub type PageSize = Int where 1 <= it <= 1_000
-data Wanted is http.Query { path: Selection = "/", from: Text = "", limit: PageSize = 100 }
+pub data Wanted is http.Query { path: Selection = "/", from: Text = "", limit: PageSize = 100 }
 data Holdings is Json { holdings: List<HoldingView>, next: Text? }
 
 fn list(caller: SignedIn<Text>, request: Request, title: Str, wanted: Wanted) -> Holdings {
   database.read(request, state => {
-    held = library.selected(state, access.desk(state, caller, title), wanted.path)
+    held = library.held(state, access.desk(state, caller, title), wanted.path)
     page = held.page(wanted.from, wanted.limit, (id, holding) => view(id, holding))
     Holdings { holdings: page.items, next: page.next }
   })

@@ -1,6 +1,14 @@
-// The record that a title had a file at one path, and when. Holdings are never removed.
+// The record that a title had a file at one path, and when. A holding only goes forward, from held
+// to in the trash to ended, and is never removed. Restoring a file starts a new one.
 import server/store
 import ./paths { FilePath }
+
+const time_in_trash = 30 * 24h
+
+// `until` is when the file left the trash, or will if nobody restores or deletes it first.
+pub data Release { at: Moment, by: Text, until: Moment } where at <= until
+
+pub type Stage = held | in_trash(Release) | ended(Release)
 
 // `file` is the SHA-256 of the contents, in hex. `size` is kept here because a file is still billed
 // for after its contents are deleted.
@@ -11,16 +19,66 @@ pub data Holding {
   size: Size,
   since: Moment,
   added_by: Text,
+  stage: Stage = :held,
+}
+
+pub fn Holding.release(self) -> Release? {
+  match @stage {
+    :held => none
+    :in_trash(release) | :ended(release) => release
+  }
+}
+
+pub fn Holding.move_to_trash(edit self, now: Moment, by: Str) {
+  require @stage is :held
+
+  at = max(now, @since)  // The clock may have been set back.
+  @stage = :in_trash(Release { at, by, until: at + time_in_trash })
+}
+
+// Ending late, as after the server was down, doesn't lengthen the time that's billed.
+pub fn Holding.end(edit self, now: Moment) {
+  :in_trash(release) = @stage else panic("a holding ends from the trash")
+  @stage = :ended(Release { ..release, until: min(max(now, release.at), release.until) })
+}
+
+pub fn Holding.can_be_restored(self, now: Moment) -> Bool {
+  @stage is :in_trash(release) and now < release.until
+}
+
+// Whether this is the next step of `earlier`, or a proper start if there's none.
+pub fn Holding.can_follow(self, earlier: Holding?) -> Bool {
+  before = earlier else return @stage is :held
+  self == Holding { ..before, stage: @stage } and match (before.stage, @stage) {
+    (:held, :in_trash(release)) => release.at >= @since
+    (:in_trash(first), :ended(last)) =>
+      last.until <= first.until and last.at == first.at and last.by == first.by
+    else => false
+  }
 }
 
 pub data HoldingIndexes {
   file: store.Index<Text>,
+  needed_file: store.Index<Text>,        // held or in the trash
   held_path: store.Index<(Text, Text)>,  // by title and path
+  trash_path: store.Index<(Text, Text)>,
+  expires: store.Due,
 }
 
 pub HoldingIndexes is store.Indexes<Text, Holding> {
   fn add_keys(edit self, _id: Text, holding: Holding) {
     @file.add(holding.file)
-    @held_path.add_unique((holding.title, holding.path))
+    match holding.stage {
+      :held => {
+        @needed_file.add(holding.file)
+        @held_path.add_unique((holding.title, holding.path))
+      }
+      :in_trash(release) => {
+        @needed_file.add(holding.file)
+        @trash_path.add((holding.title, holding.path))
+        @expires.add(release.until)
+      }
+      :ended(_) => {}
+    }
   }
 }

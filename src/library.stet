@@ -1,5 +1,6 @@
 // The changes that editors make to their title's holdings.
 import error
+import json { Json }
 import server/attachments
 import server/saved_state { Tx }
 import server/store
@@ -36,17 +37,61 @@ fn hold(edit state: State, edit tx: Tx, desk: Desk, path: FilePath, file: Str) -
   Placed { id, holding, is_new: true }
 }
 
+// Other writers wait for a change, so a larger folder takes several requests.
+const batch_size = 5_000
+
+pub data Progress is Json { done: Int, remaining: Int }
+
+pub fn release(edit state: State, tx: Tx, desk: Desk, selection: Selection) -> Progress {
+  ids = held(state, desk, selection).limit(batch_size).keys()
+  for id in ids {
+    _ = state.holdings.update(id, holding => holding.move_to_trash(tx.now, tx.user_id))
+  }
+
+  Progress { done: ids.size, remaining: held(state, desk, selection).count() }
+}
+
+pub fn empty_trash(edit state: State, edit tx: Tx, desk: Desk, selection: Selection) -> Progress {
+  ids = trashed(state, desk, selection).limit(batch_size).keys()
+  for id in ids { end(edit state, edit tx, id) }
+  Progress { done: ids.size, remaining: trashed(state, desk, selection).count() }
+}
+
+pub fn restore(edit state: State, edit tx: Tx, desk: Desk, id: Str) -> Placed {
+  holding = error.found(state.holdings.get(id))
+  if holding.title != desk.title or not holding.can_be_restored(tx.now) { fail error.not_found() }
+
+  // The new holding comes first, or ending the old one could delete the file.
+  placed = hold(edit state, edit tx, desk, holding.path, holding.file)
+  end(edit state, edit tx, id)
+  placed
+}
+
+// Takes a holding out of the trash, and deletes the file if that was the last to need it.
+pub fn end(edit state: State, edit tx: Tx, id: Str) {
+  var holding = state.holdings.get(id) else panic("holdings are never removed")
+  holding.end(tx.now)
+  state.holdings.put(id, holding)
+  if not state.needs(holding.file) { state.contents.remove(holding.file) }
+}
+
 pub fn held_at(state: State, desk: Desk, path: Str) -> (Text, Holding)? {
   state.holdings.find(it => it.held_path, (desk.title, path))
 }
 
 pub type ByPath = store.Iter<Text, Holding, store.InMemory, store.ByIndex<(Text, Text)>>
 
-// What the title holds in a selection, in the order of the paths.
-pub fn selected(state: State, desk: Desk, selection: Selection) -> ByPath {
-  held = state.holdings.all_by(it => it.held_path)
+pub fn held(state: State, desk: Desk, selection: Selection) -> ByPath {
+  narrow(state.holdings.all_by(it => it.held_path), desk, selection)
+}
+
+pub fn trashed(state: State, desk: Desk, selection: Selection) -> ByPath {
+  narrow(state.holdings.all_by(it => it.trash_path), desk, selection)
+}
+
+fn narrow(take all: ByPath, desk: Desk, selection: Selection) -> ByPath {
   key = (desk.title, selection)
-  if paths.is_folder(selection) { held.with_prefix(key) } else { held.from(key).through(key) }
+  if paths.is_folder(selection) { all.with_prefix(key) } else { all.from(key).through(key) }
 }
 
 pub fn contents(state: State, file: Str) -> attachments.File {

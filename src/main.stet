@@ -14,11 +14,13 @@ import ./accounts
 import ./folders
 import ./state { administrator, database }
 import ./titles
+import ./trash
 
 fn add_routes(edit router: http.Router<Text>) {
   accounts.add_routes(edit router)
   titles.add_routes(edit router)
   folders.add_routes(edit router)
+  trash.add_routes(edit router)
   router.health("/healthz", () => true)
 }
 

@@ -1,8 +1,8 @@
 // These tests run the real server on a simulated network, disk and clock, from 1 March 2027.
 import json
 import server/scenarios {
-  Reply, TestClient, anonymous, as_user, becomes_true, count_files_containing, kill, power_loss,
-  start,
+  Reply, TestClient, anonymous, as_user, becomes_true, count_files_containing, day, hour, kill,
+  power_loss, start, wait,
 }
 
 with scenarios
@@ -107,5 +107,54 @@ test "a folder has its subfolders, but not the names that only start like it" {
 
     next = vogue.get("/titles/vogue/holdings?limit=3").text_at("next")
     expect vogue.get("/titles/vogue/holdings?from={next}").text_at("holdings.0.path") == "/ab/3"
+  })
+}
+
+fn release(editor: TestClient, path: Str) -> Reply {
+  editor.post("/titles/{editor.name}/releases", json.object().put("path", path).finish())
+}
+
+fn restore(editor: TestClient, ids: [Text]) -> Reply {
+  editor.post("/titles/{editor.name}/restores", json.object().put("holdings", ids).finish())
+}
+
+fn empty_trash(editor: TestClient) -> Reply { editor.delete("/titles/{editor.name}/trash?path=/") }
+
+test "a released folder can be restored, all or nothing, and only by its title" {
+  with_server(() => {
+    (vogue, wired) = (editor_of("vogue"), editor_of("wired"))
+    ids = [upload(vogue, "/a/1", "one").text_at("id"), upload(vogue, "/a/2", "two").text_at("id")]
+    expect release(vogue, "/a/").int_at("done") == 2
+    expect vogue.get("/titles/vogue/files/a/1").status() == 404
+    expect vogue.get("/titles/vogue/trash").int_at("holdings.size") == 2
+    expect restore(wired, ids).status() == 404
+
+    expect upload(vogue, "/a/2", "new").status() == 201
+    expect restore(vogue, ids).status() == 409
+    expect held_paths(vogue) == ["/a/2"]
+
+    expect release(vogue, "/a/2").int_at("done") == 1
+    expect restore(vogue, ids).status() == 200
+    expect vogue.get("/titles/vogue/files/a/2").body == "two"
+    expect restore(vogue, ids).status() == 404
+  })
+}
+
+test "a file is deleted only once no title holds it or has it in the trash" {
+  with_server(() => {
+    (vogue, wired) = (editor_of("vogue"), editor_of("wired"))
+    for editor in [vogue, wired] { _ = upload(editor, "/fox", "a red fox") }
+    _ = release(vogue, "/")
+    expect vogue.delete("/titles/vogue/trash").status() == 400
+    expect empty_trash(vogue).int_at("done") == 1
+    expect wired.get("/titles/wired/files/fox").body == "a red fox"
+
+    _ = release(wired, "/")
+    wait(30 * day - hour)
+    expect count_files_containing("a red fox") == 1
+    wait(2 * hour)
+    expect count_files_containing("a red fox") == 0
+    expect log_in("wired").get("/titles/wired/trash").int_at("holdings.size") == 0
+    expect upload(log_in("vogue"), "/fox", "a red fox").status() == 201
   })
 }

@@ -41,6 +41,9 @@ pub State is store.Tables
 
 pub fn State.edits(self, member: Str, title: Str) -> Bool { @seats.has((member, title)) }
 
+// Whether any title holds the file or has it in the trash.
+pub fn State.needs(self, file: Str) -> Bool { @holdings.count_by(it => it.needed_file, file) > 0 }
+
 pub const database = saved_state.Database<State>.new()
 
 pub State is saved_state.Stored {
@@ -64,17 +67,40 @@ pub State is saved_state.Stored {
       message: "There are too many titles.",
     )
 
-    by_editors = holdings.all_changes(before.holdings, (_, _, new) => {
-      new is some(holding) and before.edits(tx.user_id, holding.title)
+    by_editors = holdings.all_changes(before.holdings, (_, old_row, new_row) => {
+      new_row is some(holding)
+        and (before.edits(tx.user_id, holding.title) or has_expired(old_row, tx.now))
     })
 
     tx.guard_rule("only a title's editors change its holdings", by_editors)
 
-    stored_once = contents.all_changes(before.contents, (id, _, new) => new?.sha256 == id)
-    tx.guard_rule("a file is stored under its own hash", stored_once)
+    goes_forward = holdings.all_changes(before.holdings, (_, old_row, new_row) => {
+      new_row is some(holding) and holding.can_follow(old_row)
+    })
 
-    is_stored =
-      holdings.all_new_values(before.holdings, holding => holding.file, file => contents.has(file))
-    tx.guard_rule("a file that's held is stored", is_stored)
+    tx.guard_rule("a holding's record is only added to", goes_forward)
+
+    stored_once = contents.all_changes(before.contents, (id, old_row, new_row) => {
+      new_row is none or (old_row is none and new_row?.sha256 == id)
+    })
+
+    tx.guard_rule("a file is stored once, under its own hash", stored_once)
+
+    stored_while_needed = contents.all_changes(
+      before.contents,
+      (file, _, _) => contents.has(file) == after.needs(file),
+    )
+      and holdings.all_changes(before.holdings, (_, _, new_row) => {
+        new_row is some(holding) and contents.has(holding.file) == after.needs(holding.file)
+      })
+
+    tx.guard_rule(
+      "a file is stored for just as long as it's held or in the trash",
+      stored_while_needed,
+    )
   }
+}
+
+fn has_expired(holding: Holding?, now: Moment) -> Bool {
+  holding?.stage is some(:in_trash(release)) and release.until <= now
 }

@@ -1,0 +1,67 @@
+// The routes for releasing files, and for a title's trash.
+import json { Json }
+import server/http { Request, Response, SignedIn }
+import server/jobs
+import server/verbs { Verbs }
+import ./access
+import ./folders { HoldingView, Wanted }
+import ./library
+import ./paths { Selection }
+import ./state { database }
+
+pub fn add_routes(edit router: http.Router<Text>) {
+  router.write("POST /titles/:title/releases", release)
+  router.read("GET /titles/:title/trash", list)
+  router.write("POST /titles/:title/restores", restore)
+  router.write("DELETE /titles/:title/trash", empty)
+  router.background(() => {
+    jobs.when_due(database, state => state.holdings.times(it => it.expires), library.end)
+  })
+}
+
+data ToRelease is Json { path: Selection }
+
+fn release(caller: SignedIn<Text>, request: Request, title: Str, wanted: ToRelease) -> Response {
+  database.write(request, caller, (state, tx) => {
+    desk = access.desk_in(state, tx, title)
+    http.json_of(200, library.release(edit state, tx, desk, wanted.path))
+  })
+}
+
+data Trash is Json { holdings: List<HoldingView>, next: Text? }
+
+fn list(caller: SignedIn<Text>, request: Request, title: Str, wanted: Wanted) -> Trash {
+  database.read(request, state => {
+    trash = library.trashed(state, access.desk(state, caller, title), wanted.path)
+    page = trash.page(wanted.from, wanted.limit, (id, holding) => folders.view(id, holding))
+    Trash { holdings: page.items, next: page.next }
+  })
+}
+
+// These are ids and not paths, since the trash can have several files from one path.
+type HoldingIds = List<Text> where 1 <= it.size <= 1_000
+data ToRestore is Json { holdings: HoldingIds }
+data Restored is Json { holdings: List<HoldingView> }
+
+fn restore(caller: SignedIn<Text>, request: Request, title: Str, wanted: ToRestore) -> Response {
+  database.write(request, caller, (state, tx) => {
+    desk = access.desk_in(state, tx, title)
+    var holdings = List<HoldingView>()
+    for id in wanted.holdings {
+      placed = library.restore(edit state, edit tx, desk, id)
+      holdings.push(folders.view(placed.id, placed.holding))
+    }
+
+    http.json_of(200, Restored { holdings })
+  })
+}
+
+// The path has no default, so that a typing mistake can't empty the whole trash.
+data ToDelete is http.Query { path: Selection }
+
+fn empty(caller: SignedIn<Text>, request: Request, title: Str, wanted: ToDelete) -> Response {
+  database.write(request, caller, (state, tx) => {
+    desk = access.desk_in(state, tx, title)
+    http.json_of(200, library.empty_trash(edit state, edit tx, desk, wanted.path))
+  })
+}
