@@ -29,8 +29,15 @@ pub fn require_insider(state: State, caller: SignedIn<Text>) {
   }
 }
 
-// A title's editors and the lines of its statements are for its editors and administrators.
+// The details behind a title's charges are for its editors and administrators.
+pub fn may_audit(state: State, caller: SignedIn<Text>, title: Str) -> Bool {
+  caller.role >= administrator or state.edits(caller.id, title)
+}
+
 pub fn require_auditor(state: State, caller: SignedIn<Text>, title: Str) {
-  if caller.role < administrator { _ = desk(state, caller, title) }
+  if not may_audit(state, caller, title) {
+    fail error.forbidden("you aren't an editor of that title")
+  }
+
   _ = error.found(state.titles.get(title))
 }

@@ -59,6 +59,7 @@ pub fn Holding.can_follow(self, earlier: Holding?) -> Bool {
 
 pub data HoldingIndexes {
   file: store.Index<Text>,
+  held_file: store.Index<Text>,
   needed_file: store.Index<Text>,        // held or in the trash
   held_path: store.Index<(Text, Text)>,  // by title and path
   trash_path: store.Index<(Text, Text)>,
@@ -71,6 +72,7 @@ pub HoldingIndexes is store.Indexes<Text, Holding> {
     match holding.stage {
       :held => {
         @needed_file.add(holding.file)
+        @held_file.add(holding.file)
         @held_path.add_unique((holding.title, holding.path))
       }
       :in_trash(release) => {

@@ -24,6 +24,12 @@ pub fn upload(
   hold(edit state, edit tx, desk, path, upload.sha256)
 }
 
+// A file that's only in someone's trash isn't on offer.
+pub fn adopt(edit state: State, edit tx: Tx, desk: Desk, path: FilePath, file: Str) -> Placed {
+  if not is_held(state, file) { fail error.not_found() }
+  hold(edit state, edit tx, desk, path, file)
+}
+
 fn hold(edit state: State, edit tx: Tx, desk: Desk, path: FilePath, file: Str) -> Placed {
   if held_at(state, desk, path) is some((id, holding)) {
     if holding.file == file { return Placed { id, holding, is_new: false } }
@@ -73,6 +79,10 @@ pub fn end(edit state: State, edit tx: Tx, id: Str) {
   holding.end(tx.now)
   state.holdings.put(id, holding)
   if not state.needs(holding.file) { state.contents.remove(holding.file) }
+}
+
+pub fn is_held(state: State, file: Str) -> Bool {
+  state.holdings.count_by(it => it.held_file, file) > 0
 }
 
 pub fn held_at(state: State, desk: Desk, path: Str) -> (Text, Holding)? {

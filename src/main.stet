@@ -11,6 +11,7 @@ import server/http
 import server/members
 import server/saved_state
 import ./accounts
+import ./catalog
 import ./folders
 import ./state { administrator, database }
 import ./titles
@@ -21,6 +22,7 @@ fn add_routes(edit router: http.Router<Text>) {
   titles.add_routes(edit router)
   folders.add_routes(edit router)
   trash.add_routes(edit router)
+  catalog.add_routes(edit router)
   router.health("/healthz", () => true)
 }
 

@@ -1,5 +1,6 @@
 // These tests run the real server on a simulated network, disk and clock, from 1 March 2027.
 import json
+import tasks
 import server/scenarios {
   Reply, TestClient, anonymous, as_user, becomes_true, count_files_containing, day, hour, kill,
   power_loss, start, wait,
@@ -156,5 +157,55 @@ test "a file is deleted only once no title holds it or has it in the trash" {
     expect count_files_containing("a red fox") == 0
     expect log_in("wired").get("/titles/wired/trash").int_at("holdings.size") == 0
     expect upload(log_in("vogue"), "/fox", "a red fox").status() == 201
+  })
+}
+
+fn adopt(editor: TestClient, path: Str, file: Str) -> Reply {
+  body = json.object().put("file", file).put("path", path).finish()
+  editor.post("/titles/{editor.name}/adoptions", body)
+}
+
+test "a title adopts another's file, and the file's history outlasts it" {
+  with_server(() => {
+    (vogue, wired) = (editor_of("vogue"), editor_of("wired"))
+    file = upload(vogue, "/secret-issue/fox", "a red fox").text_at("file")
+    expect sign_up("stranger").get("/files/{file}").status() == 403
+    expect wired.get("/files/{file}").body == "a red fox"
+    for path in ["/fox", "/zoo/fox"] { expect adopt(wired, path, file).status() == 201 }
+    expect wired.get("/files").json_at("files.0.holders") == `["vogue","wired"]`
+
+    for editor in [vogue, wired] { _ = release(editor, "/") }
+    expect wired.get("/files").int_at("files.size") == 0
+    expect wired.get("/files/{file}").status() == 404
+    expect adopt(wired, "/fox", file).status() == 404
+
+    for editor in [vogue, wired] { _ = empty_trash(editor) }
+    history = wired.get("/files/{file}/holdings")
+    expect history.int_at("holdings.size") == 3 and history.text_at("holdings.0.title") == "vogue"
+    expect history.contains("/zoo/fox") and not history.contains("secret-issue")
+  })
+}
+
+test "a file that's adopted or uploaded while its last holder deletes it isn't lost" {
+  with_server(() => {
+    (vogue, wired) = (editor_of("vogue"), editor_of("wired"))
+    file = upload(vogue, "/fox", "a red fox").text_at("file")
+    statuses = simulate(only: [], () => tasks.map_index(3, task => match task {
+      0 => adopt(wired, "/adopted", file).status()
+      1 => upload(wired, "/uploaded", "a red fox").status()
+      else => {
+        _ = release(vogue, "/")
+        empty_trash(vogue).status()
+      }
+    }))
+
+    expect statuses == [201, 201, 200] or statuses == [404, 201, 200]
+    wait(hour)
+    expect held_paths(wired).has("/adopted") == (statuses[0] == 201)
+    for path in held_paths(wired) {
+      expect wired.get("/titles/wired/files{path}").body == "a red fox"
+    }
+
+    expect count_files_containing("a red fox") == 1
   })
 }
