@@ -1,7 +1,9 @@
 // The record that a title had a file at one path, and when. A holding only goes forward, from held
 // to in the trash to ended, and is never removed. Restoring a file starts a new one.
+import time { Date }
 import server/store
 import ./paths { FilePath }
+import ./usage { Calendar, Standing }
 
 const time_in_trash = 30 * 24h
 
@@ -44,6 +46,45 @@ pub fn Holding.end(edit self, now: Moment) {
 
 pub fn Holding.can_be_restored(self, now: Moment) -> Bool {
   @stage is :in_trash(release) and now < release.until
+}
+
+// The standing that this holding gives its title on the day that begins at `start`.
+pub fn Holding.standing(self, start: Moment) -> Standing {
+  // No day is billed that's over before the holding began, or begins after it left the trash.
+  claim if start + 24h <= @since or (@release() is some(release) and release.until < start) {
+    result is :absent
+  }
+
+  // A day on which the file was held at any moment counts as held.
+  claim every moment: Moment {
+    if start <= moment < start + 24h
+        and @since <= moment
+        and moment <= (@release()?.at else moment) {
+      result is :holding
+    }
+  }
+
+  if @since >= start + 24h { return :absent }
+  match @stage {
+    :held => :holding
+    :in_trash(release) | :ended(release) => {
+      if release.at >= start {
+        :holding
+      } else if release.until >= start {
+        :in_trash
+      } else {
+        :absent
+      }
+    }
+  }
+}
+
+// Its standings from the start of a month through `last`, in UTC.
+pub fn Holding.calendar_through(self, last: Date) -> Calendar {
+  first = last.with_day(1).start_of_day()
+  var calendar: Calendar = [:absent; 31]
+  for day in 0..last.day { calendar[day] = @standing(first + 24h * day) }
+  calendar
 }
 
 // Whether this is the next step of `earlier`, or a proper start if there's none.

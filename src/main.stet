@@ -14,6 +14,8 @@ import ./accounts
 import ./catalog
 import ./folders
 import ./state { administrator, database }
+import ./statements
+import ./tariffs
 import ./titles
 import ./trash
 
@@ -23,6 +25,8 @@ fn add_routes(edit router: http.Router<Text>) {
   folders.add_routes(edit router)
   trash.add_routes(edit router)
   catalog.add_routes(edit router)
+  tariffs.add_routes(edit router)
+  statements.add_routes(edit router)
   router.health("/healthz", () => true)
 }
 
@@ -37,7 +41,7 @@ fn main() {
   http_config = http.Config {
     max_body: 65_536,
     staff_role: administrator,
-    logged_params: ["title", "member"],
+    logged_params: ["title", "member", "month"],
   }
 
   // Check the settings first, since opening the data may upgrade it, and that can't be undone.

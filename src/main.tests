@@ -1,4 +1,5 @@
 // These tests run the real server on a simulated network, disk and clock, from 1 March 2027.
+import csv
 import json
 import tasks
 import server/scenarios {
@@ -207,5 +208,75 @@ test "a file that's adopted or uploaded while its last holder deletes it isn't l
     }
 
     expect count_files_containing("a red fox") == 1
+  })
+}
+
+// At this price, a picture costs a cent a day in a month of 31 days.
+const flat_tariff = `{"tiers":[{"from_bytes":0,"price":100000}]}`
+
+fn picture(letter: Str) -> Text { letter.repeat(3_100) }
+
+fn set_tariff(month: Str, tariff: Str) -> Reply { log_in("boss").put("/tariffs/{month}", tariff) }
+
+fn charged(statement: Reply) -> Text {
+  charges = List.filled_by(statement.int_at("charges.size"), i => {
+    " {statement.text_at("charges.{i}.title")} {statement.json_at("charges.{i}.amount")}"
+  })
+
+  "{statement.json_at("total")} =" + charges.join(",")
+}
+
+// The rows of a statement's CSV, after its header.
+fn lines_of(reply: Reply) -> List<List<Text>> {
+  rows = csv.rows(reply.body, ',')
+  expect rows[0].join(",") == "file,path,size,days_alone,days_shared,days_in_trash,cost,trash_cost"
+  rows[1..]
+}
+
+test "a statement follows a file through sharing and the trash" {
+  with_server(() => {
+    (vogue, wired) = (editor_of("vogue"), editor_of("wired"))
+    _ = set_tariff("2027-01", flat_tariff)
+    file = upload(vogue, "/fox", picture("f")).text_at("file")
+    wait(2 * day)
+    for path in ["/a/fox", "/b/fox,%22red%22"] { _ = upload(wired, path, picture("f")) }
+    wait(2 * day)
+    _ = release(vogue, "/")
+    wait(day)
+    _ = release(wired, "/")
+    wait(2 * day)
+
+    // Vogue was alone for 2 days, and Wired for 1. They shared 3 as holders, and 2 in the trash.
+    statement = vogue.get("/statements/2027-03")
+    expect charged(statement) == "0.08 = vogue 0.05, wired 0.03"
+    expect statement.text_at("charges.1.usage") == "0.035000000000"
+    expect statement.text_at("charges.1.rounding") == "-0.005000000000"
+    expect statement.json_at("days.7")
+      == `{"date":"2027-03-08","bytes":3100,"cost":"0.010000000000"}`
+
+    expect lines_of(wired.get("/statements/2027-03/titles/wired"))
+      == [[file, `/b/fox,"red"`, "3100", "1", "3", "2", "0.035000000000", "0.010000000000"]]
+    expect vogue.get("/statements/2027-03/titles/wired").status() == 403
+  })
+}
+
+test "a month uses the latest tariff that had begun" {
+  with_server(() => {
+    vogue = editor_of("vogue")
+    _ = upload(vogue, "/fox", picture("f"))
+    expect vogue.put("/tariffs/2027-03", flat_tariff).status() == 403
+    expect set_tariff("2027-04", flat_tariff).status() == 200
+    expect vogue.get("/statements/2027-03").text_at("error") == "no_tariff"
+    expect vogue.get("/statements/2027-04").status() == 404
+
+    _ = set_tariff("2027-01", flat_tariff)
+    _ = set_tariff(
+      "2027-02",
+      `{"tiers":[{"from_bytes":0,"price":100000},{"from_bytes":1,"price":0}]}`,
+    )
+    expect vogue.get("/tariffs").int_at("tariffs.size") == 3
+    expect vogue.get("/statements/2027-03").json_at("volume_discount") == "0.01"
+    expect charged(vogue.get("/statements/2027-02")) == "0.00 ="
+    expect lines_of(vogue.get("/statements/2027-02/titles/vogue")).is_empty()
   })
 }

@@ -1,8 +1,10 @@
 // The stored data, and the rules that every change to it has to pass.
+import time { YearMonth }
 import server/attachments
 import server/saved_state { Tx }
 import server/store
 import ./holding { Holding, HoldingIndexes }
+import ./tariff { Tariff }
 
 const id_characters = ascii_set("abcdefghijklmnopqrstuvwxyz0123456789-")
 
@@ -35,6 +37,9 @@ pub type State {
   // The one copy of each file, by its SHA-256.
   pub contents: store.Table<Text, attachments.File> = store.Table(),
   pub holdings: store.Table<Text, Holding, store.InMemory, HoldingIndexes> = store.Table(),
+
+  // By the first month that each applies to.
+  pub tariffs: store.Table<YearMonth, Tariff> = store.Table(),
 }
 
 pub State is store.Tables
@@ -52,12 +57,13 @@ pub State is saved_state.Stored {
 
   fn rules(before: State, after: State, edit tx: Tx) {
     // A new table won't compile until it's listed here.
-    State { titles, seats, contents, holdings } = after
+    State { titles, seats, contents, holdings, tariffs } = after
 
     by_administrator = tx.role >= administrator
       or (titles.all_changes(before.titles, (_, _, _) => false)
-        and seats.all_changes(before.seats, (_, _, _) => false))
-    tx.guard_rule("only an administrator changes titles and editors", by_administrator)
+        and seats.all_changes(before.seats, (_, _, _) => false)
+        and tariffs.all_changes(before.tariffs, (_, _, _) => false))
+    tx.guard_rule("only an administrator changes titles, editors and tariffs", by_administrator)
 
     titles_stay = titles.all_old_rows(before.titles, _ => false)
     tx.guard_rule("a title is never changed or removed", titles_stay)

@@ -12,6 +12,8 @@ pub table Standing | rank: Int {
 pub type DayIndex = Int where 0 <= it < 31
 pub type Calendar = [Standing; 31]
 
+pub fn is_blank(calendar: Calendar) -> Bool { calendar.all(standing => standing is :absent) }
+
 pub type FileUse {
   pub readonly id: Text,
   pub readonly size: Size,

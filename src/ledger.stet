@@ -1,0 +1,71 @@
+// Turns the stored history of holdings into a month's bill.
+import csv
+import error
+import time { Date, YearMonth }
+import ./billing { Itemized, Line, Period }
+import ./holding { Holding }
+import ./money
+import ./state { State }
+import ./tariff { Tariff }
+import ./usage { Calendar, FileUse }
+
+pub fn tariff_for(state: State, month: YearMonth) -> Tariff {
+  latest = state.tariffs.all().through(month).reversed().limit(1).values()
+  latest.first() else fail error.conflict("that month has no tariff", code: "no_tariff")
+}
+
+// Bills the days from the start of a month through `last`.
+pub fn itemize(state: State, tariff: Tariff, last: Date) -> Itemized {
+  period = Period { days: last.day, days_in_month: last.year_month().last_day().day }
+  billing.itemize(tariff, period, file_uses(state, holding => holding.calendar_through(last)))
+}
+
+// Groups the holdings by file, and leaves out those that `calendar_of` gives no days.
+pub fn file_uses(state: State, calendar_of: fn(Holding) -> Calendar) -> List<FileUse> {
+  var files = List<FileUse>()
+  for row in state.holdings.all_by(it => it.file) {
+    holding = row.value()
+    calendar = calendar_of(holding)
+    if usage.is_blank(calendar) { continue }
+    if files.last()?.id != holding.file { files.push(FileUse(holding.file, holding.size)) }
+    files[files.size - 1].add(holding.title, calendar)
+  }
+
+  files
+}
+
+const columns: List<Text> = [
+  "file", "path", "size", "days_alone", "days_shared", "days_in_trash", "cost", "trash_cost",
+]
+
+// A title's lines, dearest first.
+pub fn lines_as_csv(state: State, title: Str, last: Date, lines: [Line]) -> Text {
+  var writer = csv.Writer.for_people(',')
+  writer.write_row(columns)
+  for line in lines.sorted_by(line => -line.cost) {
+    writer.write_row([
+      line.file,
+      latest_path(state, title, last, line.file),
+      "{line.size}",
+      "{line.days_alone}",
+      "{line.days_shared}",
+      "{line.days_in_trash}",
+      money.in_dollars(line.cost),
+      money.in_dollars(line.trash_cost),
+    ])
+  }
+
+  writer.take_text()
+}
+
+// A line is for a file, which may be in several folders. It shows the one that got it last.
+fn latest_path(state: State, title: Str, last: Date, file: Str) -> Text {
+  for row in state.holdings.all_with_key(it => it.file, file).reversed() {
+    holding = row.value()
+    if holding.title == title and not usage.is_blank(holding.calendar_through(last)) {
+      return holding.path
+    }
+  }
+
+  panic("each line comes from a holding")
+}
