@@ -98,6 +98,26 @@ pub fn Holding.can_follow(self, earlier: Holding?) -> Bool {
   }
 }
 
+// Whether this tells the same story as `earlier` up to `cutoff`.
+pub fn Holding.agrees_before(self, earlier: Holding?, cutoff: Moment) -> Bool {
+  claim if result {
+    every start: Moment {
+      if start + 24h <= cutoff { @standing(start) == (earlier?.standing(start) else :absent) }
+    }
+  }
+
+  @times_up_to(cutoff) == (earlier?.times_up_to(cutoff) else (cutoff, cutoff, cutoff))
+}
+
+fn Holding.times_up_to(self, cutoff: Moment) -> (Moment, Moment, Moment) {
+  release = @release()
+  (
+    min(@since, cutoff),
+    min(release?.at else cutoff, cutoff),
+    min(release?.until else cutoff, cutoff),
+  )
+}
+
 pub data HoldingIndexes {
   file: store.Index<Text>,
   held_file: store.Index<Text>,

@@ -2,10 +2,11 @@
 import csv
 import error
 import time { Date, YearMonth }
-import ./billing { Itemized, Line, Period }
+import server/attachments
+import ./billing { Bill, Itemized, Line, Period }
 import ./holding { Holding }
 import ./money
-import ./state { State }
+import ./state { State, Statement, end_of }
 import ./tariff { Tariff }
 import ./usage { Calendar, FileUse }
 
@@ -32,6 +33,52 @@ pub fn file_uses(state: State, calendar_of: fn(Holding) -> Calendar) -> List<Fil
   }
 
   files
+}
+
+// A month's statement, worked out but not yet saved. `lines` has a CSV for each of the charges.
+pub data Draft {
+  month: YearMonth,
+  revision: Int,
+  tariff: Tariff,
+  bill: Bill,
+  lines: List<List<u8>>,
+}
+
+pub fn draft(state: State, month: YearMonth) -> Draft {
+  tariff = tariff_for(state, month)
+  itemized = itemize(state, tariff, month.last_day())
+  lines = itemized.bill.charges.map(charge => {
+    lines_as_csv(state, charge.title, month.last_day(), itemized.lines[charge.title]).into_bytes()
+  })
+
+  Draft { month, revision: state.revision_through(month), tariff, bill: itemized.bill, lines }
+}
+
+// A draft takes too long to make inside a change, so this checks that what it was made from still
+// stands. `files` are the draft's lines. If the month has been closed meanwhile, that statement
+// wins.
+pub fn close(edit state: State, draft: Draft, files: [attachments.File], now: Moment) -> Statement {
+  if state.statements.get(draft.month) is some(earlier) { return earlier }
+  require_over(draft.month, now)
+  if state.revision_through(draft.month) != draft.revision
+      or tariff_for(state, draft.month) != draft.tariff {
+    fail error.conflict(
+      "the month changed while it was being closed, so try again",
+      code: "changed",
+    )
+  }
+
+  var lines = Map<Text, attachments.File>()
+  for at, charge in draft.bill.charges { lines.put(charge.title, files[at]) }
+  statement = Statement { tariff: draft.tariff, bill: draft.bill, lines, closed_at: now }
+  state.statements.insert(draft.month, statement)
+  statement
+}
+
+pub fn require_over(month: YearMonth, now: Moment) {
+  if now < end_of(month) {
+    fail error.conflict("that month isn't over", code: "not_over")
+  }
 }
 
 const columns: List<Text> = [

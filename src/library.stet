@@ -37,7 +37,8 @@ fn hold(edit state: State, edit tx: Tx, desk: Desk, path: FilePath, file: Str) -
   }
 
   size = contents(state, file).blob.size
-  holding = Holding { title: desk.title, path, file, size, since: tx.now, added_by: tx.user_id }
+  since = state.time_at(tx.now)
+  holding = Holding { title: desk.title, path, file, size, since, added_by: tx.user_id }
   id = tx.new_id()
   state.holdings.insert(id, holding)
   Placed { id, holding, is_new: true }
@@ -49,9 +50,10 @@ const batch_size = 5_000
 pub data Progress is Json { done: Int, remaining: Int }
 
 pub fn release(edit state: State, tx: Tx, desk: Desk, selection: Selection) -> Progress {
+  now = state.time_at(tx.now)
   ids = held(state, desk, selection).limit(batch_size).keys()
   for id in ids {
-    _ = state.holdings.update(id, holding => holding.move_to_trash(tx.now, tx.user_id))
+    _ = state.holdings.update(id, holding => holding.move_to_trash(now, tx.user_id))
   }
 
   Progress { done: ids.size, remaining: held(state, desk, selection).count() }
@@ -65,7 +67,9 @@ pub fn empty_trash(edit state: State, edit tx: Tx, desk: Desk, selection: Select
 
 pub fn restore(edit state: State, edit tx: Tx, desk: Desk, id: Str) -> Placed {
   holding = error.found(state.holdings.get(id))
-  if holding.title != desk.title or not holding.can_be_restored(tx.now) { fail error.not_found() }
+  if holding.title != desk.title or not holding.can_be_restored(state.time_at(tx.now)) {
+    fail error.not_found()
+  }
 
   // The new holding comes first, or ending the old one could delete the file.
   placed = hold(edit state, edit tx, desk, holding.path, holding.file)
@@ -76,7 +80,7 @@ pub fn restore(edit state: State, edit tx: Tx, desk: Desk, id: Str) -> Placed {
 // Takes a holding out of the trash, and deletes the file if that was the last to need it.
 pub fn end(edit state: State, edit tx: Tx, id: Str) {
   var holding = state.holdings.get(id) else panic("holdings are never removed")
-  holding.end(tx.now)
+  holding.end(state.time_at(tx.now))
   state.holdings.put(id, holding)
   if not state.needs(holding.file) { state.contents.remove(holding.file) }
 }

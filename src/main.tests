@@ -4,7 +4,7 @@ import json
 import tasks
 import server/scenarios {
   Reply, TestClient, anonymous, as_user, becomes_true, count_files_containing, day, hour, kill,
-  power_loss, start, wait,
+  move_clock, power_loss, start, wait,
 }
 
 with scenarios
@@ -278,5 +278,75 @@ test "a month uses the latest tariff that had begun" {
     expect vogue.get("/statements/2027-03").json_at("volume_discount") == "0.01"
     expect charged(vogue.get("/statements/2027-02")) == "0.00 ="
     expect lines_of(vogue.get("/statements/2027-02/titles/vogue")).is_empty()
+  })
+}
+
+fn close(month: Str) -> Reply { log_in("boss").post("/statements/{month}/close", "") }
+
+// Has Vogue hold a picture for all of March, and stops on 1 April.
+fn pass_march() -> TestClient {
+  _ = set_tariff("2027-01", flat_tariff)
+  _ = upload(editor_of("vogue"), "/fox", picture("f"))
+  expect close("2027-03").text_at("error") == "not_over"
+  wait(31 * day)
+  log_in("vogue")
+}
+
+test "a closed statement outlasts new tariffs, deletions, a clock that's set back and a power cut" {
+  with_server(() => {
+    vogue = pass_march()
+    open_lines = vogue.get("/statements/2027-03/titles/vogue").body
+    expect vogue.post("/statements/2027-03/close", "").status() == 403
+    closed = close("2027-03")
+    expect closed.text_at("status") == "closed" and charged(closed) == "0.31 = vogue 0.31"
+
+    free = `{"tiers":[{"from_bytes":0,"price":0}]}`
+    expect set_tariff("2027-03", free).status() == 409
+    expect set_tariff("2027-02", free).status() == 200
+    move_clock(-10 * day)
+    expect upload(editor_of("wired"), "/fox", picture("f")).text_at("since")
+      == "2027-04-01T00:00:00.000Z"
+    expect release(vogue, "/").int_at("done") == 1 and empty_trash(vogue).int_at("done") == 1
+    power_loss()
+    start([])
+
+    expect vogue.get("/statements/2027-03").body == closed.body
+    expect close("2027-03").body == closed.body
+    expect vogue.get("/statements/2027-03/titles/vogue").body == open_lines
+    expect lines_of(log_in("wired").get("/statements/2027-03/titles/wired")).is_empty()
+    expect vogue.get("/statements").text_at("closed.0.month") == "2027-03"
+    expect charged(close("2027-01")) == "0.00 ="
+  })
+}
+
+test "a month that's closed twice at once, as its tariff changes, has one true statement" {
+  with_server(() => {
+    (vogue, boss) = (pass_march(), log_in("boss"))
+    replies = simulate(only: [], () => tasks.map_index(3, task => {
+      if task == 0 {
+        return boss.put("/tariffs/2027-03", `{"tiers":[{"from_bytes":0,"price":0}]}`)
+      }
+
+      boss.post("/statements/2027-03/close", "")
+    }))
+
+    closed = close("2027-03")
+    expect closed.json_at("total") == if replies[0].status() == 200 { "0.00" } else { "0.31" }
+    for reply in replies[1..] {
+      expect reply.body == closed.body or reply.text_at("error") == "changed"
+    }
+
+    expect lines_of(vogue.get("/statements/2027-03/titles/vogue")).size == 1
+  })
+}
+
+test "whatever fails, a month is closed whole or not at all" {
+  with_server(() => {
+    (vogue, boss) = (pass_march(), log_in("boss"))
+    lines = vogue.get("/statements/2027-03/titles/vogue").body
+    reply = simulate(() => boss.post("/statements/2027-03/close", ""))
+    if reply.end is :status(200) { expect vogue.get("/statements/2027-03").body == reply.body }
+    expect charged(close("2027-03")) == "0.31 = vogue 0.31"
+    expect vogue.get("/statements/2027-03/titles/vogue").body == lines
   })
 }

@@ -3,6 +3,7 @@ import time { YearMonth }
 import server/attachments
 import server/saved_state { Tx }
 import server/store
+import ./billing { Bill }
 import ./holding { Holding, HoldingIndexes }
 import ./tariff { Tariff }
 
@@ -28,6 +29,14 @@ pub SeatIndexes is store.Indexes<(Text, Text), Seat> {
   fn add_keys(edit self, key: (Text, Text), _seat: Seat) { @title.add(key.1) }
 }
 
+// A closed month. It has all that its statement shows, so that nothing is ever worked out again.
+pub data Statement {
+  tariff: Tariff,
+  bill: Bill,
+  lines: Map<Text, attachments.File>,  // a CSV for each title that's charged
+  closed_at: Moment,
+}
+
 pub type State {
   pub titles: store.Table<Text, Title> = store.Table(),
 
@@ -40,6 +49,10 @@ pub type State {
 
   // By the first month that each applies to.
   pub tariffs: store.Table<YearMonth, Tariff> = store.Table(),
+  pub statements: store.Table<YearMonth, Statement> = store.Table(),
+
+  // How many changes to holdings were made in each month.
+  revisions: store.Table<YearMonth, Int> = store.Table(),
 }
 
 pub State is store.Tables
@@ -49,21 +62,48 @@ pub fn State.edits(self, member: Str, title: Str) -> Bool { @seats.has((member, 
 // Whether any title holds the file or has it in the trash.
 pub fn State.needs(self, file: Str) -> Bool { @holdings.count_by(it => it.needed_file, file) > 0 }
 
+// The end of the last month that was closed.
+fn State.closed_until(self) -> Moment? {
+  latest = @statements.all().reversed().limit(1).keys()
+  end_of(try latest.first())
+}
+
+pub fn end_of(month: YearMonth) -> Moment { month.last_day().start_of_day() + 24h }
+
+// The time to record for a change to holdings. If the clock is set back into a closed month, the
+// change counts from that month's end.
+pub fn State.time_at(self, now: Moment) -> Moment { max(now, @closed_until() else now) }
+
+// If this is the same for two versions of the State, so is their history up to the month's end.
+pub fn State.revision_through(self, month: YearMonth) -> Int {
+  @revisions.all().through(month).values().sum()
+}
+
 pub const database = saved_state.Database<State>.new()
 
 pub State is saved_state.Stored {
   keeps_members = true
   keeps_files = true
 
+  fn add_to_change(before: State, edit after: State, edit tx: Tx) {
+    if after.holdings.all_changes(before.holdings, (_, _, _) => false) { return }
+    month = time.date(tx.now).year_month()
+    after.revisions.put(month, (after.revisions.get(month) else 0) + 1)
+  }
+
   fn rules(before: State, after: State, edit tx: Tx) {
     // A new table won't compile until it's listed here.
-    State { titles, seats, contents, holdings, tariffs } = after
+    State { titles, seats, contents, holdings, tariffs, statements, revisions: _ } = after
 
     by_administrator = tx.role >= administrator
       or (titles.all_changes(before.titles, (_, _, _) => false)
         and seats.all_changes(before.seats, (_, _, _) => false)
-        and tariffs.all_changes(before.tariffs, (_, _, _) => false))
-    tx.guard_rule("only an administrator changes titles, editors and tariffs", by_administrator)
+        and tariffs.all_changes(before.tariffs, (_, _, _) => false)
+        and statements.all_changes(before.statements, (_, _, _) => false))
+    tx.guard_rule(
+      "only an administrator changes titles, editors, tariffs and statements",
+      by_administrator,
+    )
 
     titles_stay = titles.all_old_rows(before.titles, _ => false)
     tx.guard_rule("a title is never changed or removed", titles_stay)
@@ -85,6 +125,21 @@ pub State is saved_state.Stored {
     })
 
     tx.guard_rule("a holding's record is only added to", goes_forward)
+
+    statements_stay = statements.all_old_rows(before.statements, _ => false)
+    kept_statements_stay = tx.keeps_rule("a closed statement never changes", statements_stay)
+    proved require kept_statements_stay
+
+    closed_when_over =
+      statements.all_changes(before.statements, (month, _, _) => end_of(month) <= tx.now)
+    tx.guard_rule("a month is closed only once it's over", closed_when_over)
+
+    history_stays = holdings.all_changes(before.holdings, (_, old_row, new_row) => {
+      closed_until = before.closed_until() else return true
+      new_row is some(holding) and holding.agrees_before(old_row, closed_until)
+    })
+
+    tx.guard_rule("a closed month's history never changes", history_stays)
 
     stored_once = contents.all_changes(before.contents, (id, old_row, new_row) => {
       new_row is none or (old_row is none and new_row?.sha256 == id)

@@ -2,22 +2,26 @@
 import error
 import json { Json }
 import time { Date, YearMonth }
-import server/http { Request, Response, SignedIn }
+import server/attachments
+import server/http { Request, SignedIn, Staff }
+import server/rules
 import server/verbs { Verbs }
 import ./access
 import ./billing { Bill }
 import ./ledger
 import ./money { Usd, in_dollars }
-import ./state { database }
+import ./state { Statement, database }
 import ./tariff { Tariff }
 
 // For routes that go through the whole library.
 pub const whole_library = http.Options { time_limit: 5m, memory: 4 << 30 }
 
 pub fn add_routes(edit router: http.Router<Text>) {
+  router.read("GET /statements", list_closed)
   router.with(whole_library, group => {
     group.read("GET /statements/:month", show)
-    group.read("GET /statements/:month/titles/:title", show_lines)
+    group.stream("GET /statements/:month/titles/:title", show_lines)
+    group.write("POST /statements/:month/close", close)
   })
 }
 
@@ -33,8 +37,12 @@ data ChargeView is Json {
   amount: Usd,
 }
 
+type Status = open | closed
+
 data StatementView is Json {
   month: YearMonth,
+  status: Status,
+  closed_at: Moment?,
   tariff: Tariff,
   list_total: Usd,
   volume_discount: Usd,
@@ -43,7 +51,7 @@ data StatementView is Json {
   days: List<DayView>,
 }
 
-fn view(month: YearMonth, tariff: Tariff, bill: Bill) -> StatementView {
+fn view(month: YearMonth, tariff: Tariff, bill: Bill, closed_at: Moment?) -> StatementView {
   claim result.total == bill.total
   claim result.charges.sum(charge => charge.amount.units) == result.total.units
 
@@ -65,6 +73,8 @@ fn view(month: YearMonth, tariff: Tariff, bill: Bill) -> StatementView {
   volume_discount = bill.list_total - bill.total
   StatementView {
     month,
+    status: if closed_at is none { :open } else { :closed },
+    closed_at,
     tariff,
     list_total: bill.list_total,
     volume_discount,
@@ -72,6 +82,10 @@ fn view(month: YearMonth, tariff: Tariff, bill: Bill) -> StatementView {
     charges,
     days,
   }
+}
+
+fn closed_view(month: YearMonth, closed: Statement) -> StatementView {
+  view(month, closed.tariff, closed.bill, closed.closed_at)
 }
 
 // The current month is billed through today.
@@ -84,20 +98,77 @@ fn show(caller: SignedIn<Text>, request: Request, month: YearMonth) -> Statement
   today = time.date(Clock.now())
   database.read(request, state => {
     access.require_insider(state, caller)
+    if state.statements.get(month) is some(closed) { return closed_view(month, closed) }
     last = last_billed_day(month, today)
     tariff = ledger.tariff_for(state, month)
-    view(month, tariff, ledger.itemize(state, tariff, last).bill)
+    view(month, tariff, ledger.itemize(state, tariff, last).bill, none)
   })
 }
 
-fn show_lines(caller: SignedIn<Text>, request: Request, month: YearMonth, title: Str) -> Response {
+type Lines = saved(attachments.File) | fresh(Text)
+
+fn show_lines(
+  caller: SignedIn<Text>,
+  edit out: http.Stream,
+  request: Request,
+  month: YearMonth,
+  title: Str,
+) {
   today = time.date(Clock.now())
-  text = database.read(request, state => {
+  lines = database.read(request, state => {
     access.require_auditor(state, caller, title)
+    if state.statements.get(month) is some(closed) {
+      if closed.lines.get(title) is some(file) { return Lines.saved(file) }
+      return Lines.fresh(ledger.lines_as_csv(state, title, month.last_day(), []))
+    }
+
     last = last_billed_day(month, today)
     itemized = ledger.itemize(state, ledger.tariff_for(state, month), last)
-    ledger.lines_as_csv(state, title, last, itemized.lines.get(title) else [])
+    Lines.fresh(ledger.lines_as_csv(state, title, last, itemized.lines.get(title) else []))
   })
 
-  http.user_file_download("text/csv", "{title}-{month}.csv", text.into_bytes())
+  name = "{title}-{month}.csv"
+  match take lines {
+    :saved(file) =>
+      attachments.send(request, database.upload_folder(), file, "text/csv", name, edit out)
+    :fresh(text) => out.send(http.user_file_download("text/csv", name, text.into_bytes()))
+  }
+}
+
+// The owner of statements' files, for the store's quotas. No title can have this id.
+const statements_owner = "(statements)"
+
+// Closing a month again returns the statement that it already has.
+fn close(caller: Staff<Text>, request: Request, month: YearMonth) -> StatementView {
+  if database.state().statements.get(month) is some(closed) { return closed_view(month, closed) }
+  ledger.require_over(month, Clock.now())
+  draft = database.read(request, state => Frozen.of(ledger.draft(state, month)))
+  closed = attachments.create_many(
+    rules.staff(caller),
+    statements_owner,
+    database.upload_folder(),
+    draft.lines.map(text => text[..]),
+    database,
+    (state, tx, files) => ledger.close(edit state, draft, files, tx.now),
+  )
+
+  closed_view(month, closed)
+}
+
+data ClosedMonth is Json { month: YearMonth, total: Usd, closed_at: Moment }
+data ClosedMonths is Json { closed: List<ClosedMonth> }
+
+fn list_closed(caller: SignedIn<Text>, request: Request) -> ClosedMonths {
+  database.read(request, state => {
+    access.require_insider(state, caller)
+    closed = state.statements.all().map(row => {
+      ClosedMonth {
+        month: row.key(),
+        total: row.value().bill.total,
+        closed_at: row.value().closed_at,
+      }
+    })
+
+    ClosedMonths { closed }
+  })
 }

@@ -1,4 +1,5 @@
 // The routes for the tariffs. Each applies from its month until the next one's.
+import error
 import json { Json }
 import time { YearMonth }
 import server/http { Request, Response, SignedIn, Staff }
@@ -18,6 +19,7 @@ data Tariffs is Json { tariffs: List<DatedTariff> }
 
 fn set(caller: Staff<Text>, request: Request, month: YearMonth, new: NewTariff) -> Response {
   database.write(request, caller, (state, _) => {
+    if state.statements.has(month) { fail error.conflict("that month is closed", code: "closed") }
     state.tariffs.put(month, Tariff { tiers: new.tiers })
     http.json_of(200, DatedTariff { from: month, tiers: new.tiers })
   })
