@@ -13,6 +13,7 @@ import server/saved_state
 import ./accounts
 import ./catalog
 import ./folders
+import ./preview
 import ./state { administrator, database }
 import ./statements
 import ./tariffs
@@ -27,6 +28,7 @@ fn add_routes(edit router: http.Router<Text>) {
   catalog.add_routes(edit router)
   tariffs.add_routes(edit router)
   statements.add_routes(edit router)
+  preview.add_routes(edit router)
   router.health("/healthz", () => true)
 }
 

@@ -350,3 +350,41 @@ test "whatever fails, a month is closed whole or not at all" {
     expect vogue.get("/statements/2027-03/titles/vogue").body == lines
   })
 }
+
+fn preview(editor: TestClient, path: Str) -> Reply {
+  editor.get("/titles/{editor.name}/release-preview?path={path}")
+}
+
+test "a preview says what's saved and what shifts, and the next statements bear it out" {
+  with_server(() => {
+    (vogue, wired) = (editor_of("vogue"), editor_of("wired"))
+
+    // The first 4,000 bytes cost 40 cents a month, and the rest half as much.
+    _ = set_tariff(
+      "2027-03",
+      `{"tiers":[{"from_bytes":0,"price":100000},{"from_bytes":4000,"price":50000}]}`,
+    )
+    for path in ["/old/twice", "/twice"] { _ = upload(vogue, path, "t".repeat(2_000)) }
+    _ = upload(vogue, "/old/shared", "s".repeat(2_000))
+    _ = upload(vogue, "/old/alone", "a".repeat(4_000))
+    _ = upload(wired, "/shared", "s".repeat(2_000))
+
+    expected = preview(vogue, "/old/")
+    expect expected.int_at("holdings") == 3 and expected.json_at("monthly_charge") == "0.53"
+    expect expected.json_at("while_in_trash")
+      == `{"saves":0.08,"shifted":0.08,"bill_falls_by":0.00,"shifts":[{"title":"wired","pays_more":0.08}]}`
+
+    // Wired also loses the discount that Vogue's bytes had earned.
+    expect expected.json_at("once_deleted")
+      == `{"saves":0.33,"shifted":0.13,"bill_falls_by":0.20,"shifts":[{"title":"wired","pays_more":0.13}]}`
+    expect preview(vogue, "/twice").json_at("once_deleted.saves") == "0.00"
+    expect wired.get("/titles/vogue/release-preview?path=/").status() == 403
+
+    wait(30 * day)
+    _ = release(log_in("vogue"), "/old/")
+    wait(62 * day)
+    expect charged(close("2027-03")) == "0.60 = vogue 0.53, wired 0.07"
+    expect charged(close("2027-04")) == "0.60 = vogue 0.45, wired 0.15"
+    expect charged(close("2027-05")) == "0.40 = vogue 0.20, wired 0.20"
+  })
+}

@@ -18,4 +18,8 @@ fn is_path(path: Str) -> Bool {
 
 pub fn is_folder(selection: Selection) -> Bool { selection.ends_with("/") }
 
+pub fn covers(selection: Selection, path: FilePath) -> Bool {
+  if is_folder(selection) { path.starts_with(selection) } else { path == selection }
+}
+
 pub fn file_name(path: FilePath) -> Str { path.cut_last('/').1 else panic("a path has a slash") }

@@ -2,6 +2,8 @@ expect FilePath.of("/été 2027/cover.jpg") is not none
 expect FilePath.of("/spring/") is none and Selection.of("/spring/") is not none
 expect Selection.of("/") is not none
 expect file_name("/spring/cover.jpg") == "cover.jpg"
+expect covers("/a/", "/a/b/c") and covers("/a", "/a")
+expect not covers("/a/", "/ab") and not covers("/a", "/a/b")
 
 test "a path has one spelling" {
   path = each("", "a.jpg", "//a.jpg", "/a//", "/a/../b", "/./a", "/a\nb", "/" + "a".repeat(1_024))
