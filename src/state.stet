@@ -74,6 +74,11 @@ pub fn end_of(month: YearMonth) -> Moment { month.last_day().start_of_day() + 24
 // change counts from that month's end.
 pub fn State.time_at(self, now: Moment) -> Moment { max(now, @closed_until() else now) }
 
+pub fn State.count_revision(edit self, now: Moment) {
+  month = time.date(now).year_month()
+  @revisions.put(month, (@revisions.get(month) else 0) + 1)
+}
+
 // If this is the same for two versions of the State, so is their history up to the month's end.
 pub fn State.revision_through(self, month: YearMonth) -> Int {
   @revisions.all().through(month).values().sum()
@@ -86,9 +91,9 @@ pub State is saved_state.Stored {
   keeps_files = true
 
   fn add_to_change(before: State, edit after: State, edit tx: Tx) {
-    if after.holdings.all_changes(before.holdings, (_, _, _) => false) { return }
-    month = time.date(tx.now).year_month()
-    after.revisions.put(month, (after.revisions.get(month) else 0) + 1)
+    if not after.holdings.all_changes(before.holdings, (_, _, _) => false) {
+      after.count_revision(tx.now)
+    }
   }
 
   fn rules(before: State, after: State, edit tx: Tx) {

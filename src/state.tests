@@ -1,0 +1,1 @@
+pub fn empty_state() -> State { State {} }
