@@ -1,1 +1,135 @@
+// These tests break each rule in `State.rules` on purpose. The routes never do, so nothing else
+// would notice if a rule were weakened or removed.
+import ./billing { Period }
+import ./tariff { Tier }
+
 pub fn empty_state() -> State { State {} }
+
+const march = YearMonth { year: 2027, month: 3 }
+const free = Tariff { tiers: [Tier { from_bytes: 0, price: 0 }] }
+
+fn april(day: Int) -> Moment { end_of(march) + 24h * (day - 1) }
+
+fn blank_statement(closed_at: Moment) -> Statement {
+  bill = billing.itemize(free, Period { days: 31, days_in_month: 31 }, []).bill
+  Statement { tariff: free, bill, lines: Map(), closed_at }
+}
+
+fn hold(edit state: State, id: Str, contents: Str, since: Moment) {
+  file = attachments.fake_file(contents)
+  if not state.contents.has(file.sha256) { state.contents.insert(file.sha256, file) }
+  state.holdings.put(id, Holding {
+    title: "vogue",
+    path: "/{id}",
+    file: file.sha256,
+    size: file.blob.size,
+    since,
+    added_by: "ann",
+  })
+}
+
+fn change(edit state: State, id: Str, f: fn(edit Holding)) {
+  _ = state.holdings.update(id, holding => f(edit holding))
+}
+
+// Returns the rule that an edit breaks, or "". March is closed. Ann edits Vogue, which holds a fox
+// and has had it in the trash too since 31 March. Boss is an administrator.
+fn broken_by(user: Str, now: Moment, make_edit: fn(edit State)) -> Text {
+  var before = State {}
+  before.titles.insert("vogue", Title { name: "Vogue" })
+  before.seats.insert(("ann", "vogue"), Seat { since: april(-9) })
+  for id in ["held", "trashed"] { hold(edit before, id, "fox", april(-9)) }
+  change(edit before, "trashed", holding => holding.move_to_trash(april(0), "ann"))
+  before.statements.insert(march, blank_statement(april(1)))
+
+  var after = copy before
+  var tx = saved_state.fake_tx(user, now, if user == "boss" { administrator } else { 0 })
+  make_edit(edit after)
+  saved_state.run_rules(before, after, edit tx)
+  tx.broken_rule?.text() else ""
+}
+
+test "only an administrator changes titles, editors, tariffs and statements" {
+  (user, table_number) = (each("ann", "boss"), each(0..4))
+  broken = broken_by(user, april(40), state => match table_number {
+    0 => state.titles.insert("wired", Title { name: "Wired" })
+    1 => state.seats.remove(("ann", "vogue"))
+    2 => state.tariffs.put(YearMonth { year: 2027, month: 4 }, free)
+    else => state.statements.insert(YearMonth { year: 2027, month: 4 }, blank_statement(april(40)))
+  })
+
+  expect if user == "boss" { broken == "" } else { broken.starts_with("only an administrator") }
+}
+
+test "titles stay, and are limited" {
+  expect broken_by("boss", april(2), state => state.titles.remove("vogue"))
+    .starts_with("a title is never")
+  expect broken_by(
+    "boss",
+    april(2),
+    state => for i in 0..1_000 { state.titles.insert("{i}", Title { name: "a" }) },
+  ) == "There are too many titles."
+}
+
+test "only a title's editors change its holdings, until its trash expires" {
+  expect broken_by("ann", april(2), state => hold(edit state, "new", "owl", april(2))) == ""
+  expect broken_by(
+    each("bo", "boss", ""),
+    april(2),
+    state => hold(edit state, "new", "owl", april(2)),
+  ).starts_with("only a title's editors")
+
+  now = april(each(29, 30))
+  broken = broken_by("", now, state => change(edit state, "trashed", holding => holding.end(now)))
+  expect if now == april(30) { broken == "" } else { broken.starts_with("only a title's editors") }
+}
+
+test "a holding's record is only added to" {
+  way = each(0..3)
+  broken = broken_by("ann", april(2), state => match way {
+    0 => change(edit state, "held", holding => { holding.size = 1 })
+    1 => change(edit state, "trashed", holding => { holding.stage = :held })
+    else => change(edit state, "held", holding => { holding.since = april(2) })
+  })
+
+  expect broken == "a holding's record is only added to"
+  expect broken_by("ann", april(2), state => state.holdings.remove("trashed")) != ""
+}
+
+test "a closed statement never changes, and is made only once its month is over" {
+  expect broken_by("boss", april(2), state => state.statements.remove(march))
+    == "a closed statement never changes"
+  expect broken_by(
+    "boss",
+    april(2),
+    state => state.statements.put(march, blank_statement(april(2))),
+  ) == "a closed statement never changes"
+  expect broken_by("boss", april(30), state => {
+    state.statements.insert(YearMonth { year: 2027, month: 4 }, blank_statement(april(30)))
+  }) == "a month is closed only once it's over"
+}
+
+test "a closed month's history never changes" {
+  (way, too_early) = (each(0..3), april(1) - 1ms)
+  broken = broken_by("ann", april(2), state => match way {
+    0 => hold(edit state, "new", "owl", too_early)
+    1 => change(edit state, "held", holding => holding.move_to_trash(too_early, "ann"))
+    else => change(edit state, "trashed", holding => holding.end(too_early))
+  })
+
+  expect broken == "a closed month's history never changes"
+}
+
+test "a file is stored once, for just as long as it's needed" {
+  (fox, owl) = (attachments.fake_file("fox"), attachments.fake_file("owl"))
+  expect broken_by("ann", april(2), state => state.contents.put(fox.sha256, owl))
+    .starts_with("a file is stored once")
+  expect broken_by("ann", april(2), state => state.contents.remove(fox.sha256))
+    .starts_with("a file is stored for")
+  expect broken_by("ann", april(2), state => state.contents.put(owl.sha256, owl))
+    .starts_with("a file is stored for")
+  expect broken_by("ann", april(2), state => {
+    hold(edit state, "new", "owl", april(2))
+    state.contents.remove(owl.sha256)
+  }).starts_with("a file is stored for")
+}
