@@ -2,9 +2,11 @@
 import csv
 import json
 import tasks
+import server/access_test { Customer }
+import server/request_search
 import server/scenarios {
   Reply, TestClient, anonymous, as_user, becomes_true, count_files_containing, day, hour, kill,
-  move_clock, power_loss, start, wait,
+  move_clock, power_loss, set_disk_fault, start, wait,
 }
 
 with scenarios
@@ -21,12 +23,16 @@ fn sign_up(name: Str) -> TestClient { as_user(name).with_login(send_login("/join
 
 fn log_in(name: Str) -> TestClient { as_user(name).with_login(send_login("/login", name)) }
 
+fn log_in_at(title: Str) -> TestClient {
+  as_user(title).with_login(send_login("/login", "{title}-editor"))
+}
+
 // Adds a title, and returns its one editor.
 fn editor_of(title: Str) -> TestClient {
   boss = log_in("boss")
   expect boss.post("/titles", json.object().put("id", title).put("name", title).finish()).status()
     == 201
-  joined = send_login("/join", title)
+  joined = send_login("/join", "{title}-editor")
   expect boss.put("/titles/{title}/editors/{joined.text_at("id")}", "").status() == 204
   as_user(title).with_login(joined)
 }
@@ -156,8 +162,8 @@ test "a file is deleted only once no title holds it or has it in the trash" {
     expect count_files_containing("a red fox") == 1
     wait(2 * hour)
     expect count_files_containing("a red fox") == 0
-    expect log_in("wired").get("/titles/wired/trash").int_at("holdings.size") == 0
-    expect upload(log_in("vogue"), "/fox", "a red fox").status() == 201
+    expect log_in_at("wired").get("/titles/wired/trash").int_at("holdings.size") == 0
+    expect upload(log_in_at("vogue"), "/fox", "a red fox").status() == 201
   })
 }
 
@@ -289,7 +295,7 @@ fn pass_march() -> TestClient {
   _ = upload(editor_of("vogue"), "/fox", picture("f"))
   expect close("2027-03").text_at("error") == "not_over"
   wait(31 * day)
-  log_in("vogue")
+  log_in_at("vogue")
 }
 
 test "a closed statement outlasts new tariffs, deletions, a clock that's set back and a power cut" {
@@ -313,7 +319,7 @@ test "a closed statement outlasts new tariffs, deletions, a clock that's set bac
     expect vogue.get("/statements/2027-03").body == closed.body
     expect close("2027-03").body == closed.body
     expect vogue.get("/statements/2027-03/titles/vogue").body == open_lines
-    expect lines_of(log_in("wired").get("/statements/2027-03/titles/wired")).is_empty()
+    expect lines_of(log_in_at("wired").get("/statements/2027-03/titles/wired")).is_empty()
     expect vogue.get("/statements").text_at("closed.0.month") == "2027-03"
     expect charged(close("2027-01")) == "0.00 ="
   })
@@ -381,10 +387,99 @@ test "a preview says what's saved and what shifts, and the next statements bear 
     expect wired.get("/titles/vogue/release-preview?path=/").status() == 403
 
     wait(30 * day)
-    _ = release(log_in("vogue"), "/old/")
+    _ = release(log_in_at("vogue"), "/old/")
     wait(62 * day)
     expect charged(close("2027-03")) == "0.60 = vogue 0.53, wired 0.07"
     expect charged(close("2027-04")) == "0.60 = vogue 0.45, wired 0.15"
     expect charged(close("2027-05")) == "0.40 = vogue 0.20, wired 0.20"
   })
+}
+
+test "whatever fails, an acknowledged upload is kept, and a retry doesn't hold it twice" {
+  with_server(() => {
+    editors = [editor_of("vogue"), editor_of("wired")]
+    replies = simulate(() => tasks.map(editors, editor => upload(editor, "/fox", "a red fox")))
+    for at, editor in editors {
+      if replies[at].end is :status(201) {
+        expect upload(editor, "/fox", "a red fox").status() == 200
+      }
+
+      file = upload(editor, "/fox", "a red fox").text_at("file")
+      expect editor.get("/titles/{editor.name}/files/fox").body == "a red fox"
+      if at == 1 {
+        expect editor.get("/files/{file}/holdings").int_at("holdings.size") == 2
+      }
+    }
+  })
+}
+
+test "a holding that's dated in a month as it closes is on that month's statement" {
+  with_server(() => {
+    (vogue, boss, wired) = (pass_march(), log_in("boss"), editor_of("wired"))
+    file = vogue.get("/files").text_at("files.0.file")
+
+    // The slow disk keeps the adoption from being saved until the closing has read the history.
+    move_clock(-day)
+    set_disk_fault(:slow(1s))
+    replies = simulate(only: [], () => tasks.map_index(2, task => {
+      if task == 0 { return adopt(wired, "/fox", file) }
+      wait(100ms)
+      move_clock(day)
+      boss.post("/statements/2027-03/close", "")
+    }))
+
+    set_disk_fault(:ok)
+    in_march = replies[0].text_at("since").starts_with("2027-03")
+    expect close("2027-03").int_at("charges.size") == if in_march { 2 } else { 1 }
+  })
+}
+
+// Each customer is a title, with a file in a folder and another in its trash.
+fn set_up_title(name: Str) -> Customer {
+  (editor, boss) = (editor_of(name), log_in("boss"))
+  joined = send_login("/join", "{name}-spare")
+  seat = "/titles/{name}/editors/{joined.text_at("id")}"
+  _ = boss.put(seat, "")
+  _ = boss.put("/tariffs/2027-01", flat_tariff)
+  _ = boss.post("/statements/2027-02/close", "")
+
+  file = upload(editor, "/{name}-folder/a", "shared picture").text_at("file")
+  _ = editor.get("/titles/{name}/files/{name}-folder/a")
+  ids = [1, 2].map(n => adopt(editor, "/{name}-old/{n}", file).text_at("id"))
+  _ = preview(editor, "/{name}-old/")
+  _ = release(editor, "/{name}-old/")
+  _ = restore(editor, ids)
+  _ = empty_trash(editor)
+  _ = release(editor, "/{name}-old/1")
+  _ = editor.get("/statements/2027-03/titles/{name}")
+  Customer {
+    people: [editor],
+    staff: [boss],
+    staff_only: [
+      "POST /titles",
+      "/titles/:title/editors/:member",
+      "PUT /tariffs/:month",
+      "POST /statements/:month/close",
+    ],
+    leavers: [(as_user("{name}-spare").with_login(joined), boss.new_request("DELETE", seat, ""))],
+  }
+}
+
+test "each route keeps titles apart, but for what they have in common" {
+  set_time_limit(5m)
+  access_test.run(with_server, set_up_title, [
+    :shared("GET /titles"),
+    :shared("/files/*"),
+    :shared("GET /tariffs"),
+    :shared("GET /statements"),
+    :shared("GET /statements/:month"),
+
+    // A title's costs depend on who else holds its files, and on all that the group stores.
+    :shared_reply("GET /statements/:month/titles/:title"),
+    :shared_reply("GET /titles/:title/release-preview"),
+  ])
+}
+
+test "no sequence of requests breaks a rule" (seed: request_search.Seed) {
+  request_search.run(with_server, seed, set_up_title)
 }
