@@ -45,7 +45,7 @@ fn hold(edit state: State, edit tx: Tx, desk: Desk, path: FilePath, file: Str) -
 }
 
 // Other writers wait for a change, so a larger folder takes several requests.
-const batch_size = 5_000
+const batch_size = 1_000
 
 pub data Progress is Json { done: Int, remaining: Int }
 

@@ -14,7 +14,7 @@ import ./state { Statement, database }
 import ./tariff { Tariff }
 
 // For routes that go through the whole library.
-pub const whole_library = http.Options { time_limit: 5m, memory: 4 << 30 }
+pub const whole_library = http.Options { time_limit: 5m, cpu: 60s, memory: 4 << 30 }
 
 pub fn add_routes(edit router: http.Router<Text>) {
   router.read("GET /statements", list_closed)

@@ -1,0 +1,131 @@
+#!/usr/bin/env python3
+"""Runs the built server with real sockets and files, and prints how long each part takes.
+
+PROGRAM is the server and PORT is a free port. The arguments are the number of pictures, which by
+default is more than one release can take, and the size of one large file in MiB.
+"""
+import csv, hashlib, http.client, io, json, os, subprocess, sys, threading, time
+from concurrent.futures import ThreadPoolExecutor
+from contextlib import contextmanager
+from decimal import Decimal
+
+PICTURES, LARGE_MIB = map(int, sys.argv[1:] or [2_500, 64])
+TITLES = ["elle", "vogue", "wired"]
+local = threading.local()
+
+
+def start():
+    settings = dict(os.environ, ADMIN_NAME="boss", ADMIN_PASSWORD="a long password")
+    server = subprocess.Popen(
+        [os.environ["PROGRAM"]], env=settings, stdout=subprocess.PIPE, stderr=open("server.log", "a")
+    )
+    assert server.stdout.readline(), "the server didn't start"
+    return server
+
+
+def send(token, method, path, body=None, headers={}):
+    if getattr(local, "used", 0) < time.monotonic() - 2:
+        local.connection = http.client.HTTPConnection("127.0.0.1", int(os.environ["PORT"]), timeout=300)
+    headers = dict(headers, **({"Authorization": f"Bearer {token}"} if token else {}))
+    if isinstance(body, dict):
+        body, headers["Content-Type"] = json.dumps(body), "application/json"
+    local.connection.request(method, path, body, headers)
+    reply = local.connection.getresponse()
+    local.used = time.monotonic()
+    assert reply.status < 300, (method, path, reply.status, reply.read())
+    return reply
+
+
+def call(*request):
+    return json.loads(send(*request).read() or "null", parse_float=Decimal)
+
+
+@contextmanager
+def timed(what):
+    began = time.monotonic()
+    yield
+    print(f"{what}: {time.monotonic() - began:.2f} s", flush=True)
+
+
+def until_done(*request):
+    done = 0
+    while True:
+        progress = call(*request)
+        done += progress["done"]
+        if progress["remaining"] == 0:
+            return done
+
+
+with timed("start"):
+    server = start()
+try:
+    token = call(None, "POST", "/login", {"name": "boss", "password": "a long password"})["token"]
+    ann = call(None, "POST", "/join", {"name": "ann", "password": "another long password"})
+    for title in TITLES:
+        call(token, "POST", "/titles", {"id": title, "name": title})
+        call(token, "PUT", f"/titles/{title}/editors/{ann['id']}")
+    tiers = [{"from_bytes": 0, "price": 99_999}, {"from_bytes": 1_000_000, "price": 0.023}]
+    call(token, "PUT", "/tariffs/2020-01", {"tiers": tiers})
+    closed = call(token, "POST", "/statements/2020-01/close")
+    token = ann["token"]
+
+    def add_picture(n):
+        file = call(token, "PUT", f"/titles/vogue/files/archive/{n}.jpg", b"picture %d " % n * 20)["file"]
+        for title, share in [("wired", 2), ("elle", 3)]:
+            if n % share == 0:
+                call(token, "POST", f"/titles/{title}/adoptions", {"file": file, "path": f"/{n}.jpg"})
+
+    with timed(f"upload and adopt {PICTURES} pictures"), ThreadPoolExecutor(16) as pool:
+        list(pool.map(add_picture, range(PICTURES)))
+
+    with timed(f"upload {LARGE_MIB} MiB"):
+        chunks = (b"x" * (1 << 20) for _ in range(LARGE_MIB))
+        length = {"Content-Length": str(LARGE_MIB << 20)}
+        large = call(token, "PUT", "/titles/elle/files/large.tif", chunks, length)["file"]
+
+    server.kill()
+    server.wait()
+    local.used = 0
+    with timed("start after a kill"):
+        server = start()
+    assert call(token, "GET", "/statements/2020-01") == closed
+
+    with timed("download it"):
+        reply, digest = send(token, "GET", f"/files/{large}"), hashlib.sha256()
+        while chunk := reply.read(1 << 20):
+            digest.update(chunk)
+        assert digest.hexdigest() == large
+
+    # A statement grows at midnight, so read it again if that came between it and its lines.
+    while True:
+        today = time.strftime("%Y-%m-%d", time.gmtime())
+        with timed("statement"):
+            statement = call(token, "GET", f"/statements/{today[:7]}")
+        with timed("lines"):
+            text = send(token, "GET", f"/statements/{today[:7]}/titles/vogue").read().decode()
+        if today == time.strftime("%Y-%m-%d", time.gmtime()):
+            break
+
+    lines, vogue = list(csv.DictReader(io.StringIO(text))), statement["charges"][1]
+    assert sum(charge["amount"] for charge in statement["charges"]) == statement["total"] > 0
+    assert len(lines) == PICTURES
+    assert sum(Decimal(line["cost"]) for line in lines) + Decimal(vogue["rounding"]) == vogue["amount"]
+
+    with timed("preview"):
+        preview = call(token, "GET", "/titles/vogue/release-preview?path=/archive/")
+    assert preview["once_deleted"]["saves"] == preview["monthly_charge"] > 0
+
+    with timed("release"):
+        assert until_done(token, "POST", "/titles/vogue/releases", {"path": "/archive/"}) == PICTURES
+    with timed("restore 1000"):
+        ids = [it["id"] for it in call(token, "GET", "/titles/vogue/trash?limit=1000")["holdings"]]
+        call(token, "POST", "/titles/vogue/restores", {"holdings": ids})
+    with timed("empty the trash"):
+        assert until_done(token, "DELETE", "/titles/vogue/trash?path=/") == PICTURES - 1000
+    with timed("upload after that"):
+        call(token, "PUT", "/titles/vogue/files/new.jpg", b"new")
+
+    server.terminate()
+    assert server.wait(30) == 0
+finally:
+    server.kill()
