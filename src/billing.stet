@@ -43,6 +43,11 @@ pub type Bill {
 }
   claim @charges.sum(charge => charge.amount.units) == @total.units
 
+  // The bill never pays a title, or charges one that used nothing.
+  claim every charge in @charges {
+    charge.amount >= 0 and (charge.usage > 0 or charge.amount == 0)
+  }
+
 pub Bill is store.Row
 
 // A bill, and the lines behind each title's charge.
@@ -130,6 +135,9 @@ fn rounded(monthly_costs: Femtodollars, period: Period) -> Usd {
 
 fn charges_for(total: Usd, lines: Map<Text, List<Line>>) -> List<Charge> {
   claim result.sum(charge => charge.amount.units) == total.units
+  claim every charge in result {
+    charge.amount >= 0 and (charge.usage > 0 or charge.amount == 0)
+  }
 
   titles = lines.keys().sorted()
   usages = titles.map(title => lines[title].sum(line => line.cost))

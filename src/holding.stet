@@ -64,6 +64,9 @@ pub fn Holding.standing(self, start: Moment) -> Standing {
     }
   }
 
+  // A day after the one on which it was released never does.
+  claim if @release() is some(release) and release.at < start { result is not :holding }
+
   if @since >= start + 24h { return :absent }
   match @stage {
     :held => :holding
