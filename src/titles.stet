@@ -14,9 +14,9 @@ pub fn add_routes(edit router: http.Router<Text>) {
   router.write("DELETE /titles/:title/editors/:member", remove_editor)
 }
 
-data NamedTitle is Json { id: TitleId, name: TitleName }
+data NewTitle is Json { id: TitleId, name: TitleName }
 
-fn create(caller: Staff<Text>, request: Request, new: NamedTitle) -> Response {
+fn create(caller: Staff<Text>, request: Request, new: NewTitle) -> Response {
   database.write(request, caller, (state, _) => {
     if state.titles.has(new.id) { fail error.conflict("that id is in use", code: "taken") }
     state.titles.insert(new.id, Title { name: new.name })
@@ -24,13 +24,14 @@ fn create(caller: Staff<Text>, request: Request, new: NamedTitle) -> Response {
   })
 }
 
-data Titles is Json { titles: List<NamedTitle> }
+data TitleView is Json { id: Text, name: Text }
+data Titles is Json { titles: List<TitleView> }
 
 fn list(caller: SignedIn<Text>, request: Request) -> Titles {
   database.read(request, state => {
     access.require_insider(state, caller)
     Titles {
-      titles: state.titles.all().map(row => NamedTitle { id: row.key(), name: row.value().name }),
+      titles: state.titles.all().map(row => TitleView { id: row.key(), name: row.value().name }),
     }
   })
 }
