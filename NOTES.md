@@ -25,3 +25,27 @@ SPEC.md is a short brief. These are the choices that most affect what a title pa
 5. My title pays only for files that it held or had in its trash, and only for those days.
 6. A file is stored once, and is never lost while any title holds it or can restore it.
 7. Only my title's editors can add to or release its holdings.
+
+## Other rules that a user would notice
+- Anyone may make an account, but it can see nothing until an administrator makes it an editor.
+  Accounts and titles are never removed, and there's no route to change a password or a title's name.
+- An administrator has to be one of a title's editors to use its folders.
+- A path has one file. Putting another there, or restoring one to it, gets 409 until the first is
+  released. Putting the same one there again changes nothing.
+- A path is case-sensitive, has at most 1,024 bytes, and has no empty, `.` or `..` part and no
+  control character.
+- A file that's only in the trash can't be adopted or downloaded, but can be uploaded again.
+- A restore is all or nothing, and starts a new holding.
+- A tariff's tiers start at 0 bytes, and no tier costs more than the one before it. A price has at
+  most six decimal places, and is at most $100,000.
+- A month with no tariff has no statement, and a preview needs a tariff for the current month.
+- An open statement runs through the end of today, and follows any change to its month's tariff.
+- Months can be closed in any order, and closing one again returns the same statement. A closed
+  month's tariff can't be set. Closing gets 409 `changed` if the month was edited meanwhile.
+- If the clock is set back into a closed month, or before one, changes count from the end of the
+  latest closed month.
+- A statement line shows one path for a file: the one where the title last put it.
+- A preview is for a whole month in which nothing else changes, and other trash stays where it is.
+  It's in whole cents, so a few small files show as 0.00, and a leftover cent may fall differently
+  on the real statement.
+- There are at most 1,000 titles, and a title can have uploaded at most 5,000,000 of the stored files.
