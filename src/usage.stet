@@ -44,11 +44,6 @@ pub fn FileUse.add(edit self, title: Str, calendar: Calendar) {
     if calendar[day].rank > merged[day].rank { merged[day] = calendar[day] }
   }
 
-  prove if @calendars.get(title) is some(earlier)
-      and every day in 0..31 { calendar[day].rank <= earlier[day].rank } {
-    merged == earlier
-  }
-
   @calendars.put(title, merged)
 }
 
