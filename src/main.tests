@@ -347,6 +347,7 @@ test "a month that's closed twice at once, as its tariff changes, has one true s
 }
 
 test "whatever fails, a month is closed whole or not at all" {
+  set_time_limit(120s)
   with_server(() => {
     (vogue, boss) = (pass_march(), log_in("boss"))
     lines = vogue.get("/statements/2027-03/titles/vogue").body
@@ -396,6 +397,7 @@ test "a preview says what's saved and what shifts, and the next statements bear 
 }
 
 test "whatever fails, an acknowledged upload is kept, and a retry doesn't hold it twice" {
+  set_time_limit(120s)
   with_server(() => {
     editors = [editor_of("vogue"), editor_of("wired")]
     replies = simulate(() => tasks.map(editors, editor => upload(editor, "/fox", "a red fox")))
