@@ -54,6 +54,14 @@ pub Bill is store.Row
 pub data Itemized { bill: Bill, lines: Map<Text, List<Line>> }
 
 pub fn itemize(tariff: Tariff, period: Period, files: [FileUse]) -> Itemized {
+  claim result.bill.period == period and are_priced(result.bill.days, tariff, period, files)
+  claim is_rounded(result.bill.total, result.bill.days.sum(day => day.monthly_cost), period)
+  claim is_rounded(
+    result.bill.list_total,
+    result.bill.days.sum(day => day.bytes * tariff.tiers[0].price.units),
+    period,
+  )
+
   days =
     daily_bytes(period, files).map(bytes => Day { bytes, monthly_cost: tariff.monthly_cost(bytes) })
   var lines = Map<Text, List<Line>>()
@@ -76,11 +84,32 @@ pub fn itemize(tariff: Tariff, period: Period, files: [FileUse]) -> Itemized {
   }
 }
 
+// Each day costs the tariff's price for all that was stored on it.
+pub spec fn are_priced(days: [Day], tariff: Tariff, period: Period, files: [FileUse]) -> Bool {
+  days.size == period.days and every at, day in days {
+    day.bytes == stored_bytes(files, at) and day.monthly_cost == tariff.cost_by_byte(day.bytes)
+  }
+}
+
 // A file counts once on each day that it's stored, however many titles have it.
+pub spec fn stored_bytes(files: [FileUse], day: Int) -> Int {
+  files.sum(file => if file.is_stored(day) { file.size } else { 0 })
+}
+
 fn daily_bytes(period: Period, files: [FileUse]) -> List<Size> {
+  claim result.size == period.days
+  claim every day, bytes in result { bytes == stored_bytes(files, day) }
+
   var bytes = List<Size>.filled(period.days, 0)
-  for file in files {
+  for at, file in files {
+    invariant bytes.size == period.days
+    invariant every day in 0..period.days { bytes[day] == stored_bytes(files[..at], day) }
+
     for day in 0..period.days {
+      invariant bytes.size == period.days
+      invariant every done in 0..day { bytes[done] == stored_bytes(files[..at + 1], done) }
+      invariant every later in day..period.days { bytes[later] == stored_bytes(files[..at], later) }
+
       if file.payers(day).count > 0 { bytes[day] += file.size }
     }
   }
@@ -122,13 +151,36 @@ fn line_for(
 // which is how the volume discount is shared. It's rounded down, so that equal holders owe the
 // same.
 pub fn Day.share(self, size: Size, payers: Size, period: Period) -> Picodollars {
+  claim result == @share_of(size, payers, period)
+
   if size == 0 { return 0 }
   @monthly_cost * size
     / (i128(@bytes) * payers * period.days_in_month * femtodollars_per_picodollar)
 }
 
-// Turns a sum of days' monthly costs into what those days cost. Half a cent rounds up.
+pub spec fn Day.share_of(self, size: Int, payers: Int, period: Period) -> Int {
+  opaque
+  spec parts = @bytes * payers * period.days_in_month * 1_000
+
+  // It's less than a picodollar under the exact share.
+  claim if parts > 0 and @monthly_cost >= 0 and size >= 0 {
+    result >= 0 and result * parts <= @monthly_cost * size < (result + 1) * parts
+  }
+
+  divisor = @bytes * payers * period.days_in_month * 1_000
+  if divisor == 0 { 0 } else { @monthly_cost * size / divisor }
+}
+
+// Whether `amount` is what those days cost to the nearest cent, with half a cent rounded up.
+pub spec fn is_rounded(amount: Usd, monthly_costs: Int, period: Period) -> Bool {
+  half_cent = period.days_in_month * 5_000_000_000_000
+  (2 * amount.units - 1) * half_cent <= monthly_costs < (2 * amount.units + 1) * half_cent
+}
+
+// Turns a sum of days' monthly costs into what those days cost.
 fn rounded(monthly_costs: Femtodollars, period: Period) -> Usd {
+  claim if monthly_costs >= 0 { is_rounded(result, monthly_costs, period) }
+
   cent = i128(period.days_in_month) * femtodollars_per_picodollar * picodollars_per_cent
   Usd.units(Int((monthly_costs + cent / 2) / cent))
 }

@@ -51,6 +51,11 @@ spec fn FileUse.rank(self, title: Str, day: DayIndex) -> Int {
   if @calendars.get(title) is some(calendar) { calendar[day].rank } else { 0 }
 }
 
+// Whether any title holds the file or has it in the trash.
+pub spec fn FileUse.is_stored(self, day: Int) -> Bool {
+  0 <= day < 31 and any _, calendar in @calendars { calendar[day] is not :absent }
+}
+
 // The titles that pay for a file on one day, in equal parts.
 pub data Payers { standing: Standing, count: Size }
 
@@ -69,6 +74,9 @@ pub fn FileUse.payers(self, day: DayIndex) -> Payers {
       :absent => false
     }
   }
+
+  // Someone pays for each day that the file is stored.
+  claim (result.count > 0) == @is_stored(day)
 
   holders = @calendars.count((_, calendar) => calendar[day] is :holding)
   if holders > 0 { return Payers { standing: :holding, count: holders } }
