@@ -1,5 +1,7 @@
 // Prices a month's storage, and divides it among the titles. Nothing here reads the store or the
 // clock, so the same files and tariff always give the same bill.
+part billing_spec, proofs/billing
+
 import server/store
 import ./money { Picodollars, Usd, picodollars_per_cent }
 import ./tariff { Femtodollars, Tariff }
@@ -62,18 +64,11 @@ pub fn itemize(tariff: Tariff, period: Period, files: [FileUse]) -> Itemized {
     period,
   )
 
+  claim are_lines_of(result.lines, files, result.bill.days, period)
+
   days =
     daily_bytes(period, files).map(bytes => Day { bytes, monthly_cost: tariff.monthly_cost(bytes) })
-  var lines = Map<Text, List<Line>>()
-  for file in files {
-    payers = List.filled_by(period.days, day => file.payers(day))
-    for title, calendar in file.calendars {
-      line = line_for(file, calendar, payers, days, period)
-      if line.days_alone + line.days_shared + line.days_in_trash > 0 {
-        lines.get_or_insert(title, []).push(line)
-      }
-    }
-  }
+  lines = lines_by_title(files, days, period)
 
   // The total comes from the tariff and the bytes, and not from the shares.
   total = rounded(days.sum(day => day.monthly_cost), period)
@@ -82,18 +77,6 @@ pub fn itemize(tariff: Tariff, period: Period, files: [FileUse]) -> Itemized {
     bill: Bill { period, days, list_total, total, charges: charges_for(total, lines) },
     lines,
   }
-}
-
-// Each day costs the tariff's price for all that was stored on it.
-pub spec fn are_priced(days: [Day], tariff: Tariff, period: Period, files: [FileUse]) -> Bool {
-  days.size == period.days and every at, day in days {
-    day.bytes == stored_bytes(files, at) and day.monthly_cost == tariff.cost_by_byte(day.bytes)
-  }
-}
-
-// A file counts once on each day that it's stored, however many titles have it.
-pub spec fn stored_bytes(files: [FileUse], day: Int) -> Int {
-  files.sum(file => if file.is_stored(day) { file.size } else { 0 })
 }
 
 fn daily_bytes(period: Period, files: [FileUse]) -> List<Size> {
@@ -117,20 +100,73 @@ fn daily_bytes(period: Period, files: [FileUse]) -> List<Size> {
   bytes
 }
 
+fn lines_by_title(files: [FileUse], days: [Day], period: Period) -> Map<Text, List<Line>> {
+  require days.size == period.days
+
+  claim are_lines_of(result, files, days, period)
+
+  var lines = Map<Text, List<Line>>()
+  for at, file in files {
+    invariant are_lines_of(lines, files[..at], days, period)
+
+    prove every other: Text {
+      if not pays_for(file, other, days.size) {
+        has_lines(lines.get(other), other, files[..at + 1], days, period)
+      }
+    } by {
+      unpaid_file_has_no_line(lines.get(other), other, files, at, days, period)
+    }
+
+    payers = List.filled_by(period.days, day => file.payers(day))
+    for title, _ in file.calendars {
+      invariant every other: Text {
+        has_lines(
+          lines.get(other),
+          other,
+          files[..if _rest.has(other) { at } else { at + 1 }],
+          days,
+          period,
+        )
+      }
+
+      line = line_for(file, title, payers, days, period)
+      if line.days_alone + line.days_shared + line.days_in_trash > 0 {
+        lines.get_or_insert(title, []).push(line)
+      }
+    }
+  }
+
+  lines
+}
+
 fn line_for(
   file: FileUse,
-  calendar: usage.Calendar,
+  title: Str,
   payers: [usage.Payers],
   days: [Day],
   period: Period,
 ) -> Line {
   require payers.size == days.size and days.size <= 31
+  proved require every day, today in payers { file.has_payers(day, today) }
+
+  claim result.is_for(file, title, days.size, days, period)
+  claim (result.days_alone + result.days_shared + result.days_in_trash > 0)
+    == pays_for(file, title, days.size)
 
   // A title is charged nothing unless it's among a day's payers.
-  claim if every day in 0..days.size { not payers[day].include(calendar[day]) } { result.cost == 0 }
+  claim if not pays_for(file, title, days.size) { result.cost == 0 }
 
+  calendar = file.calendars[title]
   var line = Line { file: file.id, size: file.size }
   for day, today in payers {
+    invariant line.is_for(file, title, day, days, period)
+    invariant (line.days_alone + line.days_shared + line.days_in_trash > 0)
+      == pays_for(file, title, day)
+
+    prove file.has_payers(day, today)
+    prove calendar[day] == file.standing(title, day)
+    prove today.include(calendar[day]) == file.is_paid_by(title, day)
+
     if not today.include(calendar[day]) { continue }
     cost = days[day].share(file.size, today.count, period)
     line.cost += cost
@@ -156,25 +192,6 @@ pub fn Day.share(self, size: Size, payers: Size, period: Period) -> Picodollars 
   if size == 0 { return 0 }
   @monthly_cost * size
     / (i128(@bytes) * payers * period.days_in_month * femtodollars_per_picodollar)
-}
-
-pub spec fn Day.share_of(self, size: Int, payers: Int, period: Period) -> Int {
-  opaque
-  spec parts = @bytes * payers * period.days_in_month * 1_000
-
-  // It's less than a picodollar under the exact share.
-  claim if parts > 0 and @monthly_cost >= 0 and size >= 0 {
-    result >= 0 and result * parts <= @monthly_cost * size < (result + 1) * parts
-  }
-
-  divisor = @bytes * payers * period.days_in_month * 1_000
-  if divisor == 0 { 0 } else { @monthly_cost * size / divisor }
-}
-
-// Whether `amount` is what those days cost to the nearest cent, with half a cent rounded up.
-pub spec fn is_rounded(amount: Usd, monthly_costs: Int, period: Period) -> Bool {
-  half_cent = period.days_in_month * 5_000_000_000_000
-  (2 * amount.units - 1) * half_cent <= monthly_costs < (2 * amount.units + 1) * half_cent
 }
 
 // Turns a sum of days' monthly costs into what those days cost.

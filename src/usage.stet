@@ -56,6 +56,43 @@ pub spec fn FileUse.is_stored(self, day: Int) -> Bool {
   0 <= day < 31 and any _, calendar in @calendars { calendar[day] is not :absent }
 }
 
+pub spec fn FileUse.standing(self, title: Str, day: Int) -> Standing {
+  if 0 <= day < 31 and @calendars.get(title) is some(calendar) { calendar[day] } else { :absent }
+}
+
+pub spec fn FileUse.is_paid_by(self, title: Str, day: Int) -> Bool {
+  0 <= day < 31 and @charges(@standing(title, day), day)
+}
+
+pub spec fn FileUse.payer_count(self, day: Int) -> Int {
+  if day < 0 or day >= 31 { return 0 }
+  @calendars.entry_list().count(entry => @charges(entry.value[day], day))
+}
+
+// A holder always pays, and a title with the file in its trash pays just when nobody holds it.
+spec fn FileUse.charges(self, standing: Standing, day: DayIndex) -> Bool {
+  match standing {
+    :holding => true
+    :in_trash => every _, other in @calendars { other[day] is not :holding }
+    :absent => false
+  }
+}
+
+// Why a title pays for a file on a day, if it does.
+pub type Role = not_paying | alone | sharing | in_trash
+
+pub spec fn FileUse.role(self, title: Str, day: Int) -> Role {
+  if not @is_paid_by(title, day) { return :not_paying }
+  if @standing(title, day) is :in_trash { return :in_trash }
+  if @payer_count(day) == 1 { :alone } else { :sharing }
+}
+
+pub spec fn FileUse.has_payers(self, day: Int, payers: Payers) -> Bool {
+  payers.count == @payer_count(day) and every title: Text {
+    payers.include(@standing(title, day)) == @is_paid_by(title, day)
+  }
+}
+
 // The titles that pay for a file on one day, in equal parts.
 pub data Payers { standing: Standing, count: Size }
 
@@ -65,15 +102,11 @@ pub fn Payers.include(self, standing: Standing) -> Bool {
 
 pub fn FileUse.payers(self, day: DayIndex) -> Payers {
   claim result.count == @calendars.count((_, calendar) => result.include(calendar[day]))
-
-  // A holder always pays, and a title with the file in its trash pays just when nobody holds it.
   claim every _, calendar in @calendars {
-    result.include(calendar[day]) == match calendar[day] {
-      :holding => true
-      :in_trash => every _, other in @calendars { other[day] is not :holding }
-      :absent => false
-    }
+    result.include(calendar[day]) == @charges(calendar[day], day)
   }
+
+  claim @has_payers(day, result)
 
   // Someone pays for each day that the file is stored.
   claim (result.count > 0) == @is_stored(day)
