@@ -325,6 +325,39 @@ test "a closed statement outlasts new tariffs, deletions, a clock that's set bac
   })
 }
 
+// Statements that are already closed are sent by this code too, so this text has to stay as it is.
+test "a closed statement is sent in the form that it has always had" {
+  with_server(() => {
+    (vogue, wired, _) = (editor_of("vogue"), editor_of("wired"), editor_of("elle"))
+    tariff =
+      `{"tiers":[{"from_bytes":0,"price":100000.000000},{"from_bytes":2000,"price":50000.000000}]}`
+    _ = set_tariff("2027-03", tariff)
+    for editor in [vogue, wired] { _ = upload(editor, "/fox", picture("f")) }
+    for editor in [vogue, wired] { _ = release(editor, "/") }
+    _ = empty_trash(wired)
+    wait(31 * day)
+
+    closed = close("2027-03")
+    days = List.filled_by(31, at => {
+      `{"date":"2027-03-` + (at + 1).zero_pad(2) + `","bytes":3100,"cost":"0.008225806451"}`
+    })
+
+    expect closed.body
+      == [
+        `{"month":"2027-03","status":"closed","closed_at":` + closed.json_at("closed_at"),
+        `"tariff":` + tariff,
+        `"list_total":0.31,"volume_discount":0.05,"total":0.26`,
+        `"charges":[{"title":"vogue","files":1,"usage":"0.250887096755"`,
+        `"trash_usage":"0.246774193530","rounding":"0.009112903245","amount":0.26}`,
+        `{"title":"wired","files":1,"usage":"0.004112903225"`,
+        `"trash_usage":"0.000000000000","rounding":"-0.004112903225","amount":0.00}]`,
+        `"days":[` + days.join(",") + `]}`,
+      ].join(",")
+    expect log_in_at("elle").get("/statements/2027-03/titles/elle").body
+      == "file,path,size,days_alone,days_shared,days_in_trash,cost,trash_cost\r\n"
+  })
+}
+
 test "a month that's closed twice at once, as its tariff changes, has one true statement" {
   with_server(() => {
     (vogue, boss) = (pass_march(), log_in("boss"))
