@@ -2,7 +2,6 @@
 // clock, so the same files and tariff always give the same bill.
 part billing_spec, proofs/billing
 
-import server/store
 import ./money { Picodollars, Usd, picodollars_per_cent }
 import ./tariff { Femtodollars, Tariff }
 import ./usage { FileUse }
@@ -49,8 +48,6 @@ pub type Bill {
   claim every charge in @charges {
     charge.amount >= 0 and (charge.usage > 0 or charge.amount == 0)
   }
-
-pub Bill is store.Row
 
 // A bill, and the lines behind each title's charge.
 pub data Itemized { bill: Bill, lines: Map<Text, List<Line>> }

@@ -4,6 +4,7 @@ import error
 import time { Date, YearMonth }
 import server/attachments
 import ./billing { Bill, Itemized, Line, Period }
+import ./figures { Figures }
 import ./holding { Holding }
 import ./money
 import ./state { State, Statement, end_of }
@@ -70,7 +71,14 @@ pub fn close(edit state: State, draft: Draft, files: [attachments.File], now: Mo
 
   var lines = Map<Text, attachments.File>()
   for at, charge in draft.bill.charges { lines.put(charge.title, files[at]) }
-  statement = Statement { tariff: draft.tariff, bill: draft.bill, lines, closed_at: now }
+  statement = Statement {
+    tariff: draft.tariff,
+    figures: Figures.of(draft.bill),
+    lines,
+    blank_lines: lines_as_csv(state, "", draft.month.last_day(), []),
+    closed_at: now,
+  }
+
   state.statements.insert(draft.month, statement)
   statement
 }

@@ -242,6 +242,6 @@ test "a draft isn't saved if its month changed after it was made" {
 
   fresh = draft(state, january)
   apply(edit state, :upload(:elle, :a2, :owl), last_hour + 1)
-  expect close(edit state, fresh, [attachments.fake_file()], at_hour(last_hour + 1)).bill
-    == draft(state, january).bill
+  expect close(edit state, fresh, [attachments.fake_file()], at_hour(last_hour + 1)).figures
+    == Figures.of(draft(state, january).bill)
 }

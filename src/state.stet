@@ -3,7 +3,7 @@ import time { YearMonth }
 import server/attachments
 import server/saved_state { Tx }
 import server/store
-import ./billing { Bill }
+import ./figures { BillV1, Figures }
 import ./holding { Holding, HoldingIndexes }
 import ./tariff { Tariff }
 
@@ -32,10 +32,34 @@ pub SeatIndexes is store.Indexes<(Text, Text), Seat> {
 // A closed month. It has all that its statement shows, so that nothing is ever worked out again.
 pub data Statement {
   tariff: Tariff,
-  bill: Bill,
+  figures: Figures,
   lines: Map<Text, attachments.File>,  // a CSV for each title that's charged
+  blank_lines: Text,                   // the CSV for any other
   closed_at: Moment,
 }
+
+pub Statement is store.Row {
+  version = 2
+
+  fn upgrade(take old: StatementV1) -> Statement {
+    Statement {
+      tariff: old.tariff,
+      figures: old.bill.figures(),
+      lines: old.lines,
+      blank_lines: "file,path,size,days_alone,days_shared,days_in_trash,cost,trash_cost\r\n",
+      closed_at: old.closed_at,
+    }
+  }
+}
+
+data StatementV1 {
+  tariff: Tariff,
+  bill: BillV1,
+  lines: Map<Text, attachments.File>,
+  closed_at: Moment,
+} where bill.is_never_negative()
+
+pub StatementV1 is store.Row
 
 pub type State {
   pub titles: store.Table<Text, Title> = store.Table(),

@@ -12,7 +12,7 @@ fn april(day: Int) -> Moment { end_of(march) + 24h * (day - 1) }
 
 fn blank_statement(closed_at: Moment) -> Statement {
   bill = billing.itemize(free, Period { days: 31, days_in_month: 31 }, []).bill
-  Statement { tariff: free, bill, lines: Map(), closed_at }
+  Statement { tariff: free, figures: Figures.of(bill), lines: Map(), blank_lines: "", closed_at }
 }
 
 fn hold(edit state: State, id: Str, contents: Str, since: Moment) {

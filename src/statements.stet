@@ -7,9 +7,9 @@ import server/http { Request, SignedIn, Staff }
 import server/rules
 import server/verbs { Verbs }
 import ./access
-import ./billing { Bill }
+import ./figures { ChargeFigures, Figures }
 import ./ledger
-import ./money { Usd, in_dollars }
+import ./money { Usd }
 import ./state { Statement, database }
 import ./tariff { Tariff }
 
@@ -27,16 +27,6 @@ pub fn add_routes(edit router: http.Router<Text>) {
 
 data DayView is Json { date: Date, bytes: Int, cost: Text }
 
-// `usage` is the total of the title's lines, and with `rounding` it makes `amount` exactly.
-data ChargeView is Json {
-  title: Text,
-  files: Int,
-  usage: Text,
-  trash_usage: Text,
-  rounding: Text,
-  amount: Usd,
-}
-
 type Status = open | closed
 
 data StatementView is Json {
@@ -47,45 +37,48 @@ data StatementView is Json {
   list_total: Usd,
   volume_discount: Usd,
   total: Usd,
-  charges: List<ChargeView>,
+  charges: List<ChargeFigures>,
   days: List<DayView>,
 }
 
-fn view(month: YearMonth, tariff: Tariff, bill: Bill, closed_at: Moment?) -> StatementView {
-  claim result.total == bill.total
+// This only copies the figures. Anything that it worked out could change for a closed month.
+fn view(month: YearMonth, tariff: Tariff, figures: Figures, closed_at: Moment?) -> StatementView {
+  claim result.shows(figures) and result.tariff == tariff and result.closed_at == closed_at
   claim result.charges.sum(charge => charge.amount.units) == result.total.units
 
-  charges = bill.charges.map(charge => ChargeView {
-    title: charge.title,
-    files: charge.files,
-    usage: in_dollars(charge.usage),
-    trash_usage: in_dollars(charge.trash_usage),
-    rounding: in_dollars(i128(charge.amount.units) * money.picodollars_per_cent - charge.usage),
-    amount: charge.amount,
+  days = List.filled_by(figures.days.size, at => {
+    day = figures.days[at]
+    DayView { date: month.first_day().with_day(at + 1), bytes: day.bytes, cost: day.cost }
   })
 
-  days = List.filled_by(bill.days.size, at => {
-    day = bill.days[at]
-    cost = in_dollars(day.share(day.bytes, 1, bill.period))
-    DayView { date: month.first_day().with_day(at + 1), bytes: day.bytes, cost }
-  })
-
-  volume_discount = bill.list_total - bill.total
   StatementView {
     month,
     status: if closed_at is none { :open } else { :closed },
     closed_at,
     tariff,
-    list_total: bill.list_total,
-    volume_discount,
-    total: bill.total,
-    charges,
+    list_total: figures.list_total,
+    volume_discount: figures.volume_discount,
+    total: figures.total,
+    charges: figures.charges,
     days,
   }
 }
 
+spec fn StatementView.shows(self, figures: Figures) -> Bool {
+  @list_total == figures.list_total
+    and @volume_discount == figures.volume_discount
+    and @total == figures.total
+    and @charges == figures.charges
+    and @days.size == figures.days.size
+    and every at, day in figures.days {
+      @days[at].bytes == day.bytes and @days[at].cost == day.cost
+    }
+}
+
 fn closed_view(month: YearMonth, closed: Statement) -> StatementView {
-  view(month, closed.tariff, closed.bill, closed.closed_at)
+  claim result.shows(closed.figures) and result.tariff == closed.tariff
+
+  view(month, closed.tariff, closed.figures, closed.closed_at)
 }
 
 // The current month is billed through today.
@@ -101,11 +94,11 @@ fn show(caller: SignedIn<Text>, request: Request, month: YearMonth) -> Statement
     if state.statements.get(month) is some(closed) { return closed_view(month, closed) }
     last = last_billed_day(month, today)
     tariff = ledger.tariff_for(state, month)
-    view(month, tariff, ledger.itemize(state, tariff, last).bill, none)
+    view(month, tariff, Figures.of(ledger.itemize(state, tariff, last).bill), none)
   })
 }
 
-type Lines = saved(attachments.File) | fresh(Text)
+type Lines = file(attachments.File) | text(Text)
 
 fn show_lines(
   caller: SignedIn<Text>,
@@ -118,20 +111,20 @@ fn show_lines(
   lines = database.read(request, state => {
     access.require_auditor(state, caller, title)
     if state.statements.get(month) is some(closed) {
-      if closed.lines.get(title) is some(file) { return Lines.saved(file) }
-      return Lines.fresh(ledger.lines_as_csv(state, title, month.last_day(), []))
+      if closed.lines.get(title) is some(file) { return Lines.file(file) }
+      return Lines.text(closed.blank_lines)
     }
 
     last = last_billed_day(month, today)
     itemized = ledger.itemize(state, ledger.tariff_for(state, month), last)
-    Lines.fresh(ledger.lines_as_csv(state, title, last, itemized.lines.get(title) else []))
+    Lines.text(ledger.lines_as_csv(state, title, last, itemized.lines.get(title) else []))
   })
 
   name = "{title}-{month}.csv"
   match take lines {
-    :saved(file) =>
+    :file(file) =>
       attachments.send(request, database.upload_folder(), file, "text/csv", name, edit out)
-    :fresh(text) => out.send(http.user_file_download("text/csv", name, text.into_bytes()))
+    :text(text) => out.send(http.user_file_download("text/csv", name, text.into_bytes()))
   }
 }
 
@@ -164,7 +157,7 @@ fn list_closed(caller: SignedIn<Text>, request: Request) -> ClosedMonths {
     closed = state.statements.all().map(row => {
       ClosedMonth {
         month: row.key(),
-        total: row.value().bill.total,
+        total: row.value().figures.total,
         closed_at: row.value().closed_at,
       }
     })
