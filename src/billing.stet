@@ -180,10 +180,17 @@ fn line_for(
   line
 }
 
+// What the whole group owes for this day, rounded down.
+pub fn Day.cost(self, period: Period) -> Picodollars {
+  claim if @bytes > 0 and @monthly_cost >= 0 { result == @share_of(@bytes, 1, period) }
+
+  @monthly_cost / (period.days_in_month * femtodollars_per_picodollar)
+}
+
 // What each of `payers` titles owes for `size` of this day's bytes. Every byte costs the same,
 // which is how the volume discount is shared. It's rounded down, so that equal holders owe the
 // same.
-pub fn Day.share(self, size: Size, payers: Size, period: Period) -> Picodollars {
+fn Day.share(self, size: Size, payers: Size, period: Period) -> Picodollars {
   claim result == @share_of(size, payers, period)
 
   if size == 0 { return 0 }

@@ -53,7 +53,7 @@ pub fn Figures.of(bill: Bill) -> Figures {
     charges,
     days: bill.days.map(day => DayFigures {
       bytes: day.bytes,
-      cost: in_dollars(day.share(day.bytes, 1, bill.period)),
+      cost: in_dollars(day.cost(bill.period)),
     }),
   }
 }

@@ -1,3 +1,16 @@
+import ./billing { Period }
+import ./tariff { Tariff, Tier }
+import ./usage { FileUse, calendar_of }
+
+test "a petabyte's day at the highest price doesn't overflow" {
+  var file = FileUse("a", 1_000_000_000_000)
+  file.add("vogue", calendar_of("H"))
+  tariff = Tariff { tiers: [Tier { from_bytes: 0, price: 100_000 }] }
+  bill =
+    billing.itemize(tariff, Period { days: 1, days_in_month: 30 }, List.filled(1_000, file)).bill
+  expect Figures.of(bill).days[0].cost == "3333333333.333333333333"
+}
+
 test "a bill that the first release saved has the figures that it showed" {
   saved = BillV1 {
     period: PeriodV1 { days: 2, days_in_month: 31 },
