@@ -44,6 +44,12 @@ pub type Bill {
 }
   claim @charges.sum(charge => charge.amount.units) == @total.units
 
+  // Each title comes once, in order of id, and the total is divided by usage in that order.
+  claim every j in 0..@charges.size {
+    every i in 0..j { @charges[i].title < @charges[j].title }
+  }
+  claim divides(@total, @charges)
+
   // The bill never pays a title, or charges one that used nothing.
   claim every charge in @charges {
     charge.amount >= 0 and (charge.usage > 0 or charge.amount == 0)
@@ -62,6 +68,12 @@ pub fn itemize(tariff: Tariff, period: Period, files: [FileUse]) -> Itemized {
   )
 
   claim are_lines_of(result.lines, files, result.bill.days, period)
+  claim are_charges_of(result.bill.charges, result.lines)
+
+  // A title's usage is its shares for the days that it pays for, and nothing else.
+  claim every charge in result.bill.charges {
+    charge.usage == files.sum(file => owed_for(file, charge.title, result.bill.days, period))
+  }
 
   days =
     daily_bytes(period, files).map(bytes => Day { bytes, monthly_cost: tariff.monthly_cost(bytes) })
@@ -207,16 +219,34 @@ fn rounded(monthly_costs: Femtodollars, period: Period) -> Usd {
 }
 
 fn charges_for(total: Usd, lines: Map<Text, List<Line>>) -> List<Charge> {
+  claim are_charges_of(result, lines) and divides(total, result)
+  claim every j in 0..result.size {
+    every i in 0..j { result[i].title < result[j].title }
+  }
+
   claim result.sum(charge => charge.amount.units) == total.units
   claim every charge in result {
     charge.amount >= 0 and (charge.usage > 0 or charge.amount == 0)
   }
 
   titles = lines.keys().sorted()
+  prove every j in 0..titles.size {
+    every i in 0..j { titles[i] != titles[j] }
+  }
+
+  prove every j in 0..titles.size {
+    every i in 0..j { titles[i] < titles[j] }
+  }
+
   usages = titles.map(title => lines[title].sum(line => line.cost))
   cents = money.apportion(total.units, usages)
   var charges = List<Charge>()
   for at, title in titles {
+    invariant charges.map(charge => charge.title) == titles[..at]
+    invariant charges.map(charge => charge.usage) == usages[..at]
+    invariant charges.map(charge => charge.amount.units) == cents[..at]
+    invariant every charge in charges { charge.sums_up(lines) }
+
     charges.push(Charge {
       title,
       files: lines[title].size,

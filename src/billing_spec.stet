@@ -97,3 +97,24 @@ pub spec fn is_rounded(amount: Usd, monthly_costs: Int, period: Period) -> Bool 
   half_cent = period.days_in_month * 5_000_000_000_000
   (2 * amount.units - 1) * half_cent <= monthly_costs < (2 * amount.units + 1) * half_cent
 }
+
+// Just the titles that have lines are charged, and each charge sums up its title's.
+pub spec fn are_charges_of(charges: [Charge], lines: Map<Text, List<Line>>) -> Bool {
+  is_permutation(charges.map(charge => charge.title), lines.entry_list().map(entry => entry.key))
+    and every charge in charges { charge.sums_up(lines) }
+}
+
+pub spec fn Charge.sums_up(self, lines: Map<Text, List<Line>>) -> Bool {
+  lines.get(@title) is some(own)
+    and @files == own.size
+    and @usage == own.sum(line => line.cost)
+    and @trash_usage == own.sum(line => line.trash_cost)
+}
+
+pub spec fn divides(total: Usd, charges: [Charge]) -> Bool {
+  money.is_apportioned(
+    total.units,
+    charges.map(charge => charge.usage),
+    charges.map(charge => charge.amount.units),
+  )
+}

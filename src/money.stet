@@ -1,4 +1,5 @@
 // Amounts of money, and the one place where a bill is rounded into charges.
+part proofs/money
 
 pub type Usd = Decimal(2)
 
@@ -21,29 +22,7 @@ pub fn apportion(cents: Int, weights: [i128]) -> List<Int> {
   require cents >= 0 and weights.all(weight => weight >= 0)
   require cents == 0 or weights.any(weight => weight > 0)
 
-  claim result.size == weights.size and result.sum() == cents
-
-  // Everyone is less than a cent from their exact share, and whoever used nothing pays nothing.
-  claim every i in 0..weights.size {
-    result[i] >= 0
-      and if weights[i] == 0 {
-        result[i] == 0
-      } else {
-        -weights.sum() < cents * weights[i] - result[i] * weights.sum() < weights.sum()
-      }
-  }
-
-  // Nobody gets a leftover cent ahead of a larger remainder, or an equal and earlier one.
-  claim every i in 0..weights.size {
-    every j in 0..weights.size {
-      is_in_turn(
-        cents * weights[i] - result[i] * weights.sum(),
-        cents * weights[j] - result[j] * weights.sum(),
-        weights.sum(),
-        i < j,
-      )
-    }
-  }
+  claim is_apportioned(cents, weights, result)
 
   whole = weights.sum()
   if cents == 0 { return List.filled(weights.size, 0) }
@@ -86,6 +65,43 @@ pub fn apportion(cents: Int, weights: [i128]) -> List<Int> {
   }
 
   shares
+}
+
+// Whether `shares` is the split by largest remainders.
+pub spec fn is_apportioned(cents: Int, weights: [i128], shares: [Int]) -> Bool {
+  whole = weights.sum()
+  shares.size == weights.size
+    and shares.sum() == cents
+    // Everyone is less than a cent from their exact share, and whoever used nothing pays nothing.
+    and every i in 0..weights.size {
+      shares[i] >= 0
+        and if weights[i] == 0 {
+          shares[i] == 0
+        } else {
+          -whole < cents * weights[i] - shares[i] * whole < whole
+        }
+    }
+    // Nobody gets a leftover cent ahead of a larger remainder, or an equal and earlier one.
+    and every i in 0..weights.size {
+      every j in 0..weights.size {
+        is_in_turn(
+          cents * weights[i] - shares[i] * whole,
+          cents * weights[j] - shares[j] * whole,
+          whole,
+          i < j,
+        )
+      }
+    }
+}
+
+// Those conditions leave no choice, so leftover cents always fall the same way.
+pub proof fn only_one_split(cents: Int, weights: [i128], a: [Int], b: [Int]) {
+  require is_apportioned(cents, weights, a) and is_apportioned(cents, weights, b)
+
+  claim a == b
+
+  never_more(cents, weights, a, b)
+  never_more(cents, weights, b, a)
 }
 
 // A share that was rounded up has a negative amount unpaid, and its remainder was `whole` more.
