@@ -69,11 +69,13 @@ pub fn itemize(tariff: Tariff, period: Period, files: [FileUse]) -> Itemized {
 
   claim are_lines_of(result.lines, files, result.bill.days, period)
   claim are_charges_of(result.bill.charges, result.lines)
+  claim are_owed(result.bill.charges, files, result.bill.days, period)
 
-  // A title's usage is its shares for the days that it pays for, and nothing else.
-  claim every charge in result.bill.charges {
-    charge.usage == files.sum(file => owed_for(file, charge.title, result.bill.days, period))
-  }
+  // No cost goes missing from the lines, or is on two. All that's left for `rounding` is half a
+  // cent from the total, and a picodollar from each share.
+  spec rounding =
+    result.bill.total.units * 10_000_000_000 - result.bill.charges.sum(charge => charge.usage)
+  claim -5_000_000_000 < rounding <= 5_000_000_000 + share_count(files, period.days)
 
   days =
     daily_bytes(period, files).map(bytes => Day { bytes, monthly_cost: tariff.monthly_cost(bytes) })
@@ -82,10 +84,17 @@ pub fn itemize(tariff: Tariff, period: Period, files: [FileUse]) -> Itemized {
   // The total comes from the tariff and the bytes, and not from the shares.
   total = rounded(days.sum(day => day.monthly_cost), period)
   list_total = rounded(days.sum(day => tariff.list_cost(day.bytes)), period)
-  Itemized {
-    bill: Bill { period, days, list_total, total, charges: charges_for(total, lines) },
-    lines,
-  }
+  charges = charges_for(total, lines)
+  proof charges_follow_files(charges, lines, files, days, period)
+  proof usage_covers_cost(charges, tariff, files, days, period)
+  proof total_is_near_usage(
+    total,
+    days.sum(day => day.monthly_cost),
+    charges.sum(charge => charge.usage),
+    share_count(files, period.days),
+    period,
+  )
+  Itemized { bill: Bill { period, days, list_total, total, charges }, lines }
 }
 
 fn daily_bytes(period: Period, files: [FileUse]) -> List<Size> {

@@ -118,3 +118,24 @@ pub spec fn divides(total: Usd, charges: [Charge]) -> Bool {
     charges.map(charge => charge.amount.units),
   )
 }
+
+// Just the titles that pay for some file are charged. Each one's usage is its shares for the days
+// that it pays for, and nothing else.
+pub spec fn are_owed(charges: [Charge], files: [FileUse], days: [Day], period: Period) -> Bool {
+  titles = charges.map(charge => charge.title)
+  every title: Text {
+    titles.has(title) == any file in files { pays_for(file, title, days.size) }
+  }
+    and every charge in charges {
+      charge.usage == files.sum(file => owed_for(file, charge.title, days, period))
+    }
+}
+
+// There's a share for each payer of each file on each day.
+pub spec fn share_count(files: [FileUse], days: Int) -> Int {
+  range_list(0, days).sum(day => shares_on(files, day))
+}
+
+pub spec fn shares_on(files: [FileUse], day: Int) -> Int {
+  files.sum(file => file.payer_count(day))
+}

@@ -1,5 +1,6 @@
 // Who pays for a file on each day of a month. Folders end here: however many holdings a title has
 // of a file, it has one standing on each day.
+part proofs/usage
 
 // A title's tie to a file on one day. Those with the highest rank pay for that day.
 pub table Standing | rank: Int {
