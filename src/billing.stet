@@ -59,17 +59,7 @@ pub type Bill {
 pub data Itemized { bill: Bill, lines: Map<Text, List<Line>> }
 
 pub fn itemize(tariff: Tariff, period: Period, files: [FileUse]) -> Itemized {
-  claim result.bill.period == period and are_priced(result.bill.days, tariff, period, files)
-  claim is_rounded(result.bill.total, result.bill.days.sum(day => day.monthly_cost), period)
-  claim is_rounded(
-    result.bill.list_total,
-    result.bill.days.sum(day => day.bytes * tariff.tiers[0].price.units),
-    period,
-  )
-
-  claim are_lines_of(result.lines, files, result.bill.days, period)
-  claim are_charges_of(result.bill.charges, result.lines)
-  claim are_owed(result.bill.charges, files, result.bill.days, period)
+  claim result.bill.period == period and result.is_for(tariff, files)
 
   // No cost goes missing from the lines, or is on two. All that's left for `rounding` is half a
   // cent from the total, and a picodollar from each share.

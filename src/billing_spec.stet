@@ -2,6 +2,18 @@
 // Keep it apart from the code that it checks, so that one slip can't change both.
 part of billing
 
+// All four steps.
+pub spec fn Itemized.is_for(self, tariff: Tariff, files: [FileUse]) -> Bool {
+  Bill { period, days, list_total, total, charges } = @bill
+  are_priced(days, tariff, period, files)
+    and is_rounded(total, days.sum(day => day.monthly_cost), period)
+    and is_rounded(list_total, days.sum(day => day.bytes * tariff.tiers[0].price.units), period)
+    and are_lines_of(@lines, files, days, period)
+    and are_charges_of(charges, @lines)
+    and are_owed(charges, files, days, period)
+    and divides(total, charges)
+}
+
 // Each day costs the tariff's price for all that was stored on it.
 pub spec fn are_priced(days: [Day], tariff: Tariff, period: Period, files: [FileUse]) -> Bool {
   days.size == period.days and every at, day in days {

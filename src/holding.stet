@@ -67,6 +67,13 @@ pub fn Holding.standing(self, start: Moment) -> Standing {
   // A day after the one on which it was released never does.
   claim if @release() is some(release) and release.at < start { result is not :holding }
 
+  // The days in between are in the trash.
+  claim if @since < start + 24h
+      and @release() is some(release)
+      and release.at < start <= release.until {
+    result is :in_trash
+  }
+
   if @since >= start + 24h { return :absent }
   match @stage {
     :held => :holding
@@ -84,10 +91,19 @@ pub fn Holding.standing(self, start: Moment) -> Standing {
 
 // Its standings from the start of a month through `last`, in UTC.
 pub fn Holding.calendar_through(self, last: Date) -> Calendar {
+  claim never panics
+  claim every day in 0..31 { result[day] == @standing_on(day, last) }
+
   first = last.with_day(1).start_of_day()
   var calendar: Calendar = [:absent; 31]
   for day in 0..last.day { calendar[day] = @standing(first + 24h * day) }
   calendar
+}
+
+// `day` counts from 0 in the month of `last`, and nothing counts after `last`.
+pub spec fn Holding.standing_on(self, day: Int, last: Date) -> Standing {
+  opaque
+  if 0 <= day < last.day { @standing(last.with_day(day + 1).start_of_day()) } else { :absent }
 }
 
 // Whether this is the next step of `earlier`, or a proper start if there's none.

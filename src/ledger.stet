@@ -1,4 +1,6 @@
 // Turns the stored history of holdings into a month's bill.
+part ledger_spec, proofs/ledger
+
 import csv
 import error
 import time { Date, YearMonth }
@@ -9,7 +11,7 @@ import ./holding { Holding }
 import ./money
 import ./state { State, Statement, end_of }
 import ./tariff { Tariff }
-import ./usage { Calendar, FileUse }
+import ./usage { Calendar, DayIndex, FileUse, Standing }
 
 pub fn tariff_for(state: State, month: YearMonth) -> Tariff {
   latest = state.tariffs.all().through(month).reversed().limit(1).values()
@@ -18,22 +20,76 @@ pub fn tariff_for(state: State, month: YearMonth) -> Tariff {
 
 // Bills the days from the start of a month through `last`.
 pub fn itemize(state: State, tariff: Tariff, last: Date) -> Itemized {
+  claim is_bill_of(result, history(state), tariff, last)
+
+  // A title is billed for holding a file on just as many days as it held it, and for its trash on
+  // no more days than it was there.
+  claim every title, lines in result.lines {
+    every line in lines { is_for_own_days(line, title, history(state), last) }
+  }
+
   period = Period { days: last.day, days_in_month: last.year_month().last_day().day }
-  billing.itemize(tariff, period, file_uses(state, holding => holding.calendar_through(last)))
+  files = file_uses(state, holding => holding.calendar_through(last))
+  itemized = billing.itemize(tariff, period, files)
+  prove are_uses_through(files, history(state), last)
+  prove every title, lines in itemized.lines {
+    every line in lines { is_for_own_days(line, title, history(state), last) }
+  } by {
+    lines_are_for_own_days(lines, title, files, itemized.bill, history(state), last)
+  }
+
+  itemized
 }
 
 // Groups the holdings by file, and leaves out those that `calendar_of` gives no days.
 pub fn file_uses(state: State, calendar_of: fn(Holding) -> Calendar) -> List<FileUse> {
+  claim are_uses_of(result, history(state), (holding, day) => calendar_of(holding)[day])
+
+  // A proof only knows an index's order from a list.
+  ids = state.holdings.all_by(it => it.file).keys()
+  prove every id: Text { ids.has(id) == (state.holdings.row(id) is not none) }
+  prove every j in 0..ids.size {
+    every i in 0..j {
+      state.holdings.row(ids[i]) is some(a)
+        and state.holdings.row(ids[j]) is some(b)
+        and a.file <= b.file
+    }
+  }
+
+  spec rows = rows_of(state, ids)
+  prove every j in 0..rows.size {
+    every i in 0..j { rows[i].file <= rows[j].file }
+  }
+
+  prove every row in rows { history(state).has(row) }
+  prove every row in history(state) { rows.has(row) }
   var files = List<FileUse>()
-  for row in state.holdings.all_by(it => it.file) {
-    holding = row.value()
-    calendar = calendar_of(holding)
-    if usage.is_blank(calendar) { continue }
-    if files.last()?.id != holding.file { files.push(FileUse(holding.file, holding.size)) }
-    files[files.size - 1].add(holding.title, calendar)
+  for at, id in ids {
+    invariant are_uses_of(files, rows[..at], (holding, day) => calendar_of(holding)[day])
+
+    holding = state.holdings.get(id) else panic("an index has only stored rows")
+    prove rows[..at + 1] == rows[..at] + [holding]
+    add_holding(edit files, holding, calendar_of, proof_only(rows[..at]))
   }
 
   files
+}
+
+fn add_holding(
+  edit files: List<FileUse>,
+  holding: Holding,
+  calendar_of: fn(Holding) -> Calendar,
+  earlier: ProofOnly<List<Holding>>,
+) {
+  proved require are_uses_of(files, earlier, (it, day) => calendar_of(it)[day])
+  proved require every it in earlier { it.file <= holding.file }
+
+  claim are_uses_of(files, earlier + [holding], (it, day) => calendar_of(it)[day])
+
+  calendar = calendar_of(holding)
+  if usage.is_blank(calendar) { return }
+  if files.last()?.id != holding.file { files.push(FileUse(holding.file, holding.size)) }
+  files[files.size - 1].add(holding.title, calendar)
 }
 
 // A month's statement, worked out but not yet saved. `lines` has a CSV for each of the charges.

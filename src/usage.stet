@@ -26,7 +26,7 @@ pub fn FileUse.new(id: Str, size: Size) -> FileUse { FileUse { id, size, calenda
 // Counts one of a title's holdings.
 pub fn FileUse.add(edit self, title: Str, calendar: Calendar) {
   claim every day in 0..31 {
-    @rank(title, day) == max((old self).rank(title, day), calendar[day].rank)
+    @standing(title, day).rank == max((old self).standing(title, day).rank, calendar[day].rank)
   }
 
   claim every other: Text {
@@ -35,7 +35,7 @@ pub fn FileUse.add(edit self, title: Str, calendar: Calendar) {
 
   // Another folder, on days when the title has the file anyway, changes nothing that's billed from.
   claim if (old @calendars).has(title)
-      and every day in 0..31 { calendar[day].rank <= (old self).rank(title, day) } {
+      and every day in 0..31 { calendar[day].rank <= (old self).standing(title, day).rank } {
     identical(self, old self)
   }
 
@@ -46,10 +46,6 @@ pub fn FileUse.add(edit self, title: Str, calendar: Calendar) {
   }
 
   @calendars.put(title, merged)
-}
-
-spec fn FileUse.rank(self, title: Str, day: DayIndex) -> Int {
-  if @calendars.get(title) is some(calendar) { calendar[day].rank } else { 0 }
 }
 
 // Whether any title holds the file or has it in the trash.
