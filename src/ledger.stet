@@ -1,5 +1,5 @@
 // Turns the stored history of holdings into a month's bill.
-part ledger_spec, proofs/ledger
+part ledger_spec, proofs/ledger, proofs/same_bill
 
 import csv
 import error
@@ -39,6 +39,27 @@ pub fn itemize(state: State, tariff: Tariff, last: Date) -> Itemized {
   }
 
   itemized
+}
+
+// A bill depends only on which titles had which files on which days. So more folders, or holdings
+// that were made in another order, change no title's charge by even a leftover cent.
+pub proof fn folders_and_order_change_nothing(a: State, b: State, tariff: Tariff, last: Date) {
+  require adds_nothing(history(a), history(b), last) and adds_nothing(history(b), history(a), last)
+
+  claim if itemize(a, tariff, last) returns first and itemize(b, tariff, last) returns second {
+    are_alike(first.bill, second.bill)
+  }
+
+  prove every first: Itemized {
+    every second: Itemized {
+      if is_bill_of(first, history(a), tariff, last)
+          and is_bill_of(second, history(b), tariff, last) {
+        are_alike(first.bill, second.bill)
+      }
+    }
+  } by {
+    same_days_give_same_bill(first, second, history(a), history(b), tariff, last)
+  }
 }
 
 // Groups the holdings by file, and leaves out those that `calendar_of` gives no days.

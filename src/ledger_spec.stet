@@ -42,6 +42,29 @@ pub spec fn had(
   }
 }
 
+// Whatever one of `more` gives its title on a day, one of `holdings` gives it at least that, at any
+// path. They agree on each file's size.
+pub spec fn adds_nothing(more: [Holding], holdings: [Holding], last: Date) -> Bool {
+  every extra in more {
+    every holding in holdings { holding.file != extra.file or holding.size == extra.size }
+      and every day in 0..31 {
+        extra.standing_on(day, last) is :absent or any holding in holdings {
+          holding.title == extra.title
+            and holding.file == extra.file
+            and holding.standing_on(day, last).rank >= extra.standing_on(day, last).rank
+        }
+      }
+  }
+}
+
+pub spec fn are_alike(a: Bill, b: Bill) -> Bool {
+  a.total == b.total and a.charges.size == b.charges.size and every at, charge in a.charges {
+    charge.title == b.charges[at].title
+      and charge.usage == b.charges[at].usage
+      and charge.amount == b.charges[at].amount
+  }
+}
+
 pub spec fn are_uses_through(files: [FileUse], holdings: [Holding], last: Date) -> Bool {
   are_uses_of(files, holdings, (holding, day) => holding.standing_on(day, last))
 }
