@@ -90,27 +90,13 @@ pub fn file_uses(state: State, calendar_of: fn(Holding) -> Calendar) -> List<Fil
 
     holding = state.holdings.get(id) else panic("an index has only stored rows")
     prove rows[..at + 1] == rows[..at] + [holding]
-    add_holding(edit files, holding, calendar_of, proof_only(rows[..at]))
+    calendar = calendar_of(holding)
+    if usage.is_blank(calendar) { continue }
+    if files.last()?.id != holding.file { files.push(FileUse(holding.file, holding.size)) }
+    files[files.size - 1].add(holding.title, calendar)
   }
 
   files
-}
-
-fn add_holding(
-  edit files: List<FileUse>,
-  holding: Holding,
-  calendar_of: fn(Holding) -> Calendar,
-  earlier: ProofOnly<List<Holding>>,
-) {
-  proved require are_uses_of(files, earlier, (it, day) => calendar_of(it)[day])
-  proved require every it in earlier { it.file <= holding.file }
-
-  claim are_uses_of(files, earlier + [holding], (it, day) => calendar_of(it)[day])
-
-  calendar = calendar_of(holding)
-  if usage.is_blank(calendar) { return }
-  if files.last()?.id != holding.file { files.push(FileUse(holding.file, holding.size)) }
-  files[files.size - 1].add(holding.title, calendar)
 }
 
 // A month's statement, worked out but not yet saved. `lines` has a CSV for each of the charges.
