@@ -1,11 +1,11 @@
 // Compares statements with a slow model that's written from README.md and shares no code with them.
 // The model keeps no history. It notes who has what after every hour and every step.
+import json
 import server/attachments
 import server/saved_state
 import ./access
 import ./library
-import ./state { Seat, empty_state }
-import ./tariff { Tier }
+import ./state { Seat, administrator, empty_state }
 
 type Title = elle | vogue | wired
 
@@ -15,6 +15,8 @@ table Picture | size: Size {
   owl         | 7_001
   yak         | 20_011
 }
+
+fn Picture.file(self) -> attachments.File { attachments.fake_file("x".repeat(@size)) }
 
 table Place | path: Str {
   a1        | "/a/1"
@@ -41,23 +43,31 @@ type Step =
   | restore(Title)
   | empty_trash(Title, Scope)
   | pause(Pause)
+  | set_tariff(Month, Prices)
+
+type Month = Int where 1 <= it <= 4
 
 fn at_hour(hour: Int) -> Moment {
   Date { year: 2028, month: 1, day: 25 }.start_of_day() + 1h * hour
 }
 
-data Kept { title: Title, place: Place, picture: Picture, released: Int? = none }
+// Copies are numbered in the order that they were put in place.
+data Kept { number: Int, title: Title, place: Place, picture: Picture, released: Int? = none }
 
-// `seen` has a day, a picture, a title, and whether that was in the trash.
+// `seen` has a day, a picture, a title, and whether that was in the trash. `places` has each
+// copy on each of its days.
 data Model {
   hour: Int = 0,
   copies: List<Kept> = [],
   seen: Set<(Int, Picture, Title, Bool)> = Set(),
+  places: Set<(Int, Kept)> = Set(),
+  tariffs: Map<Int, Prices> = Map(),
 }
 
 fn Model.note(edit self) {
   for it in @copies {
     @seen.add((@hour / 24, it.picture, it.title, it.released is not none))
+    @places.add((@hour / 24, it))
   }
 }
 
@@ -83,7 +93,7 @@ fn Kept.is_in(self, title: Title, scope: Scope) -> Bool {
 fn Model.apply(edit self, step: Step) {
   match step {
     :upload(title, place, picture) => if @occupant(title, place) is none {
-      @copies.push(Kept { title, place, picture })
+      @copies.push(Kept { number: @places.size, title, place, picture })
     }
     :release(title, scope) => {
       now = @hour
@@ -102,6 +112,7 @@ fn Model.apply(edit self, step: Step) {
     :empty_trash(title, scope) =>
       @copies.retain(it => it.released is none or not it.is_in(title, scope))
     :pause(pause) => @pass(pause.hours)
+    :set_tariff(month, prices) => @tariffs[month] = prices
   }
 
   @note()
@@ -116,61 +127,120 @@ fn Model.payers(self, day: Int, picture: Picture) -> List<Title> {
   }
 }
 
+table Prices | tiers: Str {
+  discounted | `[{"from_bytes":0,"price":99999.999999},{"from_bytes":5000,"price":33333.333337}]`
+  flat       | `[{"from_bytes":0,"price":7777.777777}]`
+  capped     | `[{"from_bytes":0,"price":90000},{"from_bytes":1009,"price":50000},{"from_bytes":21020,"price":0}]`
+  free       | `[{"from_bytes":0,"price":0}]`
+}
+
+fn Prices.tariff(self) -> Tariff { json.decode<Tariff>("\{\"tiers\":{@tiers}}") }
+
 // In 10^-15 dollars a month.
-fn model_cost(bytes: Int) -> i128 {
-  i128(min(bytes, 5_000)) * 99_999_999_999 + i128(max(bytes - 5_000, 0)) * 33_333_333_337
+fn Prices.cost(self, bytes: i128) -> i128 {
+  match self {
+    :discounted => min(bytes, 5_000) * 99_999_999_999 + max(bytes - 5_000, 0) * 33_333_333_337
+    :flat => bytes * 7_777_777_777
+    :capped => min(bytes, 1_009) * 40_000_000_000 + min(bytes, 21_020) * 50_000_000_000
+    :free => 0
+  }
 }
 
-const discounted = Tariff {
-  tiers: [
-    Tier { from_bytes: 0, price: 99_999.999999 },
-    Tier { from_bytes: 5_000, price: 33_333.333337 },
-  ],
+fn Model.prices(self, month: Int) -> Prices {
+  @tariffs.get(month) else if month <= 1 { :discounted } else { @prices(month - 1) }
 }
 
-// The total in cents, and for each title that pays, its usage and its cents.
-fn Model.bill(self, first_day: Int, days: Int) -> (Int, List<(Text, i128, Int)>) {
-  var cost: i128 = 0, usages = Map<Text, i128>()
+// What one title owes for one picture on one day, in 10^-12 dollars.
+data Share { title: Title, picture: Picture, payers: Int, is_trash: Bool, cost: i128 }
+
+// `charges` has the usage and the cents of each title that pays.
+data ModelBill {
+  cents: Int,
+  list_cents: Int,
+  bytes: List<Int>,
+  shares: List<Share>,
+  charges: List<(Text, i128, Int)>,
+}
+
+fn Model.bill(self, prices: Prices, first_day: Int, days: Int, days_in_month: Int) -> ModelBill {
+  var bytes = List<Int>(), shares = List<Share>()
   for day in first_day..first_day + days {
-    bytes = Picture.all.filter(it => not @payers(day, it).is_empty()).sum(it => it.size)
-    cost += model_cost(bytes)
+    stored = Picture.all.filter(it => not @payers(day, it).is_empty()).sum(it => it.size)
+    bytes.push(stored)
     for picture in Picture.all {
       payers = @payers(day, picture)
       for title in payers {
-        share = if bytes == 0 {
-          0
-        } else {
-          model_cost(bytes) * picture.size / bytes / payers.size / days / 1_000
-        }
-
-        usages.get_or_insert(title.name, 0) += share
+        cost =
+          prices.cost(stored) * picture.size / max(stored, 1) / payers.size / days_in_month / 1_000
+        is_trash = not @seen.has((day, picture, title, false))
+        shares.push(Share { title, picture, payers: payers.size, is_trash, cost })
       }
     }
   }
 
-  total = Int((cost / days / 1_000_000_000_000 + 5) / 10)
+  cents = to_cents(bytes.sum(it => prices.cost(it)) / days_in_month)
+  list_cents = to_cents(prices.cost(1) * bytes.sum() / days_in_month)
+  ModelBill { cents, list_cents, bytes, shares, charges: divide(cents, shares) }
+}
+
+fn to_cents(cost: i128) -> Int { Int((cost / 1_000_000_000_000 + 5) / 10) }
+
+fn divide(total: Int, shares: [Share]) -> List<(Text, i128, Int)> {
+  var usages = Map<Text, i128>()
+  for share in shares { usages.get_or_insert(share.title.name, 0) += share.cost }
   whole = max(usages.values().sum(), 1)
   titles = usages.keys().sorted()
   leftover = total - titles.sum(title => Int(usages[title] * total / whole))
   lucky =
     titles.sorted_by(title => -(usages[title] * total % whole)).first_items(leftover).map(it => it)
-  (
-    total,
-    titles.map(
-      title => (
-        title,
-        usages[title],
-        Int(usages[title] * total / whole) + lucky.count(it => it == title),
+  titles.map(title => {
+    (title, usages[title], Int(usages[title] * total / whole) + lucky.count(it => it == title))
+  })
+}
+
+fn dollars(cost: i128) -> Text {
+  digits = "{cost.abs()}".pad_start(13, '0')
+  sign = if cost < 0 { "-" } else { "" }
+  "{sign}{digits[..digits.size - 12]}.{digits[digits.size - 12..]}"
+}
+
+// The rows of a title's CSV, dearest first, and in a tie by hash.
+fn Model.lines(self, bill: ModelBill, title: Title, first_day: Int) -> List<List<Text>> {
+  var rows = List<(i128, List<Text>)>()
+  for picture in Picture.all {
+    shares = bill.shares.filter(it => it.title == title and it.picture == picture)
+    if shares.is_empty() { continue }
+    copies = @places.filter(((day, it)) => {
+      first_day <= day < first_day + bill.bytes.size and it.title == title and it.picture == picture
+    })
+
+    (_, latest) = copies.keys().max_by(((_, it)) => it.number) else panic("it was seen somewhere")
+    cost = shares.sum(it => it.cost)
+    rows.push(
+      (
+        -cost,
+        [
+          picture.file().sha256,
+          latest.place.path,
+          "{picture.size}",
+          "{shares.count(it => not it.is_trash and it.payers == 1)}",
+          "{shares.count(it => not it.is_trash and it.payers > 1)}",
+          "{shares.count(it => it.is_trash)}",
+          dollars(cost),
+          dollars(shares.filter(it => it.is_trash).sum(it => it.cost)),
+        ],
       )
-    ),
-  )
+    )
+  }
+
+  rows.sorted().map(((_, row)) => row)
 }
 
 // Takes a step as the routes do. A refusal changes nothing, and every other change has to pass the
 // store's rules.
 fn apply(edit state: State, step: Step, hour: Int) {
   now = at_hour(hour) + 1ms * state.holdings.size()  // so that ids come in order
-  var after = copy state, tx = saved_state.fake_tx("ann", now)
+  var after = copy state, tx = saved_state.fake_tx("ann", now, administrator)
   attempt(edit after, edit tx, step) catch error.Error { status: 409, .. } { return }
   after.count_revision(now)
   saved_state.run_rules(state, after, edit tx)
@@ -182,13 +252,7 @@ fn attempt(edit state: State, edit tx: saved_state.Tx, step: Step) {
   match step {
     :upload(title, place, picture) => {
       desk = access.desk_in(state, tx, title.name)
-      _ = library.upload(
-        edit state,
-        edit tx,
-        desk,
-        place.path,
-        attachments.fake_file("x".repeat(picture.size)),
-      )
+      _ = library.upload(edit state, edit tx, desk, place.path, picture.file())
     }
     :release(title, scope) => {
       desk = access.desk_in(state, tx, title.name)
@@ -205,6 +269,8 @@ fn attempt(edit state: State, edit tx: saved_state.Tx, step: Step) {
       _ = library.empty_trash(edit state, edit tx, desk, scope.path)
     }
     :pause(_) => {}
+    :set_tariff(month, prices) =>
+      state.tariffs.put(YearMonth { year: 2028, month }, prices.tariff())
   }
 }
 
@@ -214,22 +280,73 @@ fn new_state() -> State {
     state.seats.insert(("ann", title.name), Seat { since: at_hour(0) })
   }
 
-  state.tariffs.insert(YearMonth { year: 2028, month: 1 }, discounted)
+  state.tariffs.insert(YearMonth { year: 2028, month: 1 }, Prices.discounted.tariff())
   state
 }
 
-test "statements agree with the model" (steps: List<Step>) {
+fn play(steps: [Step]) -> (State, Model) {
   var state = new_state(), model = Model {}
   for step in steps {
     apply(edit state, step, model.hour)
     model.apply(step)
   }
 
-  model.pass(max(67 * 24 - model.hour, 0))
-  for (month, first_day, days) in [(1, -24, 31), (2, 7, 29), (3, 36, 31)] {
-    bill = draft(state, YearMonth { year: 2028, month }).bill
-    charges = bill.charges.map(charge => (charge.title, charge.usage, charge.amount.units))
-    expect (bill.total.units, charges) == model.bill(first_day, days)
+  (state, model)
+}
+
+fn expect_figures(bill: Bill, expected: ModelBill, prices: Prices, days_in_month: Int) {
+  charges = bill.charges.map(charge => (charge.title, charge.usage, charge.amount.units))
+  expect (bill.total.units, charges) == (expected.cents, expected.charges)
+
+  shown = Figures.of(bill)
+  expect shown.list_total.units == expected.list_cents
+  expect shown.volume_discount.units == expected.list_cents - expected.cents
+  expect shown.days.map(day => (day.bytes, day.cost))
+    == expected.bytes.map(bytes => (bytes, dollars(prices.cost(bytes) / days_in_month / 1_000)))
+  for at, (title, used, cents) in expected.charges {
+    shares = expected.shares.filter(it => it.title.name == title)
+    charge = shown.charges[at]
+    expect charge.files == Set.of(shares.map(it => it.picture)).size
+    expect charge.usage == dollars(used)
+    expect charge.trash_usage == dollars(shares.filter(it => it.is_trash).sum(it => it.cost))
+    expect charge.rounding == dollars(i128(cents) * 10_000_000_000 - used)
+  }
+}
+
+// Each month's number, its first day in the model, and its length.
+const months = [(1, -24, 31), (2, 7, 29), (3, 36, 31), (4, 67, 30)]
+
+test "statements and their lines agree with the model" (steps: List<Step>) {
+  (state, played) = play(steps)
+  var model = played
+  model.pass(max(97 * 24 - model.hour, 0))
+  for (month, first_day, days) in months {
+    made = draft(state, YearMonth { year: 2028, month })
+    expected = model.bill(model.prices(month), first_day, days, days)
+    expect_figures(made.bill, expected, model.prices(month), days)
+    for at, charge in made.bill.charges {
+      title = Title.from_name(charge.title) else panic("that's a title")
+      expect csv.rows(made.lines[at].utf8_lossy(), ',')[1..]
+        == model.lines(expected, title, first_day)
+    }
+  }
+}
+
+type DayOfMonth = Int where 1 <= it <= 31
+
+test "a month that's partly over agrees with the model" (steps: List<Step>, today: DayOfMonth) {
+  (state, played) = play(steps)
+  var model = played
+  model.pass(max(97 * 24 - model.hour, 0))
+  for (month, first_day, days) in months {
+    last = Date { year: 2028, month, day: min(today, days) }
+    itemized = itemize(state, tariff_for(state, last.year_month()), last)
+    expected = model.bill(model.prices(month), first_day, last.day, days)
+    expect_figures(itemized.bill, expected, model.prices(month), days)
+    for title in Title.all {
+      text = lines_as_csv(state, title.name, last, itemized.lines.get(title.name) else [])
+      expect csv.rows(text, ',')[1..] == model.lines(expected, title, first_day)
+    }
   }
 }
 
