@@ -7,37 +7,37 @@ import ./access
 import ./library
 import ./state { Seat, administrator, empty_state }
 
-type Title = elle | vogue | wired
+pub type Title = elle | vogue | wired
 
-table Picture | size: Size {
-  empty       | 0
-  fox         | 1_009
-  owl         | 7_001
-  yak         | 20_011
+pub table Picture | size: Size {
+  empty           | 0
+  fox             | 1_009
+  owl             | 7_001
+  yak             | 20_011
 }
 
 fn Picture.file(self) -> attachments.File { attachments.fake_file("x".repeat(@size)) }
 
-table Place | path: Str {
-  a1        | "/a/1"
-  a2        | "/a/2"
-  b1        | "/b/1"
+pub table Place | path: Str {
+  a1            | "/a/1"
+  a2            | "/a/2"
+  b1            | "/b/1"
 }
 
-table Scope | path: Str {
-  all       | "/"
-  folder    | "/a/"
-  one       | "/a/1"
+pub table Scope | path: Str {
+  root          | "/"
+  folder        | "/a/"
+  one           | "/a/1"
 }
 
-table Pause | hours: Int {
-  short     | 7
-  day       | 24
-  week      | 170
-  long      | 500
+pub table Pause | hours: Int {
+  short         | 7
+  day           | 24
+  week          | 170
+  long          | 500
 }
 
-type Step =
+pub type Step =
   | upload(Title, Place, Picture)
   | release(Title, Scope)
   | restore(Title)
@@ -45,18 +45,18 @@ type Step =
   | pause(Pause)
   | set_tariff(Month, Prices)
 
-type Month = Int where 1 <= it <= 4
+pub type Month = Int where 1 <= it <= 4
 
 fn at_hour(hour: Int) -> Moment {
   Date { year: 2028, month: 1, day: 25 }.start_of_day() + 1h * hour
 }
 
 // Copies are numbered in the order that they were put in place.
-data Kept { number: Int, title: Title, place: Place, picture: Picture, released: Int? = none }
+pub data Kept { number: Int, title: Title, place: Place, picture: Picture, released: Int? = none }
 
 // `seen` has a day, a picture, a title, and whether that was in the trash. `places` has each
 // copy on each of its days.
-data Model {
+pub data Model {
   hour: Int = 0,
   copies: List<Kept> = [],
   seen: Set<(Int, Picture, Title, Bool)> = Set(),
@@ -86,7 +86,7 @@ fn Model.pass(edit self, hours: Int) {
   }
 }
 
-fn Kept.is_in(self, title: Title, scope: Scope) -> Bool {
+pub fn Kept.is_in(self, title: Title, scope: Scope) -> Bool {
   @title == title and @place.path.starts_with(scope.path)
 }
 
@@ -127,11 +127,11 @@ fn Model.payers(self, day: Int, picture: Picture) -> List<Title> {
   }
 }
 
-table Prices | tiers: Str {
-  discounted | `[{"from_bytes":0,"price":99999.999999},{"from_bytes":5000,"price":33333.333337}]`
-  flat       | `[{"from_bytes":0,"price":7777.777777}]`
-  capped     | `[{"from_bytes":0,"price":90000},{"from_bytes":1009,"price":50000},{"from_bytes":21020,"price":0}]`
-  free       | `[{"from_bytes":0,"price":0}]`
+pub table Prices | tiers: Str {
+  discounted     | `[{"from_bytes":0,"price":99999.999999},{"from_bytes":5000,"price":33333.333337}]`
+  flat           | `[{"from_bytes":0,"price":7777.777777}]`
+  capped         | `[{"from_bytes":0,"price":90000},{"from_bytes":1009,"price":50000},{"from_bytes":21020,"price":0}]`
+  free           | `[{"from_bytes":0,"price":0}]`
 }
 
 fn Prices.tariff(self) -> Tariff { json.decode<Tariff>("\{\"tiers\":{@tiers}}") }
@@ -181,6 +181,15 @@ fn Model.bill(self, prices: Prices, first_day: Int, days: Int, days_in_month: In
   cents = to_cents(bytes.sum(it => prices.cost(it)) / days_in_month)
   list_cents = to_cents(prices.cost(1) * bytes.sum() / days_in_month)
   ModelBill { cents, list_cents, bytes, shares, charges: divide(cents, shares) }
+}
+
+// Each title's cents for a month of just these copies, at this month's tariff.
+pub fn Model.steady_month(self, copies: [Kept]) -> List<Int> {
+  var steady = Model { copies }
+  steady.note()
+  today = time.date(at_hour(@hour))
+  bill = steady.bill(@prices(12 * (today.year - 2028) + today.month), 0, 1, 1)
+  Title.all.map(title => bill.charges.first_where(it => it.0 == title.name)?.2 else 0)
 }
 
 fn to_cents(cost: i128) -> Int { Int((cost / 1_000_000_000_000 + 5) / 10) }
@@ -236,10 +245,13 @@ fn Model.lines(self, bill: ModelBill, title: Title, first_day: Int) -> List<List
   rows.sorted().map(((_, row)) => row)
 }
 
+// It moves on a little with each holding, so that ids come in order.
+pub fn time_of(state: State, hour: Int) -> Moment { at_hour(hour) + 1ms * state.holdings.size() }
+
 // Takes a step as the routes do. A refusal changes nothing, and every other change has to pass the
 // store's rules.
 fn apply(edit state: State, step: Step, hour: Int) {
-  now = at_hour(hour) + 1ms * state.holdings.size()  // so that ids come in order
+  now = time_of(state, hour)
   var after = copy state, tx = saved_state.fake_tx("ann", now, administrator)
   attempt(edit after, edit tx, step) catch error.Error { status: 409, .. } { return }
   after.count_revision(now)
@@ -284,7 +296,7 @@ fn new_state() -> State {
   state
 }
 
-fn play(steps: [Step]) -> (State, Model) {
+pub fn play(steps: [Step]) -> (State, Model) {
   var state = new_state(), model = Model {}
   for step in steps {
     apply(edit state, step, model.hour)

@@ -1,0 +1,122 @@
+// Compares previews with the model in ledger.tests, and with real releases.
+import server/attachments
+import server/saved_state
+import ./ledger { Kept, Scope, Step, Title, play, time_of }
+import ./state { Seat }
+
+fn expected_effect(title: Title, before: [Int], after: [Int]) -> Effect {
+  shifts = Title.all.filter(it => it != title).map(it => {
+    Shift { title: it.name, pays_more: Usd.units(after[Int(it)] - before[Int(it)]) }
+  })
+
+  Effect {
+    saves: Usd.units(before[Int(title)] - after[Int(title)]),
+    shifted: Usd.units(shifts.sum(shift => shift.pays_more.units)),
+    bill_falls_by: Usd.units(before.sum() - after.sum()),
+    shifts: shifts.filter(shift => shift.pays_more != 0),
+  }
+}
+
+fn preview_of(state: State, title: Title, path: Selection, now: Moment) -> Preview {
+  preview(state, access.desk_in(state, saved_state.fake_tx("ann", now), title.name), path, now)
+}
+
+test "previews agree with the model" (steps: List<Step>) {
+  (state, model) = play(steps)
+  as_is = model.steady_month(model.copies)
+  for title in Title.all {
+    for scope in Scope.all {
+      chosen = model.copies.filter(it => it.is_in(title, scope) and it.released is none)
+      rest = model.copies.filter(it => not chosen.has(it))
+      trashed = chosen.map(it => Kept { ..it, released: model.hour })
+      expect preview_of(state, title, scope.path, time_of(state, model.hour)) == Preview {
+        holdings: chosen.size,
+        monthly_charge: Usd.units(as_is[Int(title)]),
+        while_in_trash: expected_effect(title, as_is, model.steady_month(rest + trashed)),
+        once_deleted: expected_effect(title, as_is, model.steady_month(rest)),
+      }
+    }
+  }
+}
+
+test "the last holder's release shifts its cost to another title's trash, until that expires" {
+  (state, _) = play([:upload(:elle, :a1, :fox), :upload(:vogue, :a1, :fox), :release(:elle, :root)])
+  expires = time_of(state, 30 * 24)
+  shown = preview_of(state, :vogue, "/", expires - 1ms)
+  expect shown.while_in_trash == expected_effect(:vogue, [0, 10, 0], [5, 5, 0])
+  expect shown.once_deleted == expected_effect(:vogue, [0, 10, 0], [10, 0, 0])
+
+  later = preview_of(state, :vogue, "/", expires)
+  expect later.while_in_trash.saves == 0
+  expect later.once_deleted == expected_effect(:vogue, [0, 10, 0], [0, 0, 0])
+}
+
+// Names that start alike, with characters that sort on either side of a slash, and last of all.
+table Name | text: Str {
+  short    | "a"
+  longer   | "ab"
+  upper    | "A"
+  dot      | "a."
+  zero     | "a0"
+  accent   | "é"
+  highest  | "\u{10fffd}"
+}
+
+table Owner | id: Str {
+  short     | "v"
+  hyphen    | "v-"
+  longer    | "va"
+}
+
+type Names = List<Name> where 1 <= it.size <= 3
+type Uploads = List<(Owner, Names)> where it.size <= 8
+
+fn path_of(names: [Name]) -> Text { names.map(name => "/{name.text}").join("") }
+
+// Uploads a different file to each path, and then previews and releases each file and folder. The
+// sizes double, so no two sets of files cost the same.
+fn expect_same_selections(uploads: [(Owner, Names)]) {
+  var state = play([]).0
+  now = time_of(state, 0)
+  var tx = saved_state.fake_tx("ann", now), selections = Set<Text>()
+  for owner in Owner.all { state.seats.insert(("ann", owner.id), Seat { since: now }) }
+  for at, (owner, names) in Set.of(uploads).keys() {
+    desk = access.desk_in(state, tx, owner.id)
+    file = attachments.fake_file("x".repeat(300 << at))
+    _ = library.upload(edit state, edit tx, desk, path_of(names), file)
+    for depth in 0..names.size {
+      path = path_of(names[..depth + 1])
+      selections.extend(["/", path, "{path}/"])
+    }
+  }
+
+  desk = access.desk_in(state, tx, Owner.short.id)
+  for selection in selections {
+    shown = preview(state, desk, selection, now)
+    var after = copy state
+    expect library.release(edit after, tx, desk, selection).done == shown.holdings
+    for holding in after.holdings.all().values() {
+      expect (holding.stage is :in_trash(_))
+        == (holding.title == desk.title and paths.covers(selection, holding.path))
+    }
+
+    expect library.empty_trash(edit after, edit tx, desk, selection).done == shown.holdings
+    expect preview(after, desk, selection, now).monthly_charge
+      == shown.monthly_charge - shown.once_deleted.saves
+  }
+}
+
+test "a release takes just the files that its preview priced" (uploads: Uploads) {
+  expect_same_selections(uploads)
+}
+
+test "neither takes a neighbor of the file or folder" {
+  (owner, name) = (each(Owner.all), each(Name.all))
+  expect_same_selections([
+    (:short, [:short]),
+    (:short, [:short, :short]),
+    (owner, [name]),
+    (owner, [name, :short]),
+    (owner, [:short, name]),
+  ])
+}
