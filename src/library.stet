@@ -7,7 +7,7 @@ import server/store
 import ./access { Desk }
 import ./holding { Holding }
 import ./paths { FilePath, Selection }
-import ./state { State }
+import ./state { State, has_expired }
 
 // `is_new` is false if the title already held that file at that path.
 pub data Placed { id: Text, holding: Holding, is_new: Bool }
@@ -53,6 +53,9 @@ pub fn release(edit state: State, tx: Tx, desk: Desk, selection: Selection) -> P
   now = state.time_at(tx.now)
   ids = held(state, desk, selection).limit(batch_size).keys()
   for id in ids {
+    invariant state.agrees_before(old state, (old state).time_at(tx.now))
+
+    require_own(state, desk, id)
     _ = state.holdings.update(id, holding => holding.move_to_trash(now, tx.user_id))
   }
 
@@ -61,8 +64,31 @@ pub fn release(edit state: State, tx: Tx, desk: Desk, selection: Selection) -> P
 
 pub fn empty_trash(edit state: State, edit tx: Tx, desk: Desk, selection: Selection) -> Progress {
   ids = trashed(state, desk, selection).limit(batch_size).keys()
-  for id in ids { end(edit state, edit tx, id) }
+  for id in ids {
+    invariant state.agrees_before(old state, (old state).time_at(tx.now))
+
+    require_own(state, desk, id)
+    end(edit state, edit tx, id)
+  }
+
   Progress { done: ids.size, remaining: trashed(state, desk, selection).count() }
+}
+
+// A proof doesn't know which keys `with_prefix` gives, so each row that it finds is tested.
+fn require_own(state: State, desk: Desk, id: Str) {
+  if state.holdings.get(id)?.title != desk.title { panic("a folder has only its title's holdings") }
+}
+
+pub fn restore_all(edit state: State, edit tx: Tx, desk: Desk, ids: [Text]) -> List<Placed> {
+  var placed = List<Placed>()
+  for id in ids {
+    invariant tx.now == old tx.now
+    invariant state.agrees_before(old state, (old state).time_at(tx.now))
+
+    placed.push(restore(edit state, edit tx, desk, id))
+  }
+
+  placed
 }
 
 pub fn restore(edit state: State, edit tx: Tx, desk: Desk, id: Str) -> Placed {
@@ -77,8 +103,15 @@ pub fn restore(edit state: State, edit tx: Tx, desk: Desk, id: Str) -> Placed {
   placed
 }
 
+// The job that calls this acts for no editor.
+pub fn expire(edit state: State, edit tx: Tx, id: Str) {
+  require has_expired(state.holdings.get(id), tx.now)
+
+  end(edit state, edit tx, id)
+}
+
 // Takes a holding out of the trash, and deletes the file if that was the last to need it.
-pub fn end(edit state: State, edit tx: Tx, id: Str) {
+fn end(edit state: State, edit tx: Tx, id: Str) {
   var holding = state.holdings.get(id) else panic("holdings are never removed")
   holding.end(state.time_at(tx.now))
   state.holdings.put(id, holding)

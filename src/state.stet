@@ -86,9 +86,31 @@ pub fn State.edits(self, member: Str, title: Str) -> Bool { @seats.has((member, 
 // Whether any title holds the file or has it in the trash.
 pub fn State.needs(self, file: Str) -> Bool { @holdings.count_by(it => it.needed_file, file) > 0 }
 
+// Every file that a title holds or has in its trash is stored.
+spec fn State.has_lost_nothing(self) -> Bool {
+  every id: Text {
+    if @holdings.row(id) is some(holding) and holding.stage is not :ended(_) {
+      @contents.row(holding.file) is not none
+    }
+  }
+}
+
+pub proof fn new_state_has_lost_nothing() { claim State {}.has_lost_nothing() }
+
+// Whether the holdings tell the same story as `earlier`'s up to `cutoff`.
+pub spec fn State.agrees_before(self, earlier: State, cutoff: Moment) -> Bool {
+  every id: Text {
+    if @holdings.row(id) is some(holding) {
+      holding.agrees_before(earlier.holdings.row(id), cutoff)
+    } else {
+      earlier.holdings.row(id) is none
+    }
+  }
+}
+
 // The end of the last month that was closed.
-fn State.closed_until(self) -> Moment? {
-  latest = @statements.all().reversed().limit(1).keys()
+fn closed_until(statements: store.Table<YearMonth, Statement>) -> Moment? {
+  latest = statements.all().reversed().limit(1).keys()
   end_of(try latest.first())
 }
 
@@ -96,7 +118,7 @@ pub fn end_of(month: YearMonth) -> Moment { month.last_day().start_of_day() + 24
 
 // The time to record for a change to holdings. If the clock is set back into a closed month, the
 // change counts from that month's end.
-pub fn State.time_at(self, now: Moment) -> Moment { max(now, @closed_until() else now) }
+pub fn State.time_at(self, now: Moment) -> Moment { max(now, closed_until(@statements) else now) }
 
 pub fn State.count_revision(edit self, now: Moment) {
   month = time.date(now).year_month()
@@ -135,7 +157,8 @@ pub State is saved_state.Stored {
     )
 
     titles_stay = titles.all_old_rows(before.titles, _ => false)
-    tx.guard_rule("a title is never changed or removed", titles_stay)
+    kept_titles_stay = tx.keeps_rule("a title is never changed or removed", titles_stay)
+    proved require kept_titles_stay
     tx.guard_rule(
       "there are at most 1,000 titles",
       titles.size() <= 1_000,
@@ -147,13 +170,15 @@ pub State is saved_state.Stored {
         and (before.edits(tx.user_id, holding.title) or has_expired(old_row, tx.now))
     })
 
-    tx.guard_rule("only a title's editors change its holdings", by_editors)
+    kept_by_editors = tx.keeps_rule("only a title's editors change its holdings", by_editors)
+    proved require kept_by_editors
 
     goes_forward = holdings.all_changes(before.holdings, (_, old_row, new_row) => {
       new_row is some(holding) and holding.can_follow(old_row)
     })
 
-    tx.guard_rule("a holding's record is only added to", goes_forward)
+    kept_goes_forward = tx.keeps_rule("a holding's record is only added to", goes_forward)
+    proved require kept_goes_forward
 
     statements_stay = statements.all_old_rows(before.statements, _ => false)
     kept_statements_stay = tx.keeps_rule("a closed statement never changes", statements_stay)
@@ -161,20 +186,23 @@ pub State is saved_state.Stored {
 
     closed_when_over =
       statements.all_changes(before.statements, (month, _, _) => end_of(month) <= tx.now)
-    tx.guard_rule("a month is closed only once it's over", closed_when_over)
+    kept_closed_when_over = tx.keeps_rule("a month is closed only once it's over", closed_when_over)
+    proved require kept_closed_when_over
 
     history_stays = holdings.all_changes(before.holdings, (_, old_row, new_row) => {
-      closed_until = before.closed_until() else return true
-      new_row is some(holding) and holding.agrees_before(old_row, closed_until)
+      cutoff = closed_until(before.statements) else return true
+      new_row is some(holding) and holding.agrees_before(old_row, cutoff)
     })
 
-    tx.guard_rule("a closed month's history never changes", history_stays)
+    kept_history_stays = tx.keeps_rule("a closed month's history never changes", history_stays)
+    proved require kept_history_stays
 
     stored_once = contents.all_changes(before.contents, (id, old_row, new_row) => {
       new_row is none or (old_row is none and new_row?.sha256 == id)
     })
 
-    tx.guard_rule("a file is stored once, under its own hash", stored_once)
+    kept_stored_once = tx.keeps_rule("a file is stored once, under its own hash", stored_once)
+    proved require kept_stored_once
 
     stored_while_needed = contents.all_changes(
       before.contents,
@@ -188,9 +216,13 @@ pub State is saved_state.Stored {
       "a file is stored for just as long as it's held or in the trash",
       stored_while_needed,
     )
+
+    if not tx.skips_proof {
+      proved require if before.has_lost_nothing() { after.has_lost_nothing() }
+    }
   }
 }
 
-fn has_expired(holding: Holding?, now: Moment) -> Bool {
+pub fn has_expired(holding: Holding?, now: Moment) -> Bool {
   holding?.stage is some(:in_trash(release)) and release.until <= now
 }

@@ -15,7 +15,7 @@ pub fn add_routes(edit router: http.Router<Text>) {
   router.write("POST /titles/:title/restores", restore)
   router.write("DELETE /titles/:title/trash", empty)
   router.background(() => {
-    jobs.when_due(database, state => state.holdings.times(it => it.expires), library.end)
+    jobs.when_due(database, state => state.holdings.times(it => it.expires), library.expire)
   })
 }
 
@@ -46,12 +46,8 @@ data Restored is Json { holdings: List<HoldingView> }
 fn restore(caller: SignedIn<Text>, request: Request, title: Str, wanted: ToRestore) -> Response {
   database.write(request, caller, (state, tx) => {
     desk = access.desk_in(state, tx, title)
-    var holdings = List<HoldingView>()
-    for id in wanted.holdings {
-      placed = library.restore(edit state, edit tx, desk, id)
-      holdings.push(folders.view(placed.id, placed.holding))
-    }
-
+    restored = library.restore_all(edit state, edit tx, desk, wanted.holdings)
+    holdings = restored.map(placed => folders.view(placed.id, placed.holding))
     http.json_of(200, Restored { holdings })
   })
 }
