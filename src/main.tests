@@ -4,6 +4,7 @@ import json
 import tasks
 import server/access_test { Customer }
 import server/request_search
+import server/two_worlds
 import server/scenarios {
   Reply, TestClient, anonymous, as_user, becomes_true, count_files_containing, day, hour, kill,
   move_clock, power_loss, set_disk_fault, start, wait,
@@ -513,6 +514,39 @@ test "each route keeps titles apart, but for what they have in common" {
     :shared_reply("GET /statements/:month/titles/:title"),
     :shared_reply("GET /titles/:title/release-preview"),
   ])
+}
+
+test "nothing that another title is sent depends on the names of Vogue's folders" {
+  set_time_limit(120s)
+  two_worlds.run(with_server, worlds => {
+    (vogue, wired) = (editor_of("vogue"), editor_of("wired"))
+    _ = set_tariff("2027-01", flat_tariff)
+    file = upload(wired, "/fox", "fox").text_at("file")
+    _ = worlds.secretly_either(
+      owner: vogue,
+      outsiders: [wired, sign_up("stranger"), anonymous()],
+      () => fill_folder(vogue, "/scoop/", file),
+      () => fill_folder(vogue, "/autumn/hats/", file),
+    )
+    worlds.also_get([
+      "/files/{file}/holdings?limit=1",
+      "/files/{file}/holdings?limit=2",
+      "/statements/2027-03",
+      "/statements/2027-03/titles/vogue",
+      "/statements/2027-03/titles/wired",
+      "/titles/vogue/files/scoop/held",
+      "/titles/vogue/holdings?path=/scoop/",
+      "/titles/vogue/trash?path=/scoop/",
+      "/titles/vogue/release-preview?path=/scoop/",
+      "/titles/wired/release-preview?path=/scoop/",
+      "/titles/wired/release-preview?path=/",
+    ])
+  })
+}
+
+fn fill_folder(editor: TestClient, folder: Str, file: Str) -> Reply {
+  for name in ["held", "trashed"] { expect adopt(editor, folder + name, file).status() == 201 }
+  release(editor, "{folder}trashed")
 }
 
 test "no sequence of requests breaks a rule" (seed: request_search.Seed) {
