@@ -517,17 +517,25 @@ test "each route keeps titles apart, but for what they have in common" {
 }
 
 test "nothing that another title is sent depends on the names of Vogue's folders" {
-  set_time_limit(120s)
+  set_time_limit(5m)
   two_worlds.run(with_server, worlds => {
     (vogue, wired) = (editor_of("vogue"), editor_of("wired"))
     _ = set_tariff("2027-01", flat_tariff)
     file = upload(wired, "/fox", "fox").text_at("file")
+    outsiders = [wired, sign_up("stranger"), anonymous()]
     _ = worlds.secretly_either(
       owner: vogue,
-      outsiders: [wired, sign_up("stranger"), anonymous()],
+      outsiders: outsiders,
       () => fill_folder(vogue, "/scoop/", file),
       () => fill_folder(vogue, "/autumn/hats/", file),
     )
+
+    editor = vogue.get("/titles/vogue/editors").text_at("editors.0.id")
+    for outsider in outsiders {
+      _ = outsider.delete("/titles/vogue/editors/{editor}")
+      _ = outsider.post("/statements/2027-02/close", "")
+    }
+
     worlds.also_get([
       "/files/{file}/holdings?limit=1",
       "/files/{file}/holdings?limit=2",

@@ -42,6 +42,9 @@ fn broken_by(user: Str, now: Moment, make_edit: fn(edit State)) -> Text {
   change(edit before, "trashed", holding => holding.move_to_trash(april(0), "ann"))
   before.statements.insert(march, blank_statement(april(1)))
 
+  // Closing an earlier month afterward mustn't reopen March's history.
+  before.statements.insert(YearMonth { year: 2027, month: 1 }, blank_statement(april(1)))
+
   var after = copy before
   var tx = saved_state.fake_tx(user, now, if user == "boss" { administrator } else { 0 })
   make_edit(edit after)
