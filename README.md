@@ -28,6 +28,9 @@ Then, in another shell:
     curl -H "$ann" $url/statements/$month
     curl -H "$ann" $url/statements/$month/titles/vogue
 
+Statements that the first release closed are upgraded as they're read, and show what they always did.
+That release can't read the new form, so going back to it takes a backup.
+
 ## How the bill is divided
 
 1. **A day's cost** is the tariff's price for all the bytes stored that day, over the number of days
@@ -74,29 +77,52 @@ of files and holdings take `limit`, and `from`, which is the previous page's `ne
 
 ## What's proved, and what isn't
 
-**Proved**
-- A statement's charges add up to its total, to the cent. None is negative, and a title with no
-  usage pays nothing.
-- Dividing cents follows step 4 exactly, and leaves each share less than a cent from its proportion.
-  That the titles go into it in order of id is only tested.
-- Another holding of a file, on days when the title has it anyway, leaves what's billed from exactly
-  as it was. Grouping the stored holdings by file is only tested.
-- A holding counts as held on just the days when it was, and for nothing before it began or after it
-  left the trash. A day's payers are its holders, or else those with the file in their trash.
-  Laying those days out in a month is only tested.
-- No route or job changes or removes a closed statement's record. That it's sent the same each time
-  is only tested.
+**Proved of a bill,** from the stored holdings and a tariff to each title's lines and charge.
+src/ledger_spec.stet and src/billing_spec.stet have the exact terms.
+- It follows steps 1 to 4 exactly. Each file counts once, with all of its holdings.
+- The charges add up to the total, to the cent. None is negative, and a title with no usage pays
+  nothing.
+- The lines add up to the total, but for half a cent and 10^-12 dollars from each share. So
+  `rounding` can't hide a cost that's missing or counted twice.
+- A title has lines only for files that it held or had in its trash. It's billed as a holder on just
+  the days when it was one, and for trash only on days when the file was in its own.
+- If the same titles had the same files on the same days, the charges are the same, leftover cents
+  included, in however many folders and whatever the order. This supposes that a file's holdings
+  agree on its size.
 - The tiers never cost more than the list price.
+- A statement is made with its bill's total and amounts.
 - What a preview says a title saves is what shifts to the others, plus what the bill falls by.
 
-The proofs take the store's word for how it keeps rows.
+These cover a bill that gets made: an amount that overflowed would fail its request. Choosing a
+month's tariff and last day, and writing the CSV, the JSON and the twelve-place amounts, are only
+tested.
 
-**Checked on every change,** which is refused if it fails: only a title's editors change its
-holdings, apart from trash that expires; a closed month's history stays as it was; and a file is
-stored once, for just as long as it's held or in the trash.
+**Proved of every route and job,** and also checked on every change:
+- A month is closed only once it's over, and its record is then never changed or removed. The record
+  has every amount that the statement shows, and the function that presents it only copies them.
+  That the routes use it, and the text that they send, are only tested.
+- A holding's record is only added to, and a closed month's history stays as it was. Finding the
+  latest closed month is only tested.
+- A file is stored once, under its hash, and isn't deleted while a title holds it or has it in the
+  trash.
+- Only a title's editors change its holdings, apart from trash that expires. Where the holdings come
+  from an index, as in a release, their title or their expiry is checked on every call.
+- A title is never changed or removed.
 
-**Only tested:** the amounts in steps 1 to 3, against a slow model on generated histories; the CSV
-lines and the preview's amounts; who may read what; and crashes, disk faults and simultaneous requests.
+The proofs take the store's word for how it keeps rows and files.
+
+**Only checked on every change,** which is refused if it fails: only an administrator changes titles,
+editors, tariffs and statements; there are at most 1,000 titles; and a file is deleted once nobody
+needs it.
+
+**Only tested**
+- CSV lines and a preview's amounts, against a slow model on generated histories and four tariffs.
+  The model also checks statements, for whole and part months.
+- That a release takes just the files that its preview priced.
+- Who may read what, and that no reply to another title depends on the names of a title's folders.
+- That valid requests are accepted, and crashes, disk faults and simultaneous requests.
+
+## Size and speed
 
 The history is kept in memory, and an open statement or a preview goes through all of it. With
 200,000 files and 370,000 holdings, those and closing a month each took 1 to 3 seconds, and the
