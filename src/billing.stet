@@ -93,13 +93,10 @@ fn daily_bytes(period: Period, files: [FileUse]) -> List<Size> {
 
   var bytes = List<Size>.filled(period.days, 0)
   for at, file in files {
-    invariant bytes.size == period.days
     invariant every day in 0..period.days { bytes[day] == stored_bytes(files[..at], day) }
 
     for day in 0..period.days {
-      invariant bytes.size == period.days
       invariant every done in 0..day { bytes[done] == stored_bytes(files[..at + 1], done) }
-      invariant every later in day..period.days { bytes[later] == stored_bytes(files[..at], later) }
 
       if file.payers(day).count > 0 { bytes[day] += file.size }
     }

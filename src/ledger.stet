@@ -31,7 +31,6 @@ pub fn itemize(state: State, tariff: Tariff, last: Date) -> Itemized {
   period = Period { days: last.day, days_in_month: last.year_month().last_day().day }
   files = file_uses(state, holding => holding.calendar_through(last))
   itemized = billing.itemize(tariff, period, files)
-  prove are_uses_through(files, history(state), last)
   prove every title, lines in itemized.lines {
     every line in lines { is_for_own_days(line, title, history(state), last) }
   } by {

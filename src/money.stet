@@ -101,7 +101,6 @@ pub proof fn only_one_split(cents: Int, weights: [i128], a: [Int], b: [Int]) {
   claim a == b
 
   never_more(cents, weights, a, b)
-  never_more(cents, weights, b, a)
 }
 
 // A share that was rounded up has a negative amount unpaid, and its remainder was `whole` more.

@@ -30,6 +30,7 @@ pub fn Tariff.monthly_cost(self, bytes: Size) -> Femtodollars {
 
   var cost: i128 = 0, unpriced = bytes
   for at, tier in reverse @tiers {
+    // The bytes above `unpriced` have been priced.
     invariant cost == @cost_by_byte(bytes) - @cost_by_byte(unpriced)
     invariant every later in at..@tiers.size { unpriced <= @tiers[later].from_bytes }
     invariant 0 <= unpriced <= bytes and 0 <= cost <= (bytes - unpriced) * @tiers[0].price.units

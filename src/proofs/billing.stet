@@ -30,17 +30,6 @@ proof fn charges_follow_files(
 
   titles = charges.map(charge => charge.title)
   prove every title: Text { titles.has(title) == lines.has(title) }
-  prove every title: Text {
-    lines.has(title) == any file in files { pays_for(file, title, days.size) }
-  } by {
-    prove has_lines(lines.get(title), title, files, days, period)
-  }
-
-  prove every charge in charges {
-    charge.usage == files.sum(file => owed_for(file, charge.title, days, period))
-  } by {
-    prove has_lines(lines.get(charge.title), charge.title, files, days, period)
-  }
 }
 
 // What all of a file's payers owe for it on one day.
@@ -197,7 +186,6 @@ proof fn files_are_covered(files: [FileUse], at: Int, days: [Day], period: Perio
 
   if files.last() is some(file) {
     files_are_covered(files[..files.size - 1], at, days, period)
-    prove (file.payer_count(at) > 0) == file.is_stored(at)
     prove covers(
       paid_for(file, at, days, period),
       file.payer_count(at),

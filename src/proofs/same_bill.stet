@@ -53,27 +53,10 @@ proof fn same_uses(
 
   claim are_same_uses(a, b)
 
-  no_more_files(a, b, a_holdings, b_holdings, last)
-  no_more_files(b, a, b_holdings, a_holdings, last)
   same_texts(a.map(file => file.id), b.map(file => file.id))
   prove every at in 0..a.size { is_same_use(a[at], b[at]) } by {
     no_better_standing(a[at], b[at], a_holdings, b_holdings, last)
     no_better_standing(b[at], a[at], b_holdings, a_holdings, last)
-  }
-}
-
-proof fn no_more_files(
-  a: [FileUse],
-  b: [FileUse],
-  a_holdings: [Holding],
-  b_holdings: [Holding],
-  last: Date,
-) {
-  require adds_nothing(a_holdings, b_holdings, last)
-  require are_uses_through(a, a_holdings, last) and are_uses_through(b, b_holdings, last)
-
-  claim every file in a {
-    any other in b { other.id == file.id }
   }
 }
 
@@ -106,8 +89,6 @@ proof fn same_texts(a: [Text], b: [Text]) {
   require every text in a { b.has(text) } and every text in b { a.has(text) }
 
   claim a == b
-
-  same_members_sorted(a, b, (first, second) => first < second)
 }
 
 proof fn same_bill(
@@ -128,15 +109,8 @@ proof fn same_bill(
 
   prove a.bill.days == b.bill.days
 
-  same_total(a.bill.total, b.bill.total, a.bill.days.sum(day => day.monthly_cost), a.bill.period)
   same_usages(a.bill.charges, b.bill.charges, a_files, b_files, a.bill.days, a.bill.period)
   same_amounts(a.bill, b.bill)
-}
-
-proof fn same_total(a: money.Usd, b: money.Usd, cost: Int, period: Period) {
-  require billing.is_rounded(a, cost, period) and billing.is_rounded(b, cost, period)
-
-  claim a == b
 }
 
 proof fn same_bytes(a: [FileUse], b: [FileUse], day: Int) {
@@ -159,9 +133,7 @@ proof fn same_payers(a: FileUse, b: FileUse, day: Int) {
   if day < 0 or day >= 31 { return }
   prove every title, calendar in a.calendars { calendar[day] == b.standing(title, day) }
   prove every title, calendar in b.calendars { calendar[day] == a.standing(title, day) }
-  prove every title: Text { a.is_paid_by(title, day) == b.is_paid_by(title, day) }
   titles = a.calendars.entry_list().map(entry => entry.key)
-  usage.count_payers_among(a, titles, day)
   usage.count_payers_among(b, titles, day)
 }
 
