@@ -105,8 +105,7 @@ pub fn restore(edit state: State, edit tx: Tx, desk: Desk, id: Str) -> Placed {
 
 // The job that calls this acts for no editor.
 pub fn expire(edit state: State, edit tx: Tx, id: Str) {
-  require has_expired(state.holdings.get(id), tx.now)
-
+  if not has_expired(state.holdings.get(id), tx.now) { panic("only expired trash comes due") }
   end(edit state, edit tx, id)
 }
 
