@@ -430,6 +430,24 @@ test "a preview says what's saved and what shifts, and the next statements bear 
   })
 }
 
+test "a preview of a folder that was just moved says what releasing it saves" {
+  with_server(() => {
+    vogue = editor_of("vogue")
+    _ = set_tariff("2027-03", flat_tariff)
+    file = upload(vogue, "/inbox/fox", picture("f")).text_at("file")
+    _ = adopt(vogue, "/archive/fox", file)
+    _ = release(vogue, "/inbox/")
+
+    expected = preview(vogue, "/archive/")
+    _ = release(vogue, "/archive/")
+    wait(62 * day)
+    expect charged(close("2027-03")) == "0.31 = vogue 0.31"
+    expect charged(close("2027-04")) == "0.00 ="
+    expect expected.json_at("once_deleted")
+      == `{"saves":0.31,"shifted":0.00,"bill_falls_by":0.31,"shifts":[]}`
+  })
+}
+
 test "whatever fails, an acknowledged upload is kept, and a retry doesn't hold it twice" {
   set_time_limit(120s)
   with_server(() => {
