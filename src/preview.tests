@@ -1,8 +1,9 @@
 // Compares previews with the model in ledger.tests, and with real releases.
 import server/attachments
 import server/saved_state
-import ./ledger { Kept, Scope, Step, Title, play, time_of }
+import ./ledger { Kept, Picture, Place, Scope, Step, Title, play, time_of }
 import ./state { Seat }
+import ./tariff { Tariff, Tier }
 
 fn expected_effect(title: Title, before: [Int], after: [Int]) -> Effect {
   shifts = Title.all.filter(it => it != title).map(it => {
@@ -49,6 +50,38 @@ test "the last holder's release shifts its cost to another title's trash, until 
   later = preview_of(state, :vogue, "/", expires)
   expect later.while_in_trash.saves == 0
   expect later.once_deleted == expected_effect(:vogue, [0, 10, 0], [0, 0, 0])
+}
+
+data Upload { title: Title, place: Place, picture: Picture, is_released: Bool }
+
+fn charge_in_march(state: State, title: Title) -> Usd {
+  charge_of(ledger.draft(state, time.YearMonth { year: 2028, month: 3 }).bill, title.name)
+}
+
+// The steps are in January, so all trash has expired by March. With one price, and files that cost
+// a multiple of 6 cents, neither a discount nor rounding blurs the difference.
+test "a release saves on later statements what its preview said" (uploads: List<Upload>) {
+  var state = play([]).0
+  now = time_of(state, 0)
+  var tx = saved_state.fake_tx("ann", now)
+  flat = Tariff { tiers: [Tier { from_bytes: 0, price: 100_000 }] }
+  state.tariffs.put(time.date(now).year_month(), flat)
+  for Upload { title, place, picture, is_released } in uploads {
+    desk = access.desk_in(state, tx, title.name)
+    _ = library.release(edit state, tx, desk, place.path)
+    file = attachments.fake_file("x".repeat(600 << Int(picture)))
+    _ = library.upload(edit state, edit tx, desk, place.path, file)
+    if is_released { _ = library.release(edit state, tx, desk, place.path) }
+  }
+
+  for title in Title.all {
+    for scope in Scope.all {
+      var after = copy state
+      _ = library.release(edit after, tx, access.desk_in(state, tx, title.name), scope.path)
+      expect preview_of(state, title, scope.path, now).once_deleted.saves
+        == charge_in_march(state, title) - charge_in_march(after, title)
+    }
+  }
 }
 
 // Names that start alike, with characters that sort on either side of a slash, and last of all.
