@@ -45,7 +45,8 @@ SPEC.md is a short brief. These are the choices that most affect what a title pa
 - If the clock is set back into a closed month, or before one, changes count from the end of the
   latest closed month.
 - A statement line shows one path for a file: the one where the title last put it.
-- A preview is for a whole month in which nothing else changes, and other trash stays where it is.
-  It's in whole cents, so a few small files show as 0.00, and a leftover cent may fall differently
-  on the real statement.
+- A preview is for a whole month in which nothing else changes. The title's own trash of the files
+  that it would release is deleted with them, and other trash stays where it is. It's in whole
+  cents, so a few small files show as 0.00, and a leftover cent may fall differently on the real
+  statement.
 - There are at most 1,000 titles, and a title can have uploaded at most 5,000,000 of the stored files.

@@ -118,7 +118,8 @@ needs it.
 **Only tested**
 - CSV lines and a preview's amounts, against a slow model on generated histories and four tariffs.
   The model also checks statements, for whole and part months.
-- That a release takes just the files that its preview priced.
+- That a release takes just the files that its preview priced, and at a flat price, saves on later
+  statements what the preview said.
 - Who may read what, and that no reply to another title depends on the names of a title's folders.
 - That valid requests are accepted, and crashes, disk faults and simultaneous requests.
 

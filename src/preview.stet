@@ -43,22 +43,35 @@ fn show(caller: SignedIn<Text>, request: Request, title: Str, wanted: Wanted) ->
 }
 
 fn preview(state: State, desk: Desk, selection: Selection, now: Moment) -> Preview {
-  as_is = bill_if(state, desk, selection, now, :holding)
+  selected = library.held(state, desk, selection).map(row => row.value().file)
+  release = Proposal { title: desk.title, selection, files: Set.of(selected) }
+  as_is = bill_if(state, release, now, :holding)
   Preview {
-    holdings: library.held(state, desk, selection).count(),
+    holdings: selected.size,
     monthly_charge: charge_of(as_is, desk.title),
-    while_in_trash: effect(desk.title, as_is, bill_if(state, desk, selection, now, :in_trash)),
-    once_deleted: effect(desk.title, as_is, bill_if(state, desk, selection, now, :absent)),
+    while_in_trash: effect(desk.title, as_is, bill_if(state, release, now, :in_trash)),
+    once_deleted: effect(desk.title, as_is, bill_if(state, release, now, :absent)),
   }
 }
 
-// A month's bill, if what the title holds in `selection` had the standing `fate` instead.
-fn bill_if(state: State, desk: Desk, selection: Selection, now: Moment, fate: Standing) -> Bill {
+// A release that hasn't been made. `files` are those that the title holds in `selection`.
+data Proposal { title: Text, selection: Selection, files: Set<Text> }
+
+// Whatever the title already has of those files in its trash goes with them, since it expires
+// first. Moving a file leaves such a holding behind.
+fn Proposal.affects(self, holding: Holding) -> Bool {
+  holding.title == @title and match holding.stage {
+    :held => paths.covers(@selection, holding.path)
+    :in_trash(_) => @files.has(holding.file)
+    :ended(_) => false
+  }
+}
+
+// A month's bill, if the holdings that `release` affects had the standing `fate` instead.
+fn bill_if(state: State, release: Proposal, now: Moment, fate: Standing) -> Bill {
   files = ledger.file_uses(state, holding => {
-    is_selected = holding.stage is :held
-      and holding.title == desk.title
-      and paths.covers(selection, holding.path)
-    calendar: Calendar = [if is_selected { fate } else { present_standing(holding, now) }; 31]
+    standing = if release.affects(holding) { fate } else { present_standing(holding, now) }
+    calendar: Calendar = [standing; 31]
     calendar
   })
 

@@ -30,11 +30,15 @@ test "previews agree with the model" (steps: List<Step>) {
       chosen = model.copies.filter(it => it.is_in(title, scope) and it.released is none)
       rest = model.copies.filter(it => not chosen.has(it))
       trashed = chosen.map(it => Kept { ..it, released: model.hour })
+      outlasting = rest.filter(it => {
+        it.released is none or it.title != title or chosen.all(gone => gone.picture != it.picture)
+      })
+
       expect preview_of(state, title, scope.path, time_of(state, model.hour)) == Preview {
         holdings: chosen.size,
         monthly_charge: Usd.units(as_is[Int(title)]),
         while_in_trash: expected_effect(title, as_is, model.steady_month(rest + trashed)),
-        once_deleted: expected_effect(title, as_is, model.steady_month(rest)),
+        once_deleted: expected_effect(title, as_is, model.steady_month(outlasting)),
       }
     }
   }
