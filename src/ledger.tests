@@ -1,6 +1,7 @@
 // Compares statements with a slow model that's written from README.md and shares no code with them.
 // The model keeps no history. It notes who has what after every hour and every step.
 import json
+import tasks
 import server/attachments
 import server/saved_state
 import ./access
@@ -373,4 +374,33 @@ test "a draft isn't saved if its month changed after it was made" {
   apply(edit state, :upload(:elle, :a2, :owl), last_hour + 1)
   expect close(edit state, fresh, [attachments.fake_file()], at_hour(last_hour + 1)).figures
     == Figures.of(draft(state, january).bill)
+}
+
+// Each title has each file in each of its folders.
+fn library_of(titles: Int, files: Int, folders: Int) -> State {
+  var state = new_state()
+  for title in 0..titles {
+    for n in 0..files * folders {
+      state.holdings.insert(state.holdings.size().zero_pad(8), Holding {
+        title: "{title}",
+        path: "/{n}",
+        file: "{n % files}",
+        size: 1_000,
+        since: at_hour(0),
+        added_by: "ann",
+      })
+    }
+  }
+
+  state
+}
+
+// A test counts CPU time in steps, so this passes or fails alike on any machine.
+fn draft_within(cpu: Duration, state: State) -> Draft {
+  limits = tasks.Limits { cpu: :total(cpu) }
+  tasks.isolated(limits: limits, () => draft(state, YearMonth { year: 2028, month: 1 }))
+}
+
+test "a month is drafted quickly when a thousand titles share their files" {
+  expect draft_within(150ms, library_of(1_000, 4, 1)).lines.size == 1_000
 }
