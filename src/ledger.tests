@@ -404,3 +404,12 @@ fn draft_within(cpu: Duration, state: State) -> Draft {
 test "a month is drafted quickly when a thousand titles share their files" {
   expect draft_within(150ms, library_of(1_000, 4, 1)).lines.size == 1_000
 }
+
+// The limit is about three times what one title's 4,000 files take.
+test "a draft's work goes by the number of holdings, however they're spread" {
+  (titles, folders) = (each(1, 20, 500), each(1, 8, 200))
+  if titles * folders > 4_000 { return }
+  files = 4_000 / (titles * folders)
+  made = draft_within(150ms, library_of(titles, files, folders))
+  expect made.bill.charges.map(charge => charge.files) == List.filled(titles, files)
+}
