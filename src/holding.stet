@@ -138,6 +138,7 @@ fn Holding.times_up_to(self, cutoff: Moment) -> (Moment, Moment, Moment) {
 }
 
 pub data HoldingIndexes {
+  title: store.Index<Text>,
   file: store.Index<Text>,
   held_file: store.Index<Text>,
   needed_file: store.Index<Text>,        // held or in the trash
@@ -148,6 +149,7 @@ pub data HoldingIndexes {
 
 pub HoldingIndexes is store.Indexes<Text, Holding> {
   fn add_keys(edit self, _id: Text, holding: Holding) {
+    @title.add(holding.title)
     @file.add(holding.file)
     match holding.stage {
       :held => {

@@ -157,12 +157,13 @@ const columns: List<Text> = [
 
 // A title's lines, dearest first.
 pub fn lines_as_csv(state: State, title: Str, last: Date, lines: [Line]) -> Text {
+  paths = latest_paths(state, title, last)
   var writer = csv.Writer.for_people(',')
   writer.write_row(columns)
   for line in lines.sorted_by(line => -line.cost) {
     writer.write_row([
       line.file,
-      latest_path(state, title, last, line.file),
+      paths.get(line.file) else panic("each line comes from a holding"),
       "{line.size}",
       "{line.days_alone}",
       "{line.days_shared}",
@@ -176,13 +177,12 @@ pub fn lines_as_csv(state: State, title: Str, last: Date, lines: [Line]) -> Text
 }
 
 // A line is for a file, which may be in several folders. It shows the one that got it last.
-fn latest_path(state: State, title: Str, last: Date, file: Str) -> Text {
-  for row in state.holdings.all_with_key(it => it.file, file).reversed() {
+fn latest_paths(state: State, title: Str, last: Date) -> Map<Text, Text> {
+  var paths = Map<Text, Text>()
+  for row in state.holdings.all_with_key(it => it.title, title) {
     holding = row.value()
-    if holding.title == title and not usage.is_blank(holding.calendar_through(last)) {
-      return holding.path
-    }
+    if not usage.is_blank(holding.calendar_through(last)) { paths.put(holding.file, holding.path) }
   }
 
-  panic("each line comes from a holding")
+  paths
 }
