@@ -35,6 +35,8 @@ SPEC.md is a short brief. These are the choices that most affect what a title pa
 - A path is case-sensitive, has at most 1,024 bytes, and has no empty, `.` or `..` part and no
   control character.
 - A file that's only in the trash can't be adopted or downloaded, but can be uploaded again.
+- On a full disk, a release of up to 100 files still works, and so does deleting from the trash if
+  that frees a file, until the store's small reserve runs out. Other changes to holdings get 507.
 - A restore is all or nothing, and starts a new holding.
 - A tariff's tiers start at 0 bytes, and no tier costs more than the one before it. A price has at
   most six decimal places, and is at most $100,000.

@@ -269,7 +269,7 @@ fn attempt(edit state: State, edit tx: saved_state.Tx, step: Step) {
     }
     :release(title, scope) => {
       desk = access.desk_in(state, tx, title.name)
-      _ = library.release(edit state, tx, desk, scope.path)
+      _ = library.release(edit state, edit tx, desk, scope.path)
     }
     :restore(title) => {
       desk = access.desk_in(state, tx, title.name)

@@ -47,9 +47,13 @@ fn hold(edit state: State, edit tx: Tx, desk: Desk, path: FilePath, file: Str) -
 // Other writers wait for a change, so a larger folder takes several requests.
 const batch_size = 1_000
 
+// Freeing space begins with a release, so a small one may use the store's reserve on a full disk.
+// A large folder would use it all up, before anything had been deleted.
+const batch_size_when_full = 100
+
 pub data Progress is Json { done: Int, remaining: Int }
 
-pub fn release(edit state: State, tx: Tx, desk: Desk, selection: Selection) -> Progress {
+pub fn release(edit state: State, edit tx: Tx, desk: Desk, selection: Selection) -> Progress {
   now = state.time_at(tx.now)
   ids = held(state, desk, selection).limit(batch_size).keys()
   for id in ids {
@@ -59,6 +63,7 @@ pub fn release(edit state: State, tx: Tx, desk: Desk, selection: Selection) -> P
     _ = state.holdings.update(id, holding => holding.move_to_trash(now, tx.user_id))
   }
 
+  if ids.size <= batch_size_when_full { tx.allow_when_full() }
   Progress { done: ids.size, remaining: held(state, desk, selection).count() }
 }
 

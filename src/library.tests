@@ -47,7 +47,7 @@ fn adopt_kept(path: FilePath) {
 fn release_at(path: Selection) -> Progress {
   database.change(rules.no_caller(), (state, tx) => {
     desk = vogue(state, tx)
-    release(edit state, tx, desk, path)
+    release(edit state, edit tx, desk, path)
   })
 }
 
@@ -86,5 +86,15 @@ test "a file can be released and deleted when the disk is full" {
     fill_disk()
     expect release_at("/old").done == 1 and empty_at("/").done == 1
     expect database.state().contents.size() == 1
+  }
+}
+
+test "a large folder is refused then, which leaves the reserve for a small one" {
+  with saved_state.Store = database.open() {
+    appoint_editor()
+    upload_all(["/kept", "/old/last"] + List.filled_by(100, n => "/old/small/{n}"))
+    fill_disk()
+    expect release_at("/old/") fails error.Error { status: 507, .. }
+    expect release_at("/old/small/").done == 100 and empty_at("/").done == 100
   }
 }

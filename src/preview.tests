@@ -72,16 +72,16 @@ test "a release saves on later statements what its preview said" (uploads: List<
   state.tariffs.put(time.date(now).year_month(), flat)
   for Upload { title, place, picture, is_released } in uploads {
     desk = access.desk_in(state, tx, title.name)
-    _ = library.release(edit state, tx, desk, place.path)
+    _ = library.release(edit state, edit tx, desk, place.path)
     file = attachments.fake_file("x".repeat(600 << Int(picture)))
     _ = library.upload(edit state, edit tx, desk, place.path, file)
-    if is_released { _ = library.release(edit state, tx, desk, place.path) }
+    if is_released { _ = library.release(edit state, edit tx, desk, place.path) }
   }
 
   for title in Title.all {
     for scope in Scope.all {
       var after = copy state
-      _ = library.release(edit after, tx, access.desk_in(state, tx, title.name), scope.path)
+      _ = library.release(edit after, edit tx, access.desk_in(state, tx, title.name), scope.path)
       expect preview_of(state, title, scope.path, now).once_deleted.saves
         == charge_in_march(state, title) - charge_in_march(after, title)
     }
@@ -131,7 +131,7 @@ fn expect_same_selections(uploads: [(Owner, Names)]) {
   for selection in selections {
     shown = preview(state, desk, selection, now)
     var after = copy state
-    expect library.release(edit after, tx, desk, selection).done == shown.holdings
+    expect library.release(edit after, edit tx, desk, selection).done == shown.holdings
     for holding in after.holdings.all().values() {
       expect (holding.stage is :in_trash(_))
         == (holding.title == desk.title and paths.covers(selection, holding.path))

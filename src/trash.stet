@@ -24,7 +24,7 @@ data ToRelease is Json { path: Selection }
 fn release(caller: SignedIn<Text>, request: Request, title: Str, wanted: ToRelease) -> Response {
   database.write(request, caller, (state, tx) => {
     desk = access.desk_in(state, tx, title)
-    http.json_of(200, library.release(edit state, tx, desk, wanted.path))
+    http.json_of(200, library.release(edit state, edit tx, desk, wanted.path))
   })
 }
 
