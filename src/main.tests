@@ -194,6 +194,15 @@ test "a title adopts another's file, and the file's history outlasts it" {
   })
 }
 
+test "a file can't be adopted at a path that no download could name" {
+  with_server(() => {
+    vogue = editor_of("vogue")
+    file = upload(vogue, "/fox", "a red fox").text_at("file")
+    expect vogue.get("/titles/vogue/files/a%5C..%5Cfox").status() == 400
+    expect adopt(vogue, `/a\..\fox`, file).status() == 400
+  })
+}
+
 test "a file that's adopted or uploaded while its last holder deletes it isn't lost" {
   with_server(() => {
     (vogue, wired) = (editor_of("vogue"), editor_of("wired"))
