@@ -203,6 +203,28 @@ test "a file can't be adopted at a path that no download could name" {
   })
 }
 
+fn spellings(length: Int) -> List<Text> {
+  if length == 0 { return ["/"] }
+  characters: List<Text> = ["a", ".", "/", `\`, ";"]
+  spellings(length - 1).flat_map(path => characters.map(next => path + next))
+}
+
+test "an adoption and an upload take the same paths, and each can be downloaded" {
+  set_time_limit(120s)
+  with_server(() => {
+    (vogue, wired) = (editor_of("vogue"), editor_of("wired"))
+    file = upload(vogue, "/fox", "a red fox").text_at("file")
+    for path in spellings(1) + spellings(2) + spellings(3) + spellings(4) {
+      in_url = path.replace(`\`, "%5C").replace(";", "%3B")
+      status = adopt(wired, path, file).status()
+      expect (path, status) == (path, upload(vogue, in_url, "a red fox").status())
+      if status == 201 {
+        expect wired.get("/titles/wired/files{in_url}").body == "a red fox"
+      }
+    }
+  })
+}
+
 test "a file that's adopted or uploaded while its last holder deletes it isn't lost" {
   with_server(() => {
     (vogue, wired) = (editor_of("vogue"), editor_of("wired"))
