@@ -33,7 +33,8 @@ SPEC.md is a short brief. These are the choices that most affect what a title pa
 - A path has one file. Putting another there, or restoring one to it, gets 409 until the first is
   released. Putting the same one there again changes nothing.
 - A path is case-sensitive, has at most 1,024 bytes, and has no empty, `.` or `..` part and no
-  control character.
+  control character. Nor may a new one have `.` or `..` set off by a backslash or a semicolon, as in
+  `/a\..\b` or `/..;b`. In a URL, write those two characters as `%5C` and `%3B`.
 - A file that's only in the trash can't be adopted or downloaded, but can be uploaded again.
 - On a full disk, a release of up to 100 files still works, and so does deleting from the trash if
   that frees a file, until the store's small reserve runs out. Other changes to holdings get 507.

@@ -7,7 +7,7 @@ import ./access
 import ./folders { PageSize }
 import ./holding { Holding }
 import ./library
-import ./paths { FilePath }
+import ./paths { NewPath }
 import ./state { database }
 
 pub fn add_routes(edit router: http.Router<Text>) {
@@ -87,7 +87,7 @@ fn past_holding(holding: Holding, shows_details: Bool) -> PastHolding {
   PastHolding { ..shared, path: holding.path, added_by: holding.added_by, released_by: release?.by }
 }
 
-data Adoption is Json { file: Text, path: FilePath }
+data Adoption is Json { file: Text, path: NewPath }
 
 fn adopt(caller: SignedIn<Text>, request: Request, title: Str, wanted: Adoption) -> Response {
   database.write(request, caller, (state, tx) => {

@@ -8,7 +8,7 @@ import server/verbs { Verbs }
 import ./access
 import ./holding { Holding }
 import ./library { Placed }
-import ./paths { FilePath, Selection }
+import ./paths { NewPath, Selection }
 import ./state { database }
 
 const max_file_bytes = 2 << 30
@@ -57,7 +57,7 @@ fn upload(
   title: Str,
   rest: http.Rest,
 ) {
-  path = FilePath.of("/{rest.text}") else fail error.bad_request("that isn't a file's path")
+  path = NewPath.of("/{rest.text}") else fail error.bad_request("that isn't a file's path")
   attachments.receive(
     request,
     rules.caller(caller),

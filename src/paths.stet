@@ -1,8 +1,16 @@
 // Where a title keeps its files. A folder is only the start that its files' paths share.
 
+const url_separators = ascii_set(`/\;`)
+
 // A file's place, such as /spring/cover.jpg.
 pub type FilePath = Text
   where is_path(it) and not it.ends_with("/"), "must be a path such as /spring/cover.jpg"
+
+// A place where a file may be put. It has to fit in a download's URL, where the server also refuses
+// a `.` or `..` that a backslash or a semicolon sets off. Older holdings may be at any FilePath.
+pub type NewPath = FilePath
+  where not it.split_in(url_separators).any(part => is_dots(part)),
+    "can't have a . or .. part, even beside a backslash or a semicolon"
 
 // One file, or with a slash at the end, all that's in a folder and its subfolders.
 pub type Selection = Text
@@ -12,9 +20,11 @@ fn is_path(path: Str) -> Bool {
   path.starts_with("/")
     and path.size <= 1_024
     and not path.contains("//")
-    and not path.split('/').any(part => part == "." or part == "..")
+    and not path.split('/').any(part => is_dots(part))
     and not path.char_list().any(character => character.is_unsafe_to_print())
 }
+
+fn is_dots(part: Str) -> Bool { part == "." or part == ".." }
 
 pub fn is_folder(selection: Selection) -> Bool { selection.ends_with("/") }
 

@@ -9,3 +9,9 @@ test "a path has one spelling" {
   path = each("", "a.jpg", "//a.jpg", "/a//", "/a/../b", "/./a", "/a\nb", "/" + "a".repeat(1_024))
   expect Selection.of(path) is none and FilePath.of(path) is none
 }
+
+test "a holding that's already at a path that no URL can name is still read and released" {
+  path = each(`/a\..\b`, "/..;/b")
+  expect NewPath.of(path) is none
+  expect FilePath.of(path) is not none and Selection.of(path) is not none
+}
