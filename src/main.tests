@@ -7,7 +7,7 @@ import server/request_search
 import server/two_worlds
 import server/scenarios {
   Reply, TestClient, anonymous, as_user, becomes_true, count_files_containing, day, hour, kill,
-  move_clock, power_loss, set_disk_fault, start, wait,
+  move_clock, power_loss, served_routes, set_disk_fault, start, wait,
 }
 
 with scenarios
@@ -563,6 +563,22 @@ test "each route keeps titles apart, but for what they have in common" {
     :shared_reply("GET /statements/:month/titles/:title"),
     :shared_reply("GET /titles/:title/release-preview"),
   ])
+}
+
+// Anyone can make an account, and `:shared` above lets every account read those routes.
+test "an account that edits no title is refused by every route that reads" {
+  with_server(() => {
+    file = upload(set_up_title("vogue").people[0], "/fox", "a red fox").text_at("file")
+    stranger = sign_up("stranger")
+    reads = served_routes().filter(((method, route)) => method == "GET" and route != "/healthz")
+    expect reads.size >= 13
+    for (_, route) in reads {
+      for month in ["2027-02", "2027-03"] {
+        path = route.replace(":title", "vogue").replace(":file", file).replace(":month", month)
+        expect (route, stranger.get(path.replace("*", "fox") + "?path=/").status()) == (route, 403)
+      }
+    }
+  })
 }
 
 test "nothing that another title is sent depends on the names of Vogue's folders" {
