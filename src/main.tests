@@ -357,6 +357,23 @@ test "a closed statement outlasts new tariffs, deletions, a clock that's set bac
   })
 }
 
+test "closing a month leaves each title its own lines" {
+  with_server(() => {
+    titles: List<Text> = ["wired", "elle", "vogue"]
+    _ = set_tariff("2027-03", flat_tariff)
+    for title in titles {
+      _ = upload(editor_of(title), "/{title}-scoop", picture(title))
+    }
+
+    wait(31 * day)
+    expect close("2027-03").status() == 200
+    for title in titles {
+      lines = lines_of(log_in_at(title).get("/statements/2027-03/titles/{title}"))
+      expect lines.map(line => line[1]) == ["/{title}-scoop"]
+    }
+  })
+}
+
 // Statements that are already closed are sent by this code too, so this text has to stay as it is.
 test "a closed statement is sent in the form that it has always had" {
   with_server(() => {
