@@ -197,6 +197,14 @@ pub State is saved_state.Stored {
     kept_history_stays = tx.keeps_rule("a closed month's history never changes", history_stays)
     proved require kept_history_stays
 
+    // Closing a month relies on this too, since it ignores the changes that were made afterward.
+    past_stays = holdings.all_changes(before.holdings, (_, old_row, new_row) => {
+      new_row is some(holding) and holding.agrees_before(old_row, tx.now)
+    })
+
+    kept_past_stays = tx.keeps_rule("no change to a holding is backdated", past_stays)
+    proved require kept_past_stays
+
     stored_once = contents.all_changes(before.contents, (id, old_row, new_row) => {
       new_row is none or (old_row is none and new_row?.sha256 == id)
     })

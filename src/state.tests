@@ -123,6 +123,17 @@ test "a closed month's history never changes" {
   expect broken == "a closed month's history never changes"
 }
 
+test "no change to a holding is backdated, even in an open month" {
+  (way, dated) = (each(0..3), april(2) - each(0ms, 1ms))
+  broken = broken_by("ann", april(2), state => match way {
+    0 => hold(edit state, "new", "owl", dated)
+    1 => change(edit state, "held", holding => holding.move_to_trash(dated, "ann"))
+    else => change(edit state, "trashed", holding => holding.end(dated))
+  })
+
+  expect broken == if dated == april(2) { "" } else { "no change to a holding is backdated" }
+}
+
 test "a file is stored once, for just as long as it's needed" {
   (fox, owl) = (attachments.fake_file("fox"), attachments.fake_file("owl"))
   expect broken_by("ann", april(2), state => state.contents.put(fox.sha256, owl))
