@@ -225,6 +225,14 @@ pub State is saved_state.Stored {
       stored_while_needed,
     )
 
+    // A bill takes a file's size from any one of its holdings.
+    sizes_match = holdings.all_changes(before.holdings, (_, old_row, new_row) => {
+      old_row is not none
+        or (new_row is some(holding) and contents.get(holding.file)?.blob.size == holding.size)
+    })
+
+    tx.guard_rule("a new holding has its file's size", sizes_match)
+
     if not tx.skips_proof {
       proved require if before.has_lost_nothing() { after.has_lost_nothing() }
     }

@@ -147,3 +147,13 @@ test "a file is stored once, for just as long as it's needed" {
     state.contents.remove(owl.sha256)
   }).starts_with("a file is stored for")
 }
+
+test "a new holding has its file's size" {
+  (contents, size) = (each("fox", "owl"), each(2, 3, 4))
+  broken = broken_by("ann", april(2), state => {
+    hold(edit state, "new", contents, april(2))
+    change(edit state, "new", holding => { holding.size = size })
+  })
+
+  expect broken == if size == 3 { "" } else { "a new holding has its file's size" }
+}
