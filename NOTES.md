@@ -1,7 +1,7 @@
 # Notes
 
 ## Open questions about the spec
-SPEC.md is a short brief. These are the choices that most affect what a title pays.
+SPEC.md is a short brief. These are the choices that it leaves open, and what was built for each.
 
 1. **Who pays for trash?** A file's holders pay for it. Only on a day when no title holds it do the
    titles that have it in their trash pay, equally, at the usual price. Trash lasts 30 days.
@@ -13,9 +13,21 @@ SPEC.md is a short brief. These are the choices that most affect what a title pa
 4. **Where does the total bill come from?** From a tariff that an administrator enters, and not from
    a supplier's invoice. An administrator closes each month by hand, so the tariff can be corrected
    first.
-5. **What may titles see of each other?** Every editor sees every held file, who held it when, and
-   every title's total. A title's folders, trash and statement lines are its own. There is no way to
-   keep a picture from the other titles.
+5. **What may titles see of each other?** Every editor sees every held file, who held a file or had
+   it in the trash and when, and every title's totals, including its count of files and what its
+   trash cost. A title's paths and statement lines are its own. There is no way to keep a picture
+   from the other titles.
+6. **Should a title's history have a limit?** It has none. More folders cost a title nothing, and
+   every holding stays in memory for good. An editor who released and restored 1,000 long paths in a
+   loop filled a 300 MB server in 14 seconds, and open statements then got 503 until it had more
+   memory. So editors have to be trusted. The alternatives are a quota, or a history on disk.
+7. **Should a preview count other titles' trash?** `once_deleted` supposes that it stays, as it
+   would if the files were deleted today. So a cost can show as shifting to a title that will pay it
+   for at most 30 days. The alternative is to show only the lasting effect.
+8. **Should accounts be removable?** An editor can be dismissed, but no route changes a password,
+   removes an administrator or closes sign-up. So an administrator's password that leaks stays good.
+9. **Is the CSV for Excel or for programs?** It's UTF-8 with no byte-order mark, so Excel shows an
+   accented path wrongly unless it's imported as UTF-8. A closed month's CSV keeps the form it has.
 
 ## Rules that must always hold
 1. The titles' charges add up to the total bill, to the cent.
@@ -47,7 +59,8 @@ SPEC.md is a short brief. These are the choices that most affect what a title pa
   month's tariff can't be set. Closing gets 409 `changed` if the month was edited meanwhile.
 - If the clock is set back into a closed month, or before one, changes count from the end of the
   latest closed month.
-- A statement line shows one path for a file: the one where the title last put it.
+- A statement line shows one path for a file: the one where the title last put it. A `'` goes before
+  any part of it that a spreadsheet could take for a formula, so `/a,=b` is shown as `/a,'=b`.
 - A preview is for a whole month in which nothing else changes. The title's own trash of the files
   that it would release is deleted with them, and other trash stays where it is. It's in whole
   cents, so a few small files show as 0.00, and a leftover cent may fall differently on the real

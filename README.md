@@ -88,7 +88,7 @@ src/ledger_spec.stet and src/billing_spec.stet have the exact terms.
   the days when it was one, and for trash only on days when the file was in its own.
 - If the same titles had the same files on the same days, the charges are the same, leftover cents
   included, in however many folders and whatever the order. This supposes that a file's holdings
-  agree on its size.
+  agree on its size, which is checked as each one is made.
 - The tiers never cost more than the list price.
 - A statement is made with its bill's total and amounts.
 - What a preview says a title saves is what shifts to the others, plus what the bill falls by.
@@ -101,8 +101,8 @@ tested.
 - A month is closed only once it's over, and its record is then never changed or removed. The record
   has every amount that the statement shows, and the function that presents it only copies them.
   That the routes use it, and the text that they send, are only tested.
-- A holding's record is only added to, and a closed month's history stays as it was. Finding the
-  latest closed month is only tested.
+- A holding's record is only added to, no change to it is dated earlier than the server's clock, and
+  a closed month's history stays as it was. Finding the latest closed month is only tested.
 - A file is stored once, under its hash, and isn't deleted while a title holds it or has it in the
   trash.
 - Only a title's editors change its holdings, apart from trash that expires. Where the holdings come
@@ -112,14 +112,15 @@ tested.
 The proofs take the store's word for how it keeps rows and files.
 
 **Only checked on every change,** which is refused if it fails: only an administrator changes titles,
-editors, tariffs and statements; there are at most 1,000 titles; and a file is deleted once nobody
-needs it.
+editors, tariffs and statements; there are at most 1,000 titles; a new holding has its file's size;
+and a file is deleted once nobody needs it.
 
 **Only tested**
 - CSV lines and a preview's amounts, against a slow model on generated histories and four tariffs.
   The model also checks statements, for whole and part months.
 - That a release takes just the files that its preview priced, and at a flat price, saves on later
   statements what the preview said.
+- That trash lasts 30 days, and that closing a month saves each title's own lines.
 - Who may read what, and that no reply to another title depends on the names of a title's folders.
 - That valid requests are accepted, and crashes, disk faults and simultaneous requests.
 
@@ -127,4 +128,5 @@ needs it.
 
 The history is kept in memory, and an open statement or a preview goes through all of it. With
 200,000 files and 370,000 holdings, those and closing a month each took 1 to 3 seconds, and the
-server used about 560 MB. slow/large_library.sh runs a library of that size.
+server used about 560 MB. slow/large_library.sh runs a library of that size. Closing a month in
+which 1,000 titles shared 300 files took 2 seconds. Nothing limits the history (see NOTES.md).
