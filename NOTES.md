@@ -1,22 +1,8 @@
 # Notes
 
 ## Open questions about the spec
-SPEC.md is a short brief. These are the choices that it leaves open, and what was built for each.
+The ticket answers these, and each goes once its answer is built.
 
-1. **Who pays for trash?** A file's holders pay for it. Only on a day when no title holds it do the
-   titles that have it in their trash pay, equally, at the usual price. Trash lasts 30 days.
-2. **Who is "that day's holder"?** Any title that held the file at any moment of that day, in UTC.
-   Holders pay equal parts, whoever uploaded the file.
-3. **Who gets the volume discount?** Everyone. The tiers apply to all that the group stores on a
-   day, and every byte stored that day costs the same. So one title's deletions can raise the
-   others' price.
-4. **Where does the total bill come from?** From a tariff that an administrator enters, and not from
-   a supplier's invoice. An administrator closes each month by hand, so the tariff can be corrected
-   first.
-5. **What may titles see of each other?** Every editor sees every held file, who held a file or had
-   it in the trash and when, and every title's totals, including its count of files and what its
-   trash cost. A title's paths and statement lines are its own. There is no way to keep a picture
-   from the other titles.
 6. **Should a title's history have a limit?** It has none. More folders cost a title nothing, and
    every holding stays in memory for good. An editor who released and restored 1,000 long paths in a
    loop filled a 300 MB server in 14 seconds, and open statements then got 503 until it had more
@@ -39,6 +25,17 @@ SPEC.md is a short brief. These are the choices that it leaves open, and what wa
 7. Only my title's editors can add to or release its holdings.
 
 ## Other rules that a user would notice
+- A day's holders are all the titles that held the file at any moment of that day, in UTC. They pay
+  equal parts, whoever uploaded it.
+- Only on a day when no title holds a file do the titles that have it in their trash pay, equally,
+  at the usual price. Trash lasts 30 days.
+- Everyone gets the volume discount. The tiers apply to all that the group stores on a day, so one
+  title's deletions can raise the others' price.
+- The total bill comes from a tariff that an administrator enters, and not from a supplier's invoice.
+  An administrator closes each month by hand, so the tariff can be corrected first.
+- Every editor sees every held file, who held a file or had it in the trash and when, and every
+  title's totals, including its count of files and what its trash cost. A title's paths and statement
+  lines are its own. There is no way to keep a picture from the other titles.
 - Anyone may make an account, but it can see nothing until an administrator makes it an editor.
   Accounts and titles are never removed, and there's no route to change a password or a title's name.
 - An administrator has to be one of a title's editors to use its folders.
