@@ -4,70 +4,22 @@
 PROGRAM is the server and PORT is a free port. The arguments are the number of pictures, which by
 default is more than one release can take, and the size of one large file in MiB.
 """
-import csv, hashlib, http.client, io, json, os, subprocess, sys, threading, time
+import csv, hashlib, io, sys, time
 from concurrent.futures import ThreadPoolExecutor
-from contextlib import contextmanager
 from decimal import Decimal
+
+from client import call, send, set_up, start, timed, until_done
 
 PICTURES, LARGE_MIB = map(int, sys.argv[1:] or [2_500, 64])
 TITLES = ["elle", "vogue", "wired"]
-local = threading.local()
-
-
-def start():
-    settings = dict(os.environ, ADMIN_NAME="boss", ADMIN_PASSWORD="a long password")
-    server = subprocess.Popen(
-        [os.environ["PROGRAM"]], env=settings, stdout=subprocess.PIPE, stderr=open("server.log", "a")
-    )
-    assert server.stdout.readline(), "the server didn't start"
-    return server
-
-
-def send(token, method, path, body=None, headers={}):
-    if getattr(local, "used", 0) < time.monotonic() - 2:
-        local.connection = http.client.HTTPConnection("127.0.0.1", int(os.environ["PORT"]), timeout=300)
-    headers = dict(headers, **({"Authorization": f"Bearer {token}"} if token else {}))
-    if isinstance(body, dict):
-        body, headers["Content-Type"] = json.dumps(body), "application/json"
-    local.connection.request(method, path, body, headers)
-    reply = local.connection.getresponse()
-    local.used = time.monotonic()
-    assert reply.status < 300, (method, path, reply.status, reply.read())
-    return reply
-
-
-def call(*request):
-    return json.loads(send(*request).read() or "null", parse_float=Decimal)
-
-
-@contextmanager
-def timed(what):
-    began = time.monotonic()
-    yield
-    print(f"{what}: {time.monotonic() - began:.2f} s", flush=True)
-
-
-def until_done(*request):
-    done = 0
-    while True:
-        progress = call(*request)
-        done += progress["done"]
-        if progress["remaining"] == 0:
-            return done
-
 
 with timed("start"):
     server = start()
 try:
-    token = call(None, "POST", "/login", {"name": "boss", "password": "a long password"})["token"]
-    ann = call(None, "POST", "/join", {"name": "ann", "password": "another long password"})
-    for title in TITLES:
-        call(token, "POST", "/titles", {"id": title, "name": title})
-        call(token, "PUT", f"/titles/{title}/editors/{ann['id']}")
+    boss, token = set_up(TITLES)
     tiers = [{"from_bytes": 0, "price": 99_999}, {"from_bytes": 1_000_000, "price": 0.023}]
-    call(token, "PUT", "/tariffs/2020-01", {"tiers": tiers})
-    closed = call(token, "POST", "/statements/2020-01/close")
-    token = ann["token"]
+    call(boss, "PUT", "/tariffs/2020-01", {"tiers": tiers})
+    closed = call(boss, "POST", "/statements/2020-01/close")
 
     def add_picture(n):
         file = call(token, "PUT", f"/titles/vogue/files/archive/{n}.jpg", b"picture %d " % n * 20)["file"]
@@ -85,7 +37,6 @@ try:
 
     server.kill()
     server.wait()
-    local.used = 0
     with timed("start after a kill"):
         server = start()
     assert call(token, "GET", "/statements/2020-01") == closed

@@ -1,0 +1,59 @@
+"""Starts the built server and calls it, for the scripts. PROGRAM is the server and PORT is a free port."""
+import http.client, json, os, subprocess, threading, time
+from contextlib import contextmanager
+from decimal import Decimal
+
+local = threading.local()
+
+
+def start():
+    settings = dict(os.environ, ADMIN_NAME="boss", ADMIN_PASSWORD="a long password")
+    local.used = 0
+    server = subprocess.Popen(
+        [os.environ["PROGRAM"]], env=settings, stdout=subprocess.PIPE, stderr=open("server.log", "a")
+    )
+    assert server.stdout.readline(), "the server didn't start"
+    return server
+
+
+def send(token, method, path, body=None, headers={}):
+    if getattr(local, "used", 0) < time.monotonic() - 2:
+        local.connection = http.client.HTTPConnection("127.0.0.1", int(os.environ["PORT"]), timeout=300)
+    headers = dict(headers, **({"Authorization": f"Bearer {token}"} if token else {}))
+    if isinstance(body, dict):
+        body, headers["Content-Type"] = json.dumps(body), "application/json"
+    local.connection.request(method, path, body, headers)
+    reply = local.connection.getresponse()
+    local.used = time.monotonic()
+    assert reply.status < 300, (method, path, reply.status, reply.read())
+    return reply
+
+
+def call(*request):
+    return json.loads(send(*request).read() or "null", parse_float=Decimal)
+
+
+@contextmanager
+def timed(what):
+    began = time.monotonic()
+    yield
+    print(f"{what}: {time.monotonic() - began:.2f} s", flush=True)
+
+
+def until_done(*request):
+    done = 0
+    while True:
+        progress = call(*request)
+        done += progress["done"]
+        if progress["remaining"] == 0:
+            return done
+
+
+def set_up(titles):
+    """Adds the titles, and returns the tokens of the administrator and of an editor of them all."""
+    boss = call(None, "POST", "/login", {"name": "boss", "password": "a long password"})["token"]
+    ann = call(None, "POST", "/join", {"name": "ann", "password": "another long password"})
+    for title in titles:
+        call(boss, "POST", "/titles", {"id": title, "name": title})
+        call(boss, "PUT", f"/titles/{title}/editors/{ann['id']}")
+    return boss, ann["token"]
