@@ -6,6 +6,11 @@ from decimal import Decimal
 local = threading.local()
 
 
+class Refused(Exception):
+    def __init__(self, method, path, status, body):
+        self.status, self.code = status, json.loads(body)["error"]
+
+
 def start():
     settings = dict(os.environ, ADMIN_NAME="boss", ADMIN_PASSWORD="a long password")
     local.used = 0
@@ -25,7 +30,8 @@ def send(token, method, path, body=None, headers={}):
     local.connection.request(method, path, body, headers)
     reply = local.connection.getresponse()
     local.used = time.monotonic()
-    assert reply.status < 300, (method, path, reply.status, reply.read())
+    if reply.status >= 300:
+        raise Refused(method, path, reply.status, reply.read())
     return reply
 
 
