@@ -1,6 +1,6 @@
 // The record that a title had a file at one path, and when. A holding only goes forward, from held
 // to in the trash to ended, and is never removed. Restoring a file starts a new one.
-import time { Date }
+import time { Date, YearMonth }
 import server/store
 import ./paths { FilePath }
 import ./usage { Calendar, Standing }
@@ -23,6 +23,8 @@ pub data Holding {
   added_by: Text,
   stage: Stage = :held,
 }
+
+pub fn Holding.first_month(self) -> YearMonth { time.date(@since).year_month() }
 
 pub fn Holding.release(self) -> Release? {
   match @stage {
@@ -144,6 +146,7 @@ pub data HoldingIndexes {
   needed_file: store.Index<Text>,        // held or in the trash
   held_path: store.Index<(Text, Text)>,  // by title and path
   trash_path: store.Index<(Text, Text)>,
+  begun: store.Index<(Text, YearMonth)>,  // by title and first month
   expires: store.Due,
 }
 
@@ -151,6 +154,7 @@ pub HoldingIndexes is store.Indexes<Text, Holding> {
   fn add_keys(edit self, _id: Text, holding: Holding) {
     @title.add(holding.title)
     @file.add(holding.file)
+    @begun.add((holding.title, holding.first_month()))
     match holding.stage {
       :held => {
         @needed_file.add(holding.file)

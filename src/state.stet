@@ -18,6 +18,9 @@ pub type TitleName = Text where 1 <= it.size <= 200
 // A magazine. Titles are never removed, since statements name them.
 pub data Title { name: TitleName }
 
+// How many holdings a title may begin in a month. Each one stays in memory for good.
+const default_allowance = 100_000
+
 // The role of the people who manage titles and the bill.
 pub const administrator = 1
 
@@ -120,6 +123,15 @@ pub fn end_of(month: YearMonth) -> Moment { month.last_day().start_of_day() + 24
 // change counts from that month's end.
 pub fn State.time_at(self, now: Moment) -> Moment { max(now, closed_until(@statements) else now) }
 
+pub fn State.month_at(self, now: Moment) -> YearMonth { time.date(@time_at(now)).year_month() }
+
+pub fn State.allowance(self, _title: Str) -> Int { default_allowance }
+
+// This doesn't visit the holdings, so it takes no longer as they grow.
+pub fn State.holdings_begun(self, title: Str, month: YearMonth) -> Int {
+  @holdings.count_by(it => it.begun, (title, month))
+}
+
 pub fn State.count_revision(edit self, now: Moment) {
   month = time.date(now).year_month()
   @revisions.put(month, (@revisions.get(month) else 0) + 1)
@@ -204,6 +216,19 @@ pub State is saved_state.Stored {
 
     kept_past_stays = tx.keeps_rule("no change to a holding is backdated", past_stays)
     proved require kept_past_stays
+
+    // A holding that was dated ahead would use a later month's allowance.
+    within_allowance = holdings.all_changes(before.holdings, (_, old_row, new_row) => {
+      if old_row is not none { return true }
+      month = before.month_at(tx.now)
+      new_row is some(holding)
+        and holding.first_month() == month
+        and after.holdings_begun(holding.title, month) <= before.allowance(holding.title)
+    })
+
+    kept_within_allowance =
+      tx.keeps_rule("no title begins a holding beyond its allowance", within_allowance)
+    proved require kept_within_allowance
 
     stored_once = contents.all_changes(before.contents, (id, old_row, new_row) => {
       new_row is none or (old_row is none and new_row?.sha256 == id)
