@@ -3,10 +3,6 @@
 ## Open questions about the spec
 The ticket answers these, and each goes once its answer is built.
 
-6. **Should a title's history have a limit?** It has none. More folders cost a title nothing, and
-   every holding stays in memory for good. An editor who released and restored 1,000 long paths in a
-   loop filled a 300 MB server in 14 seconds, and open statements then got 503 until it had more
-   memory. So editors have to be trusted. The alternatives are a quota, or a history on disk.
 7. **Should a preview count other titles' trash?** `once_deleted` supposes that it stays, as it
    would if the files were deleted today. So a cost can show as shifting to a title that will pay it
    for at most 30 days. The alternative is to show only the lasting effect.
@@ -23,6 +19,7 @@ The ticket answers these, and each goes once its answer is built.
 5. My title pays only for files that it held or had in its trash, and only for those days.
 6. A file is stored once, and is never lost while any title holds it or can restore it.
 7. Only my title's editors can add to or release its holdings.
+8. No title begins a holding beyond its allowance, even by simultaneous requests.
 
 ## Other rules that a user would notice
 - A day's holders are all the titles that held the file at any moment of that day, in UTC. They pay

@@ -275,7 +275,7 @@ fn attempt(edit state: State, edit tx: saved_state.Tx, step: Step) {
       desk = access.desk_in(state, tx, title.name)
       trash = library.trashed(state, desk, "/a/1").to_list()
       (id, _) = trash.first_where(((_, holding)) => holding.can_be_restored(tx.now)) else return
-      _ = library.restore(edit state, edit tx, desk, id)
+      _ = library.restore_all(edit state, edit tx, desk, [id])
     }
     :empty_trash(title, scope) => {
       desk = access.desk_in(state, tx, title.name)

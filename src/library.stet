@@ -21,16 +21,39 @@ pub fn upload(
   upload: attachments.File,
 ) -> Placed {
   if not state.contents.has(upload.sha256) { state.contents.insert(upload.sha256, upload) }
-  hold(edit state, edit tx, desk, path, upload.sha256)
+  placed = hold(edit state, edit tx, desk, path, upload.sha256)
+  if placed.is_new { require_within_allowance(state, desk, tx.now) }
+  placed
 }
 
 // A file that's only in someone's trash isn't on offer.
 pub fn adopt(edit state: State, edit tx: Tx, desk: Desk, path: FilePath, file: Str) -> Placed {
   if not is_held(state, file) { fail error.not_found() }
-  hold(edit state, edit tx, desk, path, file)
+  placed = hold(edit state, edit tx, desk, path, file)
+  if placed.is_new { require_within_allowance(state, desk, tx.now) }
+  placed
+}
+
+// A request that began holdings ends with this. Failing undoes the whole request.
+fn require_within_allowance(state: State, desk: Desk, now: Moment) {
+  if state.holdings_begun(desk.title, state.month_at(now)) > state.allowance(desk.title) {
+    fail error.conflict("that's over this month's allowance of holdings", code: "allowance_used")
+  }
 }
 
 fn hold(edit state: State, edit tx: Tx, desk: Desk, path: FilePath, file: Str) -> Placed {
+  // It adds the one holding that it returns, or changes nothing.
+  claim if fails or not result.is_new { identical(state, old state) }
+  claim if succeeds and result.is_new {
+    (old state).holdings.row(result.id) is none
+      and state.holdings.differs_only_at((old state).holdings, result.id)
+      and identical(state.holdings.row(result.id), some(result.holding))
+      and result.holding.title == desk.title
+      and result.holding.since == (old state).time_at(tx.now)
+      and result.holding.stage is :held
+      and state.contents.row(result.holding.file) is not none
+  }
+
   if held_at(state, desk, path) is some((id, holding)) {
     if holding.file == file { return Placed { id, holding, is_new: false } }
     fail error.conflict("another file is at that path, so release it first", code: "path_taken")
@@ -89,14 +112,29 @@ pub fn restore_all(edit state: State, edit tx: Tx, desk: Desk, ids: [Text]) -> L
   for id in ids {
     invariant tx.now == old tx.now
     invariant state.agrees_before(old state, (old state).time_at(tx.now))
+    invariant state.agrees_before(old state, tx.now)
+
+    // Each holding is as it was, or is one of the title's that has just begun or ended.
+    invariant every other: Text {
+      identical(state.holdings.row(other), (old state).holdings.row(other))
+        or (state.holdings.row(other) is some(holding)
+          and holding.title == desk.title
+          and holding.can_follow((old state).holdings.row(other))
+          and if (old state).holdings.row(other) is none {
+            holding.since == (old state).time_at(tx.now) and placed.any(it => it.is_new)
+          } else {
+            holding.stage is :ended(_)
+          })
+    }
 
     placed.push(restore(edit state, edit tx, desk, id))
   }
 
+  if placed.any(it => it.is_new) { require_within_allowance(state, desk, tx.now) }
   placed
 }
 
-pub fn restore(edit state: State, edit tx: Tx, desk: Desk, id: Str) -> Placed {
+fn restore(edit state: State, edit tx: Tx, desk: Desk, id: Str) -> Placed {
   holding = error.found(state.holdings.get(id))
   if holding.title != desk.title or not holding.can_be_restored(state.time_at(tx.now)) {
     fail error.not_found()
