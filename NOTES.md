@@ -44,7 +44,14 @@ The ticket answers these, and each goes once its answer is built.
 - A file that's only in the trash can't be adopted or downloaded, but can be uploaded again.
 - On a full disk, a release of up to 100 files still works, and so does deleting from the trash if
   that frees a file, until the store's small reserve runs out. Other changes to holdings get 507.
-- A restore is all or nothing, and starts a new holding.
+- A restore is all or nothing, and starts a new holding, unless the title holds that file at that
+  path again.
+- A title may begin 100,000 holdings in a calendar month (UTC), or as many as an administrator sets.
+  Uploads, adoptions and restores all count, and releasing or deleting gives none back. A request
+  that would go over gets 409 `allowance_used`, unless it's refused for another reason, and changes
+  nothing. An upload finds that out after its body is sent.
+- A new allowance applies at once, and until it's set again. One that's below what's been used takes
+  nothing away.
 - A tariff's tiers start at 0 bytes, and no tier costs more than the one before it. A price has at
   most six decimal places, and is at most $100,000.
 - A month with no tariff has no statement, and a preview needs a tariff for the current month.
@@ -52,7 +59,7 @@ The ticket answers these, and each goes once its answer is built.
 - Months can be closed in any order, and closing one again returns the same statement. A closed
   month's tariff can't be set. Closing gets 409 `changed` if the month was edited meanwhile.
 - If the clock is set back into a closed month, or before one, changes count from the end of the
-  latest closed month.
+  latest closed month, and use the allowance of the month after it.
 - A statement line shows one path for a file: the one where the title last put it. A `'` goes before
   any part of it that a spreadsheet could take for a formula, so `/a,=b` is shown as `/a,'=b`.
 - A preview is for a whole month in which nothing else changes. The title's own trash of the files

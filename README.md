@@ -57,6 +57,7 @@ of files and holdings take `limit`, and `from`, which is the previous page's `ne
 | `POST /join`, `/login` | Anyone | Takes `{name, password}`, and returns the member's `id` and a bearer `token`, which `POST /logout` ends |
 | `POST /titles` | Administrators | Adds `{id, name}` |
 | `PUT`, `DELETE /titles/:title/editors/:member` | Administrators | Appoints or removes an editor, by id |
+| `PUT /titles/:title/allowance` | Administrators | Sets `{holdings_per_month}`, from 0 to 10,000,000, and answers as the `GET` does |
 | `PUT /tariffs/:month` | Administrators | Sets `{tiers}` from that month until the next tariff |
 | `POST /statements/:month/close` | Administrators | Closes a month that's over |
 | `GET /titles`, `/tariffs`, `/statements` | Any editor* | Lists the titles, the tariffs and the closed months |
@@ -65,6 +66,7 @@ of files and holdings take `limit`, and `from`, which is the previous page's `ne
 | `GET /files/:file/holdings` | Any editor* | Shows who held a file and when, even if it's been deleted |
 | `GET /statements/:month/titles/:title` | Its editors* | Gives the title's usage, file by file, as CSV |
 | `GET /titles/:title/editors` | Its editors* | Lists them |
+| `GET /titles/:title/allowance` | Its editors* | Shows the `holdings_per_month` that it may begin, and how many it has `used` this month |
 | `PUT`, `GET /titles/:title/files/…` | Its editors | Uploads the body, of up to 2 GiB, or downloads it |
 | `POST /titles/:title/adoptions` | Its editors | Holds `{file, path}` with no upload |
 | `GET /titles/:title/holdings?path=`, `/titles/:title/trash?path=` | Its editors | Lists what it holds, or has in the trash |

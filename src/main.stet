@@ -11,6 +11,7 @@ import server/http
 import server/members
 import server/saved_state
 import ./accounts
+import ./allowances
 import ./catalog
 import ./folders
 import ./preview
@@ -23,6 +24,7 @@ import ./trash
 fn add_routes(edit router: http.Router<Text>) {
   accounts.add_routes(edit router)
   titles.add_routes(edit router)
+  allowances.add_routes(edit router)
   folders.add_routes(edit router)
   trash.add_routes(edit router)
   catalog.add_routes(edit router)

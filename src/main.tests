@@ -2,12 +2,13 @@
 import csv
 import json
 import tasks
+import time
 import server/access_test { Customer }
 import server/request_search
 import server/two_worlds
 import server/scenarios {
-  Reply, TestClient, anonymous, as_user, becomes_true, count_files_containing, day, hour, kill,
-  move_clock, power_loss, served_routes, set_disk_fault, start, wait,
+  Reply, TestClient, anonymous, as_user, becomes_true, checkpoint, count_files_containing, day,
+  hour, kill, move_clock, power_loss, served_routes, set_disk_fault, start, wait,
 }
 
 with scenarios
@@ -536,12 +537,130 @@ test "a holding that's dated in a month as it closes is on that month's statemen
   })
 }
 
+fn set_allowance(title: Str, holdings: Int) -> Reply {
+  body = json.object().put("holdings_per_month", holdings).finish()
+  log_in("boss").put("/titles/{title}/allowance", body)
+}
+
+fn allowance(editor: TestClient) -> Reply { editor.get("/titles/{editor.name}/allowance") }
+
+fn used(editor: TestClient) -> Int { allowance(editor).int_at("used") }
+
+fn is_over_allowance(reply: Reply) -> Bool {
+  reply.status() == 409 and reply.text_at("error") == "allowance_used"
+}
+
+fn set_clock(to: Str) {
+  moment = time.parse(to) else panic("that's a time")
+  move_clock(moment - Moment.from_ms(checkpoint().at))
+}
+
+test "every new holding uses the month's allowance, and nothing gives it back" {
+  with_server(() => {
+    set_clock("2027-03-20T12:00:00Z")
+    (vogue, elle) = (editor_of("vogue"), editor_of("elle"))
+    expect set_allowance("vogue", 3).body == `{"holdings_per_month":3,"used":0}`
+    first = upload(vogue, "/a/1", "a red fox")
+    ids = [first.text_at("id"), adopt(vogue, "/a/2", first.text_at("file")).text_at("id")]
+    _ = release(vogue, "/a/")
+    expect used(vogue) == 2
+
+    expect is_over_allowance(restore(vogue, ids))
+    expect vogue.get("/titles/vogue/trash").int_at("holdings.size") == 2 and used(vogue) == 2
+    expect restore(vogue, ids[..1]).status() == 200 and used(vogue) == 3
+    expect upload(vogue, "/a/1", "a red fox").status() == 200
+    expect is_over_allowance(upload(vogue, "/b", "a barn owl"))
+    expect vogue.get("/files").int_at("files.size") == 1
+    expect becomes_true(1m, () => count_files_containing("a barn owl") == 0)
+    expect upload(elle, "/b", "a barn owl").status() == 201
+
+    kill()
+    start([])
+    set_clock("2027-03-31T23:59:59Z")
+    expect used(vogue) == 3 and is_over_allowance(restore(vogue, ids[1..]))
+    set_clock("2027-04-01T00:00:00Z")
+    expect allowance(vogue).body == `{"holdings_per_month":3,"used":0}`
+    expect restore(vogue, ids[1..]).status() == 200
+  })
+}
+
+test "only an administrator sets an allowance, and a low one takes nothing away" {
+  with_server(() => {
+    (vogue, elle, boss) = (editor_of("vogue"), editor_of("elle"), log_in("boss"))
+    for reader in [vogue, boss] {
+      expect reader.get("/titles/vogue/allowance").body == `{"holdings_per_month":100000,"used":0}`
+    }
+
+    expect vogue.put("/titles/vogue/allowance", `{"holdings_per_month":5}`).status() == 403
+    expect elle.get("/titles/vogue/allowance").status() == 403
+    for holdings in [-1, 10_000_001] { expect set_allowance("vogue", holdings).status() == 400 }
+    expect set_allowance("vogue", 10_000_000).status() == 200
+    expect set_allowance("wired", 5).status() == 404
+    expect boss.get("/titles/wired/allowance").status() == 404
+
+    file = upload(vogue, "/fox", "fox").text_at("file")
+    _ = upload(vogue, "/owl", "owl")
+    expect set_allowance("vogue", 0).body == `{"holdings_per_month":0,"used":2}`
+    expect is_over_allowance(adopt(vogue, "/new", file))
+    for name in ["fox", "owl"] { expect vogue.get("/titles/vogue/files/{name}").body == name }
+    expect release(vogue, "/").int_at("done") == 2 and empty_trash(vogue).int_at("done") == 2
+    expect used(vogue) == 2
+  })
+}
+
+test "a request that begins no holding is answered as usual when the allowance is used up" {
+  with_server(() => {
+    vogue = editor_of("vogue")
+    ids = ["/fox", "/owl"].map(path => upload(vogue, path, path).text_at("id"))
+    _ = release(vogue, "/")
+    file = upload(vogue, "/fox", "/fox").text_at("file")
+    _ = set_allowance("vogue", 0)
+
+    expect adopt(vogue, "/fox", file).status() == 200
+    expect upload(vogue, "/fox", "another").text_at("error") == "path_taken"
+    expect restore(vogue, [ids[1], "unknown"]).status() == 404
+    expect restore(vogue, ids[..1]).status() == 200
+    expect used(vogue) == 3
+  })
+}
+
+test "a clock that's set back into a closed month doesn't bring back its allowance" {
+  with_server(() => {
+    vogue = pass_march()
+    _ = close("2027-03")
+    _ = set_allowance("vogue", 2)
+    for path in ["/1", "/2"] { expect upload(vogue, path, "x").status() == 201 }
+    move_clock(-10 * day)
+    expect used(vogue) == 2 and is_over_allowance(upload(vogue, "/3", "x"))
+  })
+}
+
+test "simultaneous requests get just the holdings that are left" {
+  with_server(() => {
+    vogue = editor_of("vogue")
+    file = upload(vogue, "/fox", "a red fox").text_at("file")
+    trashed = upload(vogue, "/owl", "a barn owl").text_at("id")
+    _ = release(vogue, "/owl")
+    _ = set_allowance("vogue", 4)
+    replies = simulate(only: [], () => tasks.map_index(4, task => match task {
+      0 => restore(vogue, [trashed])
+      1 => adopt(vogue, "/adopted", file)
+      else => upload(vogue, "/{task}", "picture {task}")
+    }))
+
+    expect replies.count(reply => reply.status() < 300) == 2
+    expect replies.count(reply => is_over_allowance(reply)) == 2
+    expect used(vogue) == 4 and held_paths(vogue).size == 3
+  })
+}
+
 // Each customer is a title, with a file in a folder and another in its trash.
 fn set_up_title(name: Str) -> Customer {
   (editor, boss) = (editor_of(name), log_in("boss"))
   joined = send_login("/join", "{name}-spare")
   seat = "/titles/{name}/editors/{joined.text_at("id")}"
   _ = boss.put(seat, "")
+  _ = set_allowance(name, 12)
   _ = boss.put("/tariffs/2027-01", flat_tariff)
   _ = boss.post("/statements/2027-02/close", "")
 
@@ -560,6 +679,7 @@ fn set_up_title(name: Str) -> Customer {
     staff_only: [
       "POST /titles",
       "/titles/:title/editors/:member",
+      "PUT /titles/:title/allowance",
       "PUT /tariffs/:month",
       "POST /statements/:month/close",
     ],
@@ -588,7 +708,7 @@ test "an account that edits no title is refused by every route that reads" {
     file = upload(set_up_title("vogue").people[0], "/fox", "a red fox").text_at("file")
     stranger = sign_up("stranger")
     reads = served_routes().filter(((method, route)) => method == "GET" and route != "/healthz")
-    expect reads.size >= 13
+    expect reads.size >= 14
     for (_, route) in reads {
       for month in ["2027-02", "2027-03"] {
         path = route.replace(":title", "vogue").replace(":file", file).replace(":month", month)

@@ -19,6 +19,8 @@ pub type TitleName = Text where 1 <= it.size <= 200
 pub data Title { name: TitleName }
 
 // How many holdings a title may begin in a month. Each one stays in memory for good.
+pub type Allowance = Int where 0 <= it <= 10_000_000
+
 const default_allowance = 100_000
 
 // The role of the people who manage titles and the bill.
@@ -69,6 +71,9 @@ pub type State {
 
   // By member and title.
   pub seats: store.Table<(Text, Text), Seat, store.InMemory, SeatIndexes> = store.Table(),
+
+  // By title, where an administrator has set one.
+  pub allowances: store.Table<Text, Allowance> = store.Table(),
 
   // The one copy of each file, by its SHA-256.
   pub contents: store.Table<Text, attachments.File> = store.Table(),
@@ -125,7 +130,9 @@ pub fn State.time_at(self, now: Moment) -> Moment { max(now, closed_until(@state
 
 pub fn State.month_at(self, now: Moment) -> YearMonth { time.date(@time_at(now)).year_month() }
 
-pub fn State.allowance(self, _title: Str) -> Int { default_allowance }
+pub fn State.allowance(self, title: Str) -> Allowance {
+  @allowances.get(title) else default_allowance
+}
 
 // This doesn't visit the holdings, so it takes no longer as they grow.
 pub fn State.holdings_begun(self, title: Str, month: YearMonth) -> Int {
@@ -156,15 +163,17 @@ pub State is saved_state.Stored {
 
   fn rules(before: State, after: State, edit tx: Tx) {
     // A new table won't compile until it's listed here.
-    State { titles, seats, contents, holdings, tariffs, statements, revisions: _ } = after
+    State { titles, seats, allowances, contents, holdings, tariffs, statements, revisions: _ } =
+      after
 
     by_administrator = tx.role >= administrator
       or (titles.all_changes(before.titles, (_, _, _) => false)
         and seats.all_changes(before.seats, (_, _, _) => false)
+        and allowances.all_changes(before.allowances, (_, _, _) => false)
         and tariffs.all_changes(before.tariffs, (_, _, _) => false)
         and statements.all_changes(before.statements, (_, _, _) => false))
     tx.guard_rule(
-      "only an administrator changes titles, editors, tariffs and statements",
+      "only an administrator changes titles, editors, allowances, tariffs and statements",
       by_administrator,
     )
 

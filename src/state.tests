@@ -33,11 +33,13 @@ fn change(edit state: State, id: Str, f: fn(edit Holding)) {
 }
 
 // Returns the rule that an edit breaks, or "". March is closed. Ann edits Vogue, which holds a fox
-// and has had it in the trash too since 31 March. Boss is an administrator.
+// and has had it in the trash too since 31 March, and may begin 2 holdings a month. Boss is an
+// administrator.
 fn broken_by(user: Str, now: Moment, make_edit: fn(edit State)) -> Text {
   var before = State {}
   before.titles.insert("vogue", Title { name: "Vogue" })
   before.seats.insert(("ann", "vogue"), Seat { since: april(-9) })
+  before.allowances.insert("vogue", 2)
   for id in ["held", "trashed"] { hold(edit before, id, "fox", april(-9)) }
   change(edit before, "trashed", holding => holding.move_to_trash(april(0), "ann"))
   before.statements.insert(march, blank_statement(april(1)))
@@ -52,12 +54,13 @@ fn broken_by(user: Str, now: Moment, make_edit: fn(edit State)) -> Text {
   tx.broken_rule?.text() else ""
 }
 
-test "only an administrator changes titles, editors, tariffs and statements" {
-  (user, table_number) = (each("ann", "boss"), each(0..4))
+test "only an administrator changes titles, editors, allowances, tariffs and statements" {
+  (user, table_number) = (each("ann", "boss"), each(0..5))
   broken = broken_by(user, april(40), state => match table_number {
     0 => state.titles.insert("wired", Title { name: "Wired" })
     1 => state.seats.remove(("ann", "vogue"))
     2 => state.tariffs.put(YearMonth { year: 2027, month: 4 }, free)
+    3 => state.allowances.put("vogue", 10_000_000)
     else => state.statements.insert(YearMonth { year: 2027, month: 4 }, blank_statement(april(40)))
   })
 
@@ -132,6 +135,16 @@ test "no change to a holding is backdated, even in an open month" {
   })
 
   expect broken == if dated == april(2) { "" } else { "no change to a holding is backdated" }
+}
+
+test "no title begins a holding beyond its allowance, or dates one in a later month" {
+  (count, since) = (each(1, 2, 3), each(april(2), april(31)))
+  broken = broken_by("ann", april(2), state => {
+    for n in 0..count { hold(edit state, "new {n}", "owl", since) }
+  })
+
+  is_allowed = count <= 2 and since == april(2)
+  expect broken == if is_allowed { "" } else { "no title begins a holding beyond its allowance" }
 }
 
 test "a file is stored once, for just as long as it's needed" {

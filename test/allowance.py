@@ -31,7 +31,7 @@ try:
                 break
 
     month = max(begun)
-    assert begun[month] > ALLOWANCE - len(ids)
+    assert ALLOWANCE - len(ids) < begun[month] == call(token, "GET", "/titles/vogue/allowance")["used"]
     call(token, "PUT", "/titles/elle/files/fox", b"a red fox")
     assert len(call(token, "GET", f"/statements/{month}")["charges"]) == 2
 finally:

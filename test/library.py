@@ -19,6 +19,8 @@ try:
     boss, token = set_up(TITLES)
     tiers = [{"from_bytes": 0, "price": 99_999}, {"from_bytes": 1_000_000, "price": 0.023}]
     call(boss, "PUT", "/tariffs/2020-01", {"tiers": tiers})
+    for title in TITLES:
+        call(boss, "PUT", f"/titles/{title}/allowance", {"holdings_per_month": 10_000_000})
     closed = call(boss, "POST", "/statements/2020-01/close")
 
     def add_picture(n):
