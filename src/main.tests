@@ -497,6 +497,22 @@ test "a preview of a folder that was just moved says what releasing it saves" {
   })
 }
 
+test "a preview doesn't shift a cost to trash that's about to expire" {
+  with_server(() => {
+    (vogue, elle) = (editor_of("vogue"), editor_of("elle"))
+    _ = set_tariff("2027-03", flat_tariff)
+    file = upload(vogue, "/a/1", "f".repeat(31_000)).text_at("file")
+    _ = adopt(elle, "/fox", file)
+    _ = release(elle, "/")
+    wait(30 * day - hour)
+    for _ in 0..2 {
+      expect preview(log_in_at("vogue"), "/a/").json_at("once_deleted")
+        == `{"saves":3.10,"shifted":0.00,"bill_falls_by":3.10,"shifts":[]}`
+      wait(2 * hour)
+    }
+  })
+}
+
 test "whatever fails, an acknowledged upload is kept, and a retry doesn't hold it twice" {
   set_time_limit(120s)
   with_server(() => {
