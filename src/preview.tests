@@ -56,15 +56,39 @@ test "the last holder's release shifts its cost to another title's trash, until 
   expect later.once_deleted == expected_effect(:vogue, [0, 10, 0], [0, 0, 0])
 }
 
+// All the trash goes, as it does in time if nobody restores it.
+fn without_trash(state: State, now: Moment) -> State {
+  var emptied = copy state, tx = saved_state.fake_tx("ann", now)
+  for title in Title.all {
+    _ = library.empty_trash(edit emptied, edit tx, access.desk_in(state, tx, title.name), "/")
+  }
+
+  emptied
+}
+
+test "the lasting effect never depends on what's in anyone's trash" (steps: List<Step>) {
+  (state, model) = play(steps)
+  now = time_of(state, model.hour)
+  emptied = without_trash(state, now)
+  for title in Title.all {
+    for scope in Scope.all {
+      (shown, settled) =
+        (preview_of(state, title, scope.path, now), preview_of(emptied, title, scope.path, now))
+      expect shown.once_deleted == settled.once_deleted
+    }
+  }
+}
+
 data Upload { title: Title, place: Place, picture: Picture, is_released: Bool }
 
-fn charge_in_march(state: State, title: Title) -> Usd {
-  charge_of(ledger.draft(state, time.YearMonth { year: 2028, month: 3 }).bill, title.name)
+fn charges_in_march(state: State) -> List<Int> {
+  bill = ledger.draft(state, time.YearMonth { year: 2028, month: 3 }).bill
+  Title.all.map(title => charge_of(bill, title.name).units)
 }
 
 // The steps are in January, so all trash has expired by March. With one price, and files that cost
 // a multiple of 6 cents, neither a discount nor rounding blurs the difference.
-test "a release saves on later statements what its preview said" (uploads: List<Upload>) {
+test "a release changes later statements as its preview said" (uploads: List<Upload>) {
   var state = play([]).0
   now = time_of(state, 0)
   var tx = saved_state.fake_tx("ann", now)
@@ -82,8 +106,8 @@ test "a release saves on later statements what its preview said" (uploads: List<
     for scope in Scope.all {
       var after = copy state
       _ = library.release(edit after, edit tx, access.desk_in(state, tx, title.name), scope.path)
-      expect preview_of(state, title, scope.path, now).once_deleted.saves
-        == charge_in_march(state, title) - charge_in_march(after, title)
+      expect preview_of(state, title, scope.path, now).once_deleted
+        == expected_effect(title, charges_in_march(state), charges_in_march(after))
     }
   }
 }
