@@ -3,9 +3,6 @@
 ## Open questions about the spec
 The ticket answers these, and each goes once its answer is built.
 
-7. **Should a preview count other titles' trash?** `once_deleted` supposes that it stays, as it
-   would if the files were deleted today. So a cost can show as shifting to a title that will pay it
-   for at most 30 days. The alternative is to show only the lasting effect.
 8. **Should accounts be removable?** An editor can be dismissed, but no route changes a password,
    removes an administrator or closes sign-up. So an administrator's password that leaks stays good.
 9. **Is the CSV for Excel or for programs?** It's UTF-8 with no byte-order mark, so Excel shows an
@@ -20,6 +17,7 @@ The ticket answers these, and each goes once its answer is built.
 6. A file is stored once, and is never lost while any title holds it or can restore it.
 7. Only my title's editors can add to or release its holdings.
 8. No title begins a holding beyond its allowance, even by simultaneous requests.
+9. A preview's `once_deleted` and `lasting_charge` never depend on what's in anyone's trash.
 
 ## Other rules that a user would notice
 - A day's holders are all the titles that held the file at any moment of that day, in UTC. They pay
@@ -62,8 +60,8 @@ The ticket answers these, and each goes once its answer is built.
   latest closed month, and use the allowance of the month after it.
 - A statement line shows one path for a file: the one where the title last put it. A `'` goes before
   any part of it that a spreadsheet could take for a formula, so `/a,=b` is shown as `/a,'=b`.
-- A preview is for a whole month in which nothing else changes. The title's own trash of the files
-  that it would release is deleted with them, and other trash stays where it is. It's in whole
-  cents, so a few small files show as 0.00, and a leftover cent may fall differently on the real
-  statement.
+- A preview is for a whole month in which nothing else changes. For `monthly_charge` and
+  `while_in_trash`, every title's present trash stays all month. For `lasting_charge` and
+  `once_deleted` it's all gone. A preview is in whole cents, so a few small files show as 0.00, and a
+  leftover cent may fall differently on the real statement.
 - There are at most 1,000 titles, and a title can have uploaded at most 5,000,000 of the stored files.

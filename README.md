@@ -70,7 +70,7 @@ of files and holdings take `limit`, and `from`, which is the previous page's `ne
 | `PUT`, `GET /titles/:title/files/…` | Its editors | Uploads the body, of up to 2 GiB, or downloads it |
 | `POST /titles/:title/adoptions` | Its editors | Holds `{file, path}` with no upload |
 | `GET /titles/:title/holdings?path=`, `/titles/:title/trash?path=` | Its editors | Lists what it holds, or has in the trash |
-| `GET /titles/:title/release-preview?path=` | Its editors | Shows what it would save in a month and what would shift to whom, `while_in_trash` and `once_deleted` |
+| `GET /titles/:title/release-preview?path=` | Its editors | Shows what it would save in a month and what would shift to whom: `while_in_trash`, against its `monthly_charge`, and `once_deleted`, against its `lasting_charge` when all present trash is gone |
 | `POST /titles/:title/releases` | Its editors | Moves `{path}` to the trash† |
 | `POST /titles/:title/restores` | Its editors | Restores `{holdings}`, a list of up to 1,000 ids from the trash |
 | `DELETE /titles/:title/trash?path=` | Its editors | Deletes from the trash† |

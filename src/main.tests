@@ -513,6 +513,46 @@ test "a preview doesn't shift a cost to trash that's about to expire" {
   })
 }
 
+fn previewed_charges(shown: Reply) -> Text {
+  "{shown.json_at("monthly_charge")} now, {shown.json_at("lasting_charge")} lasting"
+}
+
+test "a cost shifts for good to a title that holds the file, but not to one that released it" {
+  with_server(() => {
+    (vogue, elle) = (editor_of("vogue"), editor_of("elle"))
+    _ = set_tariff("2027-03", flat_tariff)
+    _ = adopt(elle, "/fox", upload(vogue, "/a/1", "f".repeat(31_000)).text_at("file"))
+    half_shifts = `{"saves":1.55,"shifted":1.55,"bill_falls_by":0.00,"shifts":[{"title":"elle","pays_more":1.55}]}`
+    both_hold = preview(vogue, "/a/")
+    expect previewed_charges(both_hold) == "1.55 now, 1.55 lasting"
+    expect both_hold.json_at("once_deleted") == half_shifts
+
+    _ = release(elle, "/")
+    alone = preview(vogue, "/a/")
+    expect previewed_charges(alone) == "3.10 now, 3.10 lasting"
+    expect alone.json_at("while_in_trash") == half_shifts
+    expect alone.json_at("once_deleted")
+      == `{"saves":3.10,"shifted":0.00,"bill_falls_by":3.10,"shifts":[]}`
+  })
+}
+
+test "a discount that another title's trash earns doesn't last" {
+  with_server(() => {
+    (vogue, elle) = (editor_of("vogue"), editor_of("elle"))
+    _ = set_tariff(
+      "2027-03",
+      `{"tiers":[{"from_bytes":0,"price":100000},{"from_bytes":10000,"price":50000}]}`,
+    )
+    _ = upload(vogue, "/fox", "f".repeat(10_000))
+    _ = upload(elle, "/owl", "o".repeat(10_000))
+    _ = release(elle, "/")
+    shown = preview(vogue, "/")
+    expect previewed_charges(shown) == "0.75 now, 1.00 lasting"
+    expect shown.json_at("once_deleted")
+      == `{"saves":1.00,"shifted":0.00,"bill_falls_by":1.00,"shifts":[]}`
+  })
+}
+
 test "whatever fails, an acknowledged upload is kept, and a retry doesn't hold it twice" {
   set_time_limit(120s)
   with_server(() => {

@@ -29,6 +29,7 @@ data Effect is Json { saves: Usd, shifted: Usd, bill_falls_by: Usd, shifts: List
 data Preview is Json {
   holdings: Int,
   monthly_charge: Usd,
+  lasting_charge: Usd,
   while_in_trash: Effect,
   once_deleted: Effect,
 }
@@ -43,34 +44,44 @@ fn show(caller: SignedIn<Text>, request: Request, title: Str, wanted: Wanted) ->
 }
 
 fn preview(state: State, desk: Desk, selection: Selection, now: Moment) -> Preview {
-  selected = library.held(state, desk, selection).map(row => row.value().file)
-  release = Proposal { title: desk.title, selection, files: Set.of(selected) }
-  as_is = bill_if(state, release, now, :holding)
+  release = Proposal { title: desk.title, selection }
+
+  // At first, the trash that's there now is billed too. In time it's all gone.
+  as_is = bill_if(state, release, now, :holding, :in_trash)
+  trashed = bill_if(state, release, now, :in_trash, :in_trash)
+  kept = bill_if(state, release, now, :holding, :absent)
+  deleted = bill_if(state, release, now, :absent, :absent)
   Preview {
-    holdings: selected.size,
+    holdings: library.held(state, desk, selection).count(),
     monthly_charge: charge_of(as_is, desk.title),
-    while_in_trash: effect(desk.title, as_is, bill_if(state, release, now, :in_trash)),
-    once_deleted: effect(desk.title, as_is, bill_if(state, release, now, :absent)),
+    lasting_charge: charge_of(kept, desk.title),
+    while_in_trash: effect(desk.title, as_is, trashed),
+    once_deleted: effect(desk.title, kept, deleted),
   }
 }
 
-// A release that hasn't been made. `files` are those that the title holds in `selection`.
-data Proposal { title: Text, selection: Selection, files: Set<Text> }
+// A release that hasn't been made.
+data Proposal { title: Text, selection: Selection }
 
-// Whatever the title already has of those files in its trash goes with them, since it expires
-// first. Moving a file leaves such a holding behind.
-fn Proposal.affects(self, holding: Holding) -> Bool {
-  holding.title == @title and match holding.stage {
-    :held => paths.covers(@selection, holding.path)
-    :in_trash(_) => @files.has(holding.file)
-    :ended(_) => false
-  }
+fn Proposal.covers(self, holding: Holding) -> Bool {
+  holding.title == @title and paths.covers(@selection, holding.path)
 }
 
-// A month's bill, if the holdings that `release` affects had the standing `fate` instead.
-fn bill_if(state: State, release: Proposal, now: Moment, fate: Standing) -> Bill {
+// A month's bill, if what `release` would take had the standing `selected`, and all that's in any
+// title's trash now had the standing `trash`.
+fn bill_if(
+  state: State,
+  release: Proposal,
+  now: Moment,
+  selected: Standing,
+  trash: Standing,
+) -> Bill {
   files = ledger.file_uses(state, holding => {
-    standing = if release.affects(holding) { fate } else { present_standing(holding, now) }
+    standing: Standing = match holding.stage {
+      :held => if release.covers(holding) { selected } else { :holding }
+      else => if holding.can_be_restored(now) { trash } else { :absent }
+    }
+
     calendar: Calendar = [standing; 31]
     calendar
   })
@@ -78,16 +89,6 @@ fn bill_if(state: State, release: Proposal, now: Moment, fate: Standing) -> Bill
   // Every day is alike, so one stands for the month.
   tariff = ledger.tariff_for(state, time.date(now).year_month())
   billing.itemize(tariff, Period { days: 1, days_in_month: 1 }, files).bill
-}
-
-fn present_standing(holding: Holding, now: Moment) -> Standing {
-  if holding.stage is :held {
-    :holding
-  } else if holding.can_be_restored(now) {
-    :in_trash
-  } else {
-    :absent
-  }
 }
 
 fn effect(title: Str, before: Bill, after: Bill) -> Effect {

@@ -25,31 +25,30 @@ fn preview_of(state: State, title: Title, path: Selection, now: Moment) -> Previ
 test "previews agree with the model" (steps: List<Step>) {
   (state, model) = play(steps)
   as_is = model.steady_month(model.copies)
+  lasting = model.steady_month(model.copies.filter(it => it.released is none))
   for title in Title.all {
     for scope in Scope.all {
       chosen = model.copies.filter(it => it.is_in(title, scope) and it.released is none)
       rest = model.copies.filter(it => not chosen.has(it))
       trashed = chosen.map(it => Kept { ..it, released: model.hour })
-      outlasting = rest.filter(it => {
-        it.released is none or it.title != title or chosen.all(gone => gone.picture != it.picture)
-      })
-
+      outlasting = rest.filter(it => it.released is none)
       expect preview_of(state, title, scope.path, time_of(state, model.hour)) == Preview {
         holdings: chosen.size,
         monthly_charge: Usd.units(as_is[Int(title)]),
+        lasting_charge: Usd.units(lasting[Int(title)]),
         while_in_trash: expected_effect(title, as_is, model.steady_month(rest + trashed)),
-        once_deleted: expected_effect(title, as_is, model.steady_month(outlasting)),
+        once_deleted: expected_effect(title, lasting, model.steady_month(outlasting)),
       }
     }
   }
 }
 
-test "the last holder's release shifts its cost to another title's trash, until that expires" {
+test "the last holder's release shares its cost with another title's trash, but not once deleted" {
   (state, _) = play([:upload(:elle, :a1, :fox), :upload(:vogue, :a1, :fox), :release(:elle, :root)])
   expires = time_of(state, 30 * 24)
   shown = preview_of(state, :vogue, "/", expires - 1ms)
   expect shown.while_in_trash == expected_effect(:vogue, [0, 10, 0], [5, 5, 0])
-  expect shown.once_deleted == expected_effect(:vogue, [0, 10, 0], [10, 0, 0])
+  expect shown.once_deleted == expected_effect(:vogue, [0, 10, 0], [0, 0, 0])
 
   later = preview_of(state, :vogue, "/", expires)
   expect later.while_in_trash.saves == 0
@@ -75,6 +74,7 @@ test "the lasting effect never depends on what's in anyone's trash" (steps: List
       (shown, settled) =
         (preview_of(state, title, scope.path, now), preview_of(emptied, title, scope.path, now))
       expect shown.once_deleted == settled.once_deleted
+      expect shown.lasting_charge == settled.lasting_charge
     }
   }
 }
@@ -106,7 +106,9 @@ test "a release changes later statements as its preview said" (uploads: List<Upl
     for scope in Scope.all {
       var after = copy state
       _ = library.release(edit after, edit tx, access.desk_in(state, tx, title.name), scope.path)
-      expect preview_of(state, title, scope.path, now).once_deleted
+      shown = preview_of(state, title, scope.path, now)
+      expect shown.lasting_charge.units == charges_in_march(state)[Int(title)]
+      expect shown.once_deleted
         == expected_effect(title, charges_in_march(state), charges_in_march(after))
     }
   }

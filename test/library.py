@@ -66,7 +66,7 @@ try:
 
     with timed("preview"):
         preview = call(token, "GET", "/titles/vogue/release-preview?path=/archive/")
-    assert preview["once_deleted"]["saves"] == preview["monthly_charge"] > 0
+    assert preview["once_deleted"]["saves"] == preview["lasting_charge"] == preview["monthly_charge"] > 0
 
     with timed("release"):
         assert until_done(token, "POST", "/titles/vogue/releases", {"path": "/archive/"}) == PICTURES
