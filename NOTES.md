@@ -32,7 +32,10 @@ The ticket answers these, and each goes once its answer is built.
   title's totals, including its count of files and what its trash cost. A title's paths and statement
   lines are its own. There is no way to keep a picture from the other titles.
 - Anyone may make an account, but it can see nothing until an administrator makes it an editor.
-  Accounts and titles are never removed, and there's no route to change a password or a title's name.
+  Accounts and titles are never removed, and there's no route to change a title's name.
+- Changing a password takes the old one, and ends all of that member's tokens. A wrong old password
+  gets 403 `bad_password`, and after five of those, tries are slowed. A new one that sign-up would
+  refuse gets 400.
 - An administrator has to be one of a title's editors to use its folders.
 - A path has one file. Putting another there, or restoring one to it, gets 409 until the first is
   released. Putting the same one there again changes nothing.

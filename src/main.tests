@@ -67,6 +67,78 @@ test "an account gives no access until an administrator makes it an editor" {
   })
 }
 
+fn change_password(member: TestClient, from: Str, to: Str) -> Reply {
+  member.post("/password", json.object().put("old_password", from).put("new_password", to).finish())
+}
+
+fn send_password(path: Str, name: Str, password: Str) -> Reply {
+  anonymous().post(path, json.object().put("name", name).put("password", password).finish())
+}
+
+fn holdings_status(member: TestClient) -> Int { member.get("/titles/vogue/holdings").status() }
+
+test "a new password ends all of a member's tokens, and outlasts a power cut" {
+  with_server(() => {
+    (tokens, boss) = ([editor_of("vogue"), log_in_at("vogue")], log_in("boss"))
+    expect change_password(anonymous(), "vogue-editor password", "a fresh secret").status() == 401
+    expect change_password(tokens[0], "a wrong guess", "a fresh secret").status() == 403
+    for token in tokens { expect holdings_status(token) == 200 }
+
+    changed = change_password(tokens[0], "vogue-editor password", "a fresh secret")
+    expect changed.status() == 200 and changed.text_at("name") == "vogue-editor"
+    for _ in 0..2 {
+      expect holdings_status(as_user("vogue").with_login(changed)) == 200
+      for token in tokens { expect holdings_status(token) == 401 }
+      expect send_login("/login", "vogue-editor").status() == 401
+      expect send_password("/login", "vogue-editor", "a fresh secret").status() == 200
+      expect boss.get("/titles").status() == 200
+      power_loss()
+      start([])
+    }
+  })
+}
+
+test "a new password is refused just if sign-up would refuse it, and then nothing changes" {
+  (password, status) = each(
+    ("", 400),
+    ("short", 400),
+    ("password", 400),
+    ("x".repeat(4_097), 400),
+    ("émilie-straße", 400),
+    (" E\u{301}MILIE-STRASSE ", 400),
+    ("émilie-straße 2", 200),
+    ("with a \u{0} in it", 200),
+  )
+
+  name = "émilie-straße"
+  with_server(() => {
+    expect send_password("/join", name, password).status() == status
+  })
+
+  with_server(() => {
+    member = as_user("emilie").with_login(send_password("/join", name, "the first secret"))
+    expect change_password(member, "the first secret", password).status() == status
+    expect (send_password("/login", name, "the first secret").status() == 200) == (status == 400)
+    expect (member.post("/logout", "").status() == 401) == (status == 200)
+  })
+}
+
+test "a thief who logs in or changes the password at the same time keeps no token" {
+  with_server(() => {
+    tokens = [editor_of("vogue"), log_in_at("vogue")]
+    replies = simulate(only: [], () => tasks.map_index(3, task => {
+      if task == 2 { return send_login("/login", "vogue-editor") }
+      change_password(tokens[task], "vogue-editor password", "fresh secret {task}")
+    }))
+
+    expect replies[..2].count(reply => reply.status() == 200) == 1
+    for task, reply in replies {
+      if reply.status() != 200 { continue }
+      expect holdings_status(as_user("vogue").with_login(reply)) == if task < 2 { 200 } else { 401 }
+    }
+  })
+}
+
 // Uploads to the title that this editor was made for.
 fn upload(editor: TestClient, path: Str, contents: Str) -> Reply {
   editor.put("/titles/{editor.name}/files{path}", contents, :bytes)
@@ -713,7 +785,7 @@ test "simultaneous requests get just the holdings that are left" {
 // Each customer is a title, with a file in a folder and another in its trash.
 fn set_up_title(name: Str) -> Customer {
   (editor, boss) = (editor_of(name), log_in("boss"))
-  joined = send_login("/join", "{name}-spare")
+  joined = change_password(sign_up("{name}-spare"), "{name}-spare password", "a fresh secret")
   seat = "/titles/{name}/editors/{joined.text_at("id")}"
   _ = boss.put(seat, "")
   _ = set_allowance(name, 12)
@@ -792,6 +864,7 @@ test "nothing that another title is sent depends on the names of Vogue's folders
     for outsider in outsiders {
       _ = outsider.delete("/titles/vogue/editors/{editor}")
       _ = outsider.post("/statements/2027-02/close", "")
+      _ = change_password(outsider, "a wrong guess", "a fresh secret")
     }
 
     worlds.also_get([
@@ -815,6 +888,7 @@ fn fill_folder(editor: TestClient, folder: Str, file: Str) -> Reply {
   release(editor, "{folder}trashed")
 }
 
+// The search can't guess a password, so the scenes above cover changing one.
 test "no sequence of requests breaks a rule" (seed: request_search.Seed) {
-  request_search.run(with_server, seed, set_up_title)
+  request_search.run(with_server, seed, set_up_title, except: ["POST /password"])
 }
