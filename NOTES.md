@@ -3,8 +3,6 @@
 ## Open questions about the spec
 The ticket answers these, and each goes once its answer is built.
 
-8. **Should accounts be removable?** An editor can be dismissed, but no route changes a password,
-   removes an administrator or closes sign-up. So an administrator's password that leaks stays good.
 9. **Is the CSV for Excel or for programs?** It's UTF-8 with no byte-order mark, so Excel shows an
    accented path wrongly unless it's imported as UTF-8. A closed month's CSV keeps the form it has.
 
@@ -18,6 +16,7 @@ The ticket answers these, and each goes once its answer is built.
 7. Only my title's editors can add to or release its holdings.
 8. No title begins a holding beyond its allowance, even by simultaneous requests.
 9. A preview's `once_deleted` and `lasting_charge` never depend on what's in anyone's trash.
+10. At least one administrator always remains.
 
 ## Other rules that a user would notice
 - A day's holders are all the titles that held the file at any moment of that day, in UTC. They pay
@@ -36,6 +35,9 @@ The ticket answers these, and each goes once its answer is built.
 - Changing a password takes the old one, and ends all of that member's tokens. A wrong old password
   gets 403 `bad_password`, and after five of those, tries are slowed. A new one that sign-up would
   refuse gets 400.
+- An administrator can dismiss another, but gets 409 `own_name` for themselves. A dismissed one is an
+  ordinary member, and still edits the titles that they did. Starting the server with a new
+  `ADMIN_NAME` adds an administrator, but a name that's been used doesn't become one again.
 - An administrator has to be one of a title's editors to use its folders.
 - A path has one file. Putting another there, or restoring one to it, gets 409 until the first is
   released. Putting the same one there again changes nothing.

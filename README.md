@@ -56,6 +56,7 @@ of files and holdings take `limit`, and `from`, which is the previous page's `ne
 |-|-|-|
 | `POST /join`, `/login` | Anyone | Takes `{name, password}`, and returns the member's `id` and a bearer `token`, which `POST /logout` ends |
 | `POST /password` | Any member | Takes `{old_password, new_password}`, ends all of their tokens, and answers as a login does |
+| `DELETE /administrators/:name` | Administrators | Makes another administrator an ordinary member |
 | `POST /titles` | Administrators | Adds `{id, name}` |
 | `PUT`, `DELETE /titles/:title/editors/:member` | Administrators | Appoints or removes an editor, by id |
 | `PUT /titles/:title/allowance` | Administrators | Sets `{holdings_per_month}`, from 0 to 10,000,000, and answers as the `GET` does |

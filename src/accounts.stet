@@ -1,14 +1,15 @@
-// Signing up, logging in and changing a password. An account by itself gives access to nothing.
+// Members' accounts, and who is an administrator. An account by itself gives access to nothing.
 import error
 import unicode
 import server/account
-import server/http { Anyone, NoLimit, Request, Response, SignedIn }
+import server/http { Anyone, NoLimit, Request, Response, SignedIn, Staff }
 import server/members
 import server/verbs { Verbs }
-import ./state { database }
+import ./state { administrator, database }
 
 pub fn add_routes(edit router: http.Router<Text>) {
   router.write("POST /logout", log_out)
+  router.write("DELETE /administrators/:name", dismiss)
 
   // These hash a password, so they get a longer time limit.
   router.with(members.slow, group => {
@@ -56,4 +57,19 @@ fn refuse_own_name(caller: SignedIn<Text>, request: Request) {
       code: "bad_password",
     )
   }
+}
+
+// If two administrators dismiss each other at once, the store refuses the second change, since its
+// caller has lost the role. `as_staff` doesn't cover a member of the caller's own rank.
+fn dismiss(caller: Staff<Text>, request: Request, name: Str) -> Response {
+  database.write(request, caller, (_, tx) => {
+    member = error.found(tx.members.by_name(name))
+    if member.role < administrator { fail error.not_found() }
+    if member.id == tx.user_id {
+      fail error.conflict("you can't dismiss yourself", code: "own_name")
+    }
+
+    members.set_role(edit tx, member.id, 0, members.allowed_by_app(), database)
+    http.empty(204)
+  })
 }

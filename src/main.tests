@@ -139,6 +139,62 @@ test "a thief who logs in or changes the password at the same time keeps no toke
   })
 }
 
+fn restart_with_administrator(name: Str) {
+  kill()
+  start(["ADMIN_NAME={name}", "ADMIN_PASSWORD={name} password"])
+}
+
+fn is_administrator(member: TestClient) -> Bool {
+  status = member.put("/tariffs/2027-03", flat_tariff).status()
+  expect status == 200 or status == 403
+  status == 200
+}
+
+test "a dismissed administrator is an ordinary member for good, and still an editor" {
+  with_server(() => {
+    (ann, boss) = (editor_of("vogue"), log_in("boss"))
+    _ = boss.put("/titles/vogue/editors/{send_login("/login", "boss").text_at("id")}", "")
+    restart_with_administrator("chief")
+    chief = log_in("chief")
+    expect ann.delete("/administrators/boss").status() == 403
+    for name in ["boss", "BOSS"] { expect boss.delete("/administrators/{name}").status() == 409 }
+    for name in ["vogue-editor", "nobody"] {
+      expect chief.delete("/administrators/{name}").status() == 404
+    }
+
+    expect chief.delete("/administrators/boss").status() == 204
+    expect chief.delete("/administrators/boss").status() == 404
+    for path in ["/1", "/2"] {
+      expect boss.put("/titles/vogue/files{path}", "a red fox", :bytes).status() == 201
+      expect not is_administrator(boss) and not is_administrator(log_in("boss"))
+      expect boss.delete("/administrators/chief").status() == 403 and is_administrator(chief)
+      restart_with_administrator("boss")
+    }
+  })
+}
+
+test "an administrator can be dismissed whatever their name" {
+  with_server(() => {
+    name = each("chief@example.com", "Rédactrice en chef", `a;b\c`)
+    restart_with_administrator(name)
+    expect log_in("boss").delete("/administrators/{name.percent_encode()}").status() == 204
+    expect send_password("/login", name, "{name} password").int_at("role") == 0
+  })
+}
+
+test "when two administrators dismiss each other at once, one remains" {
+  with_server(() => {
+    restart_with_administrator("chief")
+    both = [log_in("boss"), log_in("chief")]
+    statuses = simulate(only: [], () => tasks.map_index(2, task => {
+      both[task].delete("/administrators/{both[1 - task].name}").status()
+    }))
+
+    expect statuses.sorted() == [204, 403]
+    for task, member in both { expect is_administrator(member) == (statuses[task] == 204) }
+  })
+}
+
 // Uploads to the title that this editor was made for.
 fn upload(editor: TestClient, path: Str, contents: Str) -> Reply {
   editor.put("/titles/{editor.name}/files{path}", contents, :bytes)
@@ -805,6 +861,7 @@ fn set_up_title(name: Str) -> Customer {
     people: [editor],
     staff: [boss],
     staff_only: [
+      "DELETE /administrators/:name",
       "POST /titles",
       "/titles/:title/editors/:member",
       "PUT /titles/:title/allowance",
@@ -864,6 +921,7 @@ test "nothing that another title is sent depends on the names of Vogue's folders
     for outsider in outsiders {
       _ = outsider.delete("/titles/vogue/editors/{editor}")
       _ = outsider.post("/statements/2027-02/close", "")
+      _ = outsider.delete("/administrators/boss")
       _ = change_password(outsider, "a wrong guess", "a fresh secret")
     }
 
@@ -888,7 +946,10 @@ fn fill_folder(editor: TestClient, folder: Str, file: Str) -> Reply {
   release(editor, "{folder}trashed")
 }
 
-// The search can't guess a password, so the scenes above cover changing one.
+// The search can't guess a password or add an administrator, so scenes above cover those routes.
 test "no sequence of requests breaks a rule" (seed: request_search.Seed) {
-  request_search.run(with_server, seed, set_up_title, except: ["POST /password"])
+  request_search.run(with_server, seed, set_up_title, except: [
+    "POST /password",
+    "DELETE /administrators/:name",
+  ])
 }

@@ -177,6 +177,10 @@ pub State is saved_state.Stored {
       by_administrator,
     )
 
+    one_remains = tx.members.new_roles().is_empty()
+      or (tx.members.get(tx.user_id) is some(caller) and caller.role >= administrator)
+    tx.guard_rule("whoever changes a role is still an administrator afterward", one_remains)
+
     titles_stay = titles.all_old_rows(before.titles, _ => false)
     kept_titles_stay = tx.keeps_rule("a title is never changed or removed", titles_stay)
     proved require kept_titles_stay
