@@ -1,16 +1,13 @@
 # Notes
 
 ## Open questions about the spec
-The ticket answers these, and each goes once its answer is built.
-
-9. **Is the CSV for Excel or for programs?** It's UTF-8 with no byte-order mark, so Excel shows an
-   accented path wrongly unless it's imported as UTF-8. A closed month's CSV keeps the form it has.
+None.
 
 ## Rules that must always hold
 1. The titles' charges add up to the total bill, to the cent.
 2. The same holdings and tariff always give the same charges, leftover cents included.
 3. Holding a file in several folders never increases my title's share.
-4. A closed statement never changes, and nor does the history behind it.
+4. A closed statement never changes, and nor does any byte of its lines, or the history behind it.
 5. My title pays only for files that it held or had in its trash, and only for those days.
 6. A file is stored once, and is never lost while any title holds it or can restore it.
 7. Only my title's editors can add to or release its holdings.
@@ -63,6 +60,8 @@ The ticket answers these, and each goes once its answer is built.
   month's tariff can't be set. Closing gets 409 `changed` if the month was edited meanwhile.
 - If the clock is set back into a closed month, or before one, changes count from the end of the
   latest closed month, and use the allowance of the month after it.
+- A title's CSV begins with a UTF-8 byte-order mark, for Excel. A month that was closed without one
+  stays as it was.
 - A statement line shows one path for a file: the one where the title last put it. A `'` goes before
   any part of it that a spreadsheet could take for a formula, so `/a,=b` is shown as `/a,'=b`.
 - A preview is for a whole month in which nothing else changes. For `monthly_charge` and

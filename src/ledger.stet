@@ -155,6 +155,9 @@ const columns: List<Text> = [
   "file", "path", "size", "days_alone", "days_shared", "days_in_trash", "cost", "trash_cost",
 ]
 
+// Without this, Excel doesn't read the file as UTF-8.
+const byte_order_mark = "\u{feff}"
+
 // A title's lines, dearest first.
 pub fn lines_as_csv(state: State, title: Str, last: Date, lines: [Line]) -> Text {
   paths = latest_paths(state, title, last)
@@ -173,7 +176,7 @@ pub fn lines_as_csv(state: State, title: Str, last: Date, lines: [Line]) -> Text
     ])
   }
 
-  writer.take_text()
+  byte_order_mark + writer.take_text()
 }
 
 // A line is for a file, which may be in several folders. It shows the one that got it last.

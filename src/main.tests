@@ -5,11 +5,15 @@ import tasks
 import time
 import server/access_test { Customer }
 import server/request_search
+import server/rules
 import server/two_worlds
+import server/verbs { Verbs }
 import server/scenarios {
   Reply, TestClient, anonymous, as_user, becomes_true, checkpoint, count_files_containing, day,
   hour, kill, move_clock, power_loss, served_routes, set_disk_fault, start, wait,
 }
+import ./ledger
+import ./state { Statement }
 
 with scenarios
 
@@ -393,9 +397,10 @@ fn charged(statement: Reply) -> Text {
   "{statement.json_at("total")} =" + charges.join(",")
 }
 
-// The rows of a statement's CSV, after its header.
+// The rows of a statement's CSV, after its byte-order mark and its header.
 fn lines_of(reply: Reply) -> List<List<Text>> {
-  rows = csv.rows(reply.body, ',')
+  expect reply.bytes().starts_with([0xEF, 0xBB, 0xBF]) and reply.body[3..].starts_with("file,path,")
+  rows = csv.rows(reply.body[3..], ',')
   expect rows[0].join(",") == "file,path,size,days_alone,days_shared,days_in_trash,cost,trash_cost"
   rows[1..]
 }
@@ -532,7 +537,80 @@ test "a closed statement is sent in the form that it has always had" {
         `"days":[` + days.join(",") + `]}`,
       ].join(",")
     expect log_in_at("elle").get("/statements/2027-03/titles/elle").body
-      == "file,path,size,days_alone,days_shared,days_in_trash,cost,trash_cost\r\n"
+      == "\u{feff}file,path,size,days_alone,days_shared,days_in_trash,cost,trash_cost\r\n"
+  })
+}
+
+// Closes March as the releases before the byte-order mark did.
+fn close_unmarked(caller: http.Staff<Text>, _: http.Request) {
+  march = time.YearMonth { year: 2027, month: 3 }
+  draft = Frozen.of(ledger.draft(database.state(), march))
+  attachments.create_many(
+    rules.staff(caller),
+    "(statements)",
+    database.upload_folder(),
+    draft.lines.map(text => text[3..]),
+    database,
+    (state, tx, files) => {
+      closed = ledger.close(edit state, draft, files, tx.now)
+      state.statements.put(march, Statement { ..closed, blank_lines: closed.blank_lines[3..] })
+    },
+  )
+}
+
+fn serve_unmarked() {
+  with saved_state.Store = database.open() {
+    http.serve(
+      "127.0.0.1",
+      8090,
+      http.Config { staff_role: administrator },
+      sign_in,
+      http.coded_errors,
+      router => router.write("POST /close", close_unmarked),
+      store: database.upkeep(),
+    )
+  }
+}
+
+fn main_or_unmarked() -> u8 {
+  if Env.get("UNMARKED") != "yes" { return main() }
+  serve_unmarked() catch _ { return 1 }
+  0
+}
+
+test "lines have a byte-order mark, unless their month was closed without one" {
+  settings: List<Text> = ["ADMIN_NAME=boss", "ADMIN_PASSWORD=boss password"]
+  scenarios.run(main_or_unmarked, settings: settings, () => {
+    (vogue, _) = (editor_of("vogue"), editor_of("elle"))
+    _ = set_tariff("2027-03", flat_tariff)
+    _ = upload(vogue, "/%C3%A9t%C3%A9/caf%C3%A9.jpg", picture("f"))
+    wait(31 * day)
+    boss = log_in("boss")
+    unmarked = ["vogue", "elle"].map(title => {
+      (title, copy boss.get("/statements/2027-03/titles/{title}").body[3..])
+    })
+
+    kill()
+    start(["UNMARKED=yes"])
+    expect boss.post("/close", "").status() == 204
+    kill()
+    start(["UNMARKED=no"])
+
+    for april_is_closed in [false, true] {
+      if april_is_closed {
+        wait(30 * day)
+        expect close("2027-04").status() == 200 and close("2027-03").status() == 200
+      }
+
+      reader = log_in("boss")
+      for (title, lines) in unmarked {
+        expect lines.starts_with("file,path,")
+        expect reader.get("/statements/2027-03/titles/{title}").body == lines
+      }
+
+      expect lines_of(reader.get("/statements/2027-04/titles/vogue"))[0][1] == "/été/café.jpg"
+      expect lines_of(reader.get("/statements/2027-04/titles/elle")).is_empty()
+    }
   })
 }
 

@@ -59,7 +59,8 @@ try:
         if today == time.strftime("%Y-%m-%d", time.gmtime()):
             break
 
-    lines, vogue = list(csv.DictReader(io.StringIO(text))), statement["charges"][1]
+    assert text.startswith("\ufefffile,path,")
+    lines, vogue = list(csv.DictReader(io.StringIO(text[1:]))), statement["charges"][1]
     assert sum(charge["amount"] for charge in statement["charges"]) == statement["total"] > 0
     assert len(lines) == PICTURES
     assert sum(Decimal(line["cost"]) for line in lines) + Decimal(vogue["rounding"]) == vogue["amount"]
