@@ -29,7 +29,8 @@ Then, in another shell:
     curl -H "$ann" $url/statements/$month/titles/vogue
 
 Statements that the first release closed are upgraded as they're read, and show what they always did.
-That release can't read the new form, so going back to it takes a backup.
+That release can't read the new form, so going back to it takes a backup. So does going back to any
+release without allowances, once one has been set.
 
 ## How the bill is divided
 
@@ -112,18 +113,24 @@ tested.
 - Only a title's editors change its holdings, apart from trash that expires. Where the holdings come
   from an index, as in a release, their title or their expiry is checked on every call.
 - A title is never changed or removed.
+- No change that begins a holding leaves its title over its allowance for that month. Working out
+  the month, looking up the allowance, and that a request within it is accepted are only tested.
 
 The proofs take the store's word for how it keeps rows and files.
 
 **Only checked on every change,** which is refused if it fails: only an administrator changes titles,
-editors, tariffs and statements; there are at most 1,000 titles; a new holding has its file's size;
-and a file is deleted once nobody needs it.
+editors, allowances, tariffs and statements; whoever changes a role is still an administrator
+afterward, so one remains; there are at most 1,000 titles; a new holding has its file's size; and a
+file is deleted once nobody needs it.
 
 **Only tested**
 - CSV lines and a preview's amounts, against a slow model on generated histories and four tariffs.
   The model also checks statements, for whole and part months.
-- That a release takes just the files that its preview priced, and at a flat price, saves on later
-  statements what the preview said.
+- That a release takes just the files that its preview priced, and at a flat price, changes every
+  title's later statements as the preview said.
+- That `once_deleted` and `lasting_charge` don't depend on anyone's trash, on generated histories.
+- That a new password ends the old tokens, and that a dismissed administrator stays dismissed.
+- That a CSV has a byte-order mark, unless its month was closed without one.
 - That trash lasts 30 days, and that closing a month saves each title's own lines.
 - Who may read what, and that no reply to another title depends on the names of a title's folders.
 - That valid requests are accepted, and crashes, disk faults and simultaneous requests.
@@ -132,5 +139,11 @@ and a file is deleted once nobody needs it.
 
 The history is kept in memory, and an open statement or a preview goes through all of it. With
 200,000 files and 370,000 holdings, those and closing a month each took 1 to 3 seconds, and the
-server used about 560 MB. slow/large_library.sh runs a library of that size. Closing a month in
-which 1,000 titles shared 300 files took 2 seconds. Nothing limits the history (see NOTES.md).
+server used about 600 MB. slow/large_library.sh runs a library of that size. Closing a month in
+which 1,000 titles shared 300 files took 2 seconds.
+
+**On the default allowance of 100,000 holdings, a title can use up about 420 MB of memory in a
+month.** That's for a different file in each holding, at paths of the full 1,024 bytes. With paths of
+40 bytes it's about 160 MB, and releasing and restoring 1,000 of the longest paths in a loop takes
+about 170 MB. Holdings are never removed, so the months add up, and an open statement or a preview
+needs more while it runs. An upload takes no longer as the month's count grows.
