@@ -30,8 +30,8 @@ None.
 - Anyone may make an account, but it can see nothing until an administrator makes it an editor.
   Accounts and titles are never removed, and there's no route to change a title's name.
 - Changing a password takes the old one, and ends all of that member's tokens. A wrong old password
-  gets 403 `bad_password`, and after five of those, tries are slowed. A new one that sign-up would
-  refuse gets 400.
+  gets 403 `bad_password`, and repeated guesses are slowed. A new one that sign-up would refuse gets
+  400.
 - An administrator can dismiss another, but gets 409 `own_name` for themselves. A dismissed one is an
   ordinary member, and still edits the titles that they did. Starting the server with a new
   `ADMIN_NAME` adds an administrator, but a name that's been used doesn't become one again.
