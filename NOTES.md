@@ -14,6 +14,11 @@ None.
 8. No title begins a holding beyond its allowance, even by simultaneous requests.
 9. A preview's `once_deleted` and `lasting_charge` never depend on what's in anyone's trash.
 10. At least one administrator always remains.
+11. However often a month is corrected, my title's share on its statement, plus its parts in all the
+    corrections to that month, is exactly its share of the latest invoice.
+12. No invoice entry is removed, lost or billed twice, even if it arrives while a month is being closed.
+13. A statement's dues add up to its `total_due`, to the cent.
+14. My title pays nothing toward a month in which it had no usage.
 
 ## Other rules that a user would notice
 - A day's holders are all the titles that held the file at any moment of that day, in UTC. They pay
@@ -22,8 +27,20 @@ None.
   at the usual price. Trash lasts 30 days.
 - Everyone gets the volume discount. The tiers apply to all that the group stores on a day, so one
   title's deletions can raise the others' price.
-- The total bill comes from a tariff that an administrator enters, and not from a supplier's invoice.
-  An administrator closes each month by hand, so the tariff can be corrected first.
+- A statement's `total`, charges and lines, and the previews, are at the prices of a tariff that an
+  administrator enters. Its `dues` go by the supplier's invoice, if one has been entered. An
+  administrator closes each month by hand, so the tariff and the invoice can be put right first.
+- An invoice's amount is from 0.00 to 1,000,000,000.00 in whole cents, and its reference is 1 to 100
+  bytes with no control character. Repeating the latest entry changes nothing, but repeating an
+  earlier one is a new entry.
+- An invoice for a month that isn't over gets 409 `not_over`, or else for one with no tariff, 409
+  `no_tariff`.
+- An amount above 0.00 for a month with no usage gets 409 `no_usage`, even if it repeats the latest
+  entry. If a later tariff leaves an invoiced month with no usage, its statement and closing get that
+  too, until the tariff or the invoice is put right. Its lines can still be read.
+- An invoice that's entered while its month is being closed is either on that statement or a
+  correction, as its `billed_in` says. It doesn't make the closing fail.
+- A title whose parts cancel out is still listed in `dues`.
 - Every editor sees every held file, who held a file or had it in the trash and when, and every
   title's totals, including its count of files and what its trash cost. A title's paths and statement
   lines are its own. There is no way to keep a picture from the other titles.
@@ -59,7 +76,8 @@ None.
 - Months can be closed in any order, and closing one again returns the same statement. A closed
   month's tariff can't be set. Closing gets 409 `changed` if the month was edited meanwhile.
 - If the clock is set back into a closed month, or before one, changes count from the end of the
-  latest closed month, and use the allowance of the month after it.
+  latest closed month, and use the allowance of the month after it. An invoice is dated the same way,
+  and a correction is billed in that later month.
 - A title's CSV begins with a UTF-8 byte-order mark, for Excel. A month that was closed without one
   stays as it was.
 - A statement line shows one path for a file: the one where the title last put it. A `'` goes before
