@@ -32,7 +32,7 @@ None.
   administrator closes each month by hand, so the tariff and the invoice can be put right first.
 - An invoice's amount is from 0.00 to 1,000,000,000.00 in whole cents, and its reference is 1 to 100
   bytes with no control character. Repeating the latest entry changes nothing, but repeating an
-  earlier one is a new entry.
+  earlier one is a new entry. Like a tariff's price, an amount may be sent in quotes.
 - An invoice for a month that isn't over gets 409 `not_over`, or else for one with no tariff, 409
   `no_tariff`.
 - An amount above 0.00 for a month with no usage gets 409 `no_usage`, even if it repeats the latest

@@ -14,6 +14,7 @@ import ./accounts
 import ./allowances
 import ./catalog
 import ./folders
+import ./invoices
 import ./preview
 import ./state { administrator, database }
 import ./statements
@@ -30,6 +31,7 @@ fn add_routes(edit router: http.Router<Text>) {
   catalog.add_routes(edit router)
   tariffs.add_routes(edit router)
   statements.add_routes(edit router)
+  invoices.add_routes(edit router)
   preview.add_routes(edit router)
   router.health("/healthz", () => true)
 }

@@ -916,6 +916,107 @@ test "simultaneous requests get just the holdings that are left" {
   })
 }
 
+fn send_invoice(boss: TestClient, month: Str, amount: Str, reference: Str = "INV") -> Reply {
+  boss.put("/invoices/{month}", "\{\"amount\":{amount},\"reference\":{json.quote(reference)}}")
+}
+
+fn enter_invoice(month: Str, amount: Str, reference: Str = "INV") -> Reply {
+  send_invoice(log_in("boss"), month, amount, reference)
+}
+
+// Gives each item of a list in a reply as those of its fields, with spaces between them.
+fn listed(reply: Reply, list: Str, fields: [Str]) -> List<Text> {
+  List.filled_by(reply.int_at("{list}.size"), i => {
+    fields.map(field => reply.json_at("{list}.{i}.{field}").replace(`"`, "")).join(" ")
+  })
+}
+
+fn entered(reply: Reply) -> List<Text> {
+  listed(reply, "entries", ["amount", "reference", "billed_in"])
+}
+
+fn go_to(date: Str) { set_clock("2027-{date}T12:00:00Z") }
+
+fn read_as_boss(path: Str) -> Reply { log_in("boss").get(path) }
+
+fn is_refused(reply: Reply, code: Str) -> Bool {
+  reply.status() == 409 and reply.text_at("error") == code
+}
+
+// From 1 March, Elle, Vogue and Wired each hold a file. At 10,000 bytes, it costs 1.00 a month.
+fn with_three_titles(sizes: [Int], scene: fn()) {
+  with_server(() => {
+    add_three_titles(sizes)
+    scene()
+  })
+}
+
+fn add_three_titles(sizes: [Int]) {
+  _ = set_tariff("2027-03", flat_tariff)
+  for at, title in ["elle", "vogue", "wired"] {
+    expect upload(editor_of(title), "/cover", title[..1].repeat(sizes[at])).status() == 201
+  }
+}
+
+const equal_sizes = [10_000; 3]
+
+test "only an administrator enters an invoice, and only a valid one for a month that can be billed" {
+  with_three_titles(equal_sizes, () => {
+    go_to("04-02")
+    (elle, boss) = (log_in_at("elle"), log_in("boss"))
+    expect send_invoice(elle, "2027-03", "1.00").status() == 403
+    for amount in ["-0.01", "1.005", "1000000000.01", "1e30", "null", `"1.005"`] {
+      expect (amount, send_invoice(boss, "2027-03", amount).status()) == (amount, 400)
+    }
+
+    references: List<Text> = ["", "é".repeat(50) + "x", "a\nb", "\u{0}", "\u{7f}", "\u{85}"]
+    for reference in references {
+      expect send_invoice(boss, "2027-03", "1.00", reference).status() == 400
+    }
+
+    for body in [`{"amount":1}`, `{"reference":"a"}`, `{"amount":1,"reference":"a","tax":1}`] {
+      expect boss.put("/invoices/2027-03", body).status() == 400
+    }
+
+    for amount in ["0.00", "1.00"] {
+      expect is_refused(send_invoice(boss, "2027-04", amount), "not_over")
+      expect is_refused(send_invoice(boss, "2027-02", amount), "no_tariff")
+    }
+
+    expect elle.get("/invoices/2027-03").body == `{"entries":[]}`
+    expect sign_up("stranger").get("/invoices/2027-03").status() == 403
+    expect send_invoice(boss, "2027-03", "1000000000.00", "é".repeat(50)).status() == 200
+  })
+}
+
+test "every entry is kept in order, but for a repeat of the latest" {
+  with_three_titles(equal_sizes, () => {
+    go_to("04-02")
+    for (amount, reference) in [("9", "A"), ("10.0", "A"), ("10.00", "A"), ("10", "B")] {
+      expect enter_invoice("2027-03", amount, reference).status() == 200
+    }
+
+    go_to("04-01")
+    last = enter_invoice("2027-03", "9.00", "A")
+    expect entered(last)
+      == ["9.00 A 2027-03", "10.00 A 2027-03", "10.00 B 2027-03", "9.00 A 2027-03"]
+    expect last.text_at("entries.0.entered_at").starts_with("2027-04-02T12:")
+
+    power_loss()
+    start([])
+    expect log_in_at("elle").get("/invoices/2027-03").body == last.body
+    expect entered(read_as_boss("/invoices/2027-04")).is_empty()
+  })
+}
+
+test "a month with only empty files can be invoiced for nothing, but no more" {
+  with_three_titles([0, 0, 0], () => {
+    go_to("04-02")
+    expect is_refused(enter_invoice("2027-03", "0.01"), "no_usage")
+    expect entered(enter_invoice("2027-03", "0.00")) == ["0.00 INV 2027-03"]
+  })
+}
+
 // Each customer is a title, with a file in a folder and another in its trash.
 fn set_up_title(name: Str) -> Customer {
   (editor, boss) = (editor_of(name), log_in("boss"))
@@ -925,6 +1026,8 @@ fn set_up_title(name: Str) -> Customer {
   _ = set_allowance(name, 12)
   _ = boss.put("/tariffs/2027-01", flat_tariff)
   _ = boss.post("/statements/2027-02/close", "")
+  _ = send_invoice(boss, "2027-01", "0.00")
+  _ = boss.get("/statements/2027-01")
 
   file = upload(editor, "/{name}-folder/a", "shared picture").text_at("file")
   _ = editor.get("/titles/{name}/files/{name}-folder/a")
@@ -945,6 +1048,7 @@ fn set_up_title(name: Str) -> Customer {
       "PUT /titles/:title/allowance",
       "PUT /tariffs/:month",
       "POST /statements/:month/close",
+      "PUT /invoices/:month",
     ],
     leavers: [(as_user("{name}-spare").with_login(joined), boss.new_request("DELETE", seat, ""))],
   }
@@ -958,6 +1062,7 @@ test "each route keeps titles apart, but for what they have in common" {
     :shared("GET /tariffs"),
     :shared("GET /statements"),
     :shared("GET /statements/:month"),
+    :shared("GET /invoices/:month"),
 
     // A title's costs depend on who else holds its files, and on all that the group stores.
     :shared_reply("GET /statements/:month/titles/:title"),
@@ -971,7 +1076,7 @@ test "an account that edits no title is refused by every route that reads" {
     file = upload(set_up_title("vogue").people[0], "/fox", "a red fox").text_at("file")
     stranger = sign_up("stranger")
     reads = served_routes().filter(((method, route)) => method == "GET" and route != "/healthz")
-    expect reads.size >= 14
+    expect reads.size >= 15
     for (_, route) in reads {
       for month in ["2027-02", "2027-03"] {
         path = route.replace(":title", "vogue").replace(":file", file).replace(":month", month)
@@ -999,6 +1104,7 @@ test "nothing that another title is sent depends on the names of Vogue's folders
     for outsider in outsiders {
       _ = outsider.delete("/titles/vogue/editors/{editor}")
       _ = outsider.post("/statements/2027-02/close", "")
+      _ = send_invoice(outsider, "2027-02", "0.00")
       _ = outsider.delete("/administrators/boss")
       _ = change_password(outsider, "a wrong guess", "a fresh secret")
     }

@@ -5,6 +5,7 @@ import server/saved_state { Tx }
 import server/store
 import ./figures { BillV1, Figures }
 import ./holding { Holding, HoldingIndexes }
+import ./invoice { Entry, EntryIndexes, Invoice }
 import ./tariff { Tariff }
 
 const id_characters = ascii_set("abcdefghijklmnopqrstuvwxyz0123456789-")
@@ -83,6 +84,9 @@ pub type State {
   pub tariffs: store.Table<YearMonth, Tariff> = store.Table(),
   pub statements: store.Table<YearMonth, Statement> = store.Table(),
 
+  // Numbered from 0 in the order that they were entered, which the clock may not show.
+  pub entries: store.Table<Int, Entry, store.InMemory, EntryIndexes> = store.Table(),
+
   // How many changes to holdings were made in each month.
   revisions: store.Table<YearMonth, Int> = store.Table(),
 }
@@ -139,6 +143,11 @@ pub fn State.holdings_begun(self, title: Str, month: YearMonth) -> Int {
   @holdings.count_by(it => it.begun, (title, month))
 }
 
+pub fn State.invoice_for(self, month: YearMonth) -> Invoice? {
+  latest = @entries.all_with_key(it => it.month, month).reversed().limit(1).values()
+  latest.first()?.invoice
+}
+
 pub fn State.count_revision(edit self, now: Moment) {
   month = time.date(now).year_month()
   @revisions.put(month, (@revisions.get(month) else 0) + 1)
@@ -163,17 +172,27 @@ pub State is saved_state.Stored {
 
   fn rules(before: State, after: State, edit tx: Tx) {
     // A new table won't compile until it's listed here.
-    State { titles, seats, allowances, contents, holdings, tariffs, statements, revisions: _ } =
-      after
+    State {
+      titles,
+      seats,
+      allowances,
+      contents,
+      holdings,
+      tariffs,
+      statements,
+      entries,
+      revisions: _,
+    } = after
 
     by_administrator = tx.role >= administrator
       or (titles.all_changes(before.titles, (_, _, _) => false)
         and seats.all_changes(before.seats, (_, _, _) => false)
         and allowances.all_changes(before.allowances, (_, _, _) => false)
         and tariffs.all_changes(before.tariffs, (_, _, _) => false)
-        and statements.all_changes(before.statements, (_, _, _) => false))
+        and statements.all_changes(before.statements, (_, _, _) => false)
+        and entries.all_changes(before.entries, (_, _, _) => false))
     tx.guard_rule(
-      "only an administrator changes titles, editors, allowances, tariffs and statements",
+      "only an administrator changes titles, editors, allowances, tariffs, statements and invoices",
       by_administrator,
     )
 
@@ -213,6 +232,10 @@ pub State is saved_state.Stored {
       statements.all_changes(before.statements, (month, _, _) => end_of(month) <= tx.now)
     kept_closed_when_over = tx.keeps_rule("a month is closed only once it's over", closed_when_over)
     proved require kept_closed_when_over
+
+    entries_stay = entries.all_old_rows(before.entries, _ => false)
+    kept_entries_stay = tx.keeps_rule("an invoice entry is never changed or removed", entries_stay)
+    proved require kept_entries_stay
 
     history_stays = holdings.all_changes(before.holdings, (_, old_row, new_row) => {
       cutoff = closed_until(before.statements) else return true

@@ -5,6 +5,7 @@ import ./tariff { Tier }
 
 pub fn empty_state() -> State { State {} }
 
+const february = YearMonth { year: 2027, month: 2 }
 const march = YearMonth { year: 2027, month: 3 }
 const free = Tariff { tiers: [Tier { from_bytes: 0, price: 0 }] }
 
@@ -13,6 +14,15 @@ fn april(day: Int) -> Moment { end_of(march) + 24h * (day - 1) }
 fn blank_statement(closed_at: Moment) -> Statement {
   bill = billing.itemize(free, Period { days: 31, days_in_month: 31 }, []).bill
   Statement { tariff: free, figures: Figures.of(bill), lines: Map(), blank_lines: "", closed_at }
+}
+
+fn february_entry(amount: invoice.InvoiceAmount) -> Entry {
+  Entry {
+    month: february,
+    invoice: Invoice { amount, reference: "INV" },
+    entered_at: april(1),
+    billed_in: february,
+  }
 }
 
 fn hold(edit state: State, id: Str, contents: Str, since: Moment) {
@@ -34,7 +44,7 @@ fn change(edit state: State, id: Str, f: fn(edit Holding)) {
 
 // Returns the rule that an edit breaks, or "". March is closed. Ann edits Vogue, which holds a fox
 // and has had it in the trash too since 31 March, and may begin 2 holdings a month. Boss is an
-// administrator.
+// administrator. February is open, and has an invoice.
 fn broken_by(user: Str, now: Moment, make_edit: fn(edit State)) -> Text {
   var before = State {}
   before.titles.insert("vogue", Title { name: "Vogue" })
@@ -46,6 +56,7 @@ fn broken_by(user: Str, now: Moment, make_edit: fn(edit State)) -> Text {
 
   // Closing an earlier month afterward mustn't reopen March's history.
   before.statements.insert(YearMonth { year: 2027, month: 1 }, blank_statement(april(1)))
+  before.entries.insert(0, february_entry(0))
 
   var after = copy before
   var tx = saved_state.fake_tx(user, now, if user == "boss" { administrator } else { 0 })
@@ -54,13 +65,14 @@ fn broken_by(user: Str, now: Moment, make_edit: fn(edit State)) -> Text {
   tx.broken_rule?.text() else ""
 }
 
-test "only an administrator changes titles, editors, allowances, tariffs and statements" {
-  (user, table_number) = (each("ann", "boss"), each(0..5))
+test "only an administrator changes titles, editors, allowances, tariffs, statements and invoices" {
+  (user, table_number) = (each("ann", "boss"), each(0..6))
   broken = broken_by(user, april(40), state => match table_number {
     0 => state.titles.insert("wired", Title { name: "Wired" })
     1 => state.seats.remove(("ann", "vogue"))
     2 => state.tariffs.put(YearMonth { year: 2027, month: 4 }, free)
     3 => state.allowances.put("vogue", 10_000_000)
+    4 => state.entries.insert(1, february_entry(0))
     else => state.statements.insert(YearMonth { year: 2027, month: 4 }, blank_statement(april(40)))
   })
 
@@ -113,6 +125,15 @@ test "a closed statement never changes, and is made only once its month is over"
   expect broken_by("boss", april(30), state => {
     state.statements.insert(YearMonth { year: 2027, month: 4 }, blank_statement(april(30)))
   }) == "a month is closed only once it's over"
+}
+
+test "an invoice entry is never changed or removed" {
+  is_removed = each(false, true)
+  broken = broken_by("boss", april(2), state => {
+    if is_removed { state.entries.remove(0) } else { state.entries.put(0, february_entry(1)) }
+  })
+
+  expect broken == "an invoice entry is never changed or removed"
 }
 
 test "a closed month's history never changes" {
