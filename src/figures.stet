@@ -5,7 +5,9 @@ part figures_v1
 import json { Json }
 import server/store
 import ./billing { Bill, Charge }
-import ./money { Usd, in_dollars }
+import ./invoice { Invoice }
+import ./money { Picodollars, Usd, in_dollars }
+import ./settlement { Part, Settlement }
 
 // `usage` is the total of the title's lines, and with `rounding` it makes `amount` exactly.
 pub data ChargeFigures is Json {
@@ -25,6 +27,9 @@ pub type Figures {
   pub readonly total: Usd,
   pub readonly charges: List<ChargeFigures>,
   pub readonly days: List<DayFigures>,
+
+  // A month that was closed before there were invoices has none.
+  pub readonly settlement: Settlement? = none,
 }
   claim @charges.sum(charge => charge.amount.units) == @total.units
   claim every charge in @charges { charge.amount >= 0 }
@@ -56,6 +61,31 @@ pub fn Figures.of(bill: Bill) -> Figures {
       cost: in_dollars(day.cost(bill.period)),
     }),
   }
+}
+
+// Adds what each title really owes. Everything else stays at the tariff's prices.
+pub fn Figures.settled(self, invoice: Invoice?) -> Figures {
+  Figures { ..self, settlement: Settlement(invoice, @cost(invoice), @shares(invoice)) }
+}
+
+pub fn Figures.total_due(self) -> Usd { @settlement?.total_due else @total }
+
+fn Figures.cost(self, invoice: Invoice?) -> Usd { invoice?.amount else @total }
+
+// Each charged title's share of the month's cost.
+fn Figures.shares(self, invoice: Invoice?) -> List<Part> {
+  some(given) =
+    invoice else return @charges.map(charge => Part { title: charge.title, amount: charge.amount })
+
+  usages = @charges.map(charge => charge.exact_usage())
+  given.require_divisible(usages.any(used => used > 0))
+  cents = money.apportion(given.amount.units, usages)
+  List.filled_by(cents.size, at => Part { title: @charges[at].title, amount: Usd.units(cents[at]) })
+}
+
+// A closed month has its usage only as this text, which has every digit.
+fn ChargeFigures.exact_usage(self) -> Picodollars {
+  money.from_dollars(@usage) else panic("usage is written with twelve places")
 }
 
 spec fn ChargeFigures.are_of(self, charge: Charge) -> Bool {

@@ -1,4 +1,5 @@
 // What the supplier really charged for a month.
+import error
 import json { Json }
 import time { YearMonth }
 import server/store
@@ -12,6 +13,12 @@ pub type Reference = Text
 
 // `amount` is the month's whole cost.
 pub data Invoice is Json { amount: InvoiceAmount, reference: Reference }
+
+pub fn Invoice.require_divisible(self, has_usage: Bool) {
+  if @amount > 0 and not has_usage {
+    fail error.conflict("that month has no usage to divide its invoice by", code: "no_usage")
+  }
+}
 
 // One time that an invoice was entered. A month's latest entry is its invoice.
 pub data Entry { month: YearMonth, invoice: Invoice, entered_at: Moment, billed_in: YearMonth }

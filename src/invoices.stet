@@ -52,10 +52,7 @@ fn has_usage(state: State, month: YearMonth, now: Moment) -> Bool {
 // A tariff that was set since `had_usage` was found counts as one that came after this entry.
 fn enter(edit state: State, month: YearMonth, invoice: Invoice, had_usage: Bool, now: Moment) {
   if state.statements.has(month) { fail error.conflict("that month is closed", code: "closed") }
-  if invoice.amount > 0 and not had_usage {
-    fail error.conflict("that month has no usage to divide an invoice by", code: "no_usage")
-  }
-
+  invoice.require_divisible(had_usage)
   if state.invoice_for(month) == some(invoice) { return }
   entry = Entry { month, invoice, entered_at: state.time_at(now), billed_in: month }
   state.entries.insert(state.entries.size(), entry)

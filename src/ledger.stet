@@ -98,6 +98,11 @@ pub fn file_uses(state: State, calendar_of: fn(Holding) -> Calendar) -> List<Fil
   files
 }
 
+// All that an open month's statement shows, given its bill.
+pub fn figures_for(state: State, month: YearMonth, bill: Bill) -> Figures {
+  Figures.of(bill).settled(state.invoice_for(month))
+}
+
 // A month's statement, worked out but not yet saved. `lines` has a CSV for each of the charges.
 pub data Draft {
   month: YearMonth,
@@ -119,7 +124,7 @@ pub fn draft(state: State, month: YearMonth) -> Draft {
 
 // A draft takes too long to make inside a change, so this checks that what it was made from still
 // stands. `files` are the draft's lines. If the month has been closed meanwhile, that statement
-// wins.
+// wins. Invoices aren't part of a draft, so that one which came after it isn't missed.
 pub fn close(edit state: State, draft: Draft, files: [attachments.File], now: Moment) -> Statement {
   if state.statements.get(draft.month) is some(earlier) { return earlier }
   require_over(draft.month, now)
@@ -135,7 +140,7 @@ pub fn close(edit state: State, draft: Draft, files: [attachments.File], now: Mo
   for at, charge in draft.bill.charges { lines.put(charge.title, files[at]) }
   statement = Statement {
     tariff: draft.tariff,
-    figures: Figures.of(draft.bill),
+    figures: figures_for(state, draft.month, draft.bill),
     lines,
     blank_lines: lines_as_csv(state, "", draft.month.last_day(), []),
     closed_at: now,

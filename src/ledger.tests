@@ -373,7 +373,7 @@ test "a draft isn't saved if its month changed after it was made" {
   fresh = draft(state, january)
   apply(edit state, :upload(:elle, :a2, :owl), last_hour + 1)
   expect close(edit state, fresh, [attachments.fake_file()], at_hour(last_hour + 1)).figures
-    == Figures.of(draft(state, january).bill)
+    == figures_for(state, january, draft(state, january).bill)
 }
 
 // Each title has each file in each of its folders.

@@ -12,6 +12,7 @@ import server/scenarios {
   Reply, TestClient, anonymous, as_user, becomes_true, checkpoint, count_files_containing, day,
   hour, kill, move_clock, power_loss, served_routes, set_disk_fault, start, wait,
 }
+import ./figures { Figures }
 import ./ledger
 import ./state { Statement }
 
@@ -509,8 +510,9 @@ test "closing a month leaves each title its own lines" {
 }
 
 // Statements that are already closed are sent by this code too, so this text has to stay as it is.
-test "a closed statement is sent in the form that it has always had" {
-  with_server(() => {
+test "a closed statement is sent in the form that it had when it was closed" {
+  is_old = each(false, true)
+  with_either_release(() => {
     (vogue, wired, _) = (editor_of("vogue"), editor_of("wired"), editor_of("elle"))
     tariff =
       `{"tiers":[{"from_bytes":0,"price":100000.000000},{"from_bytes":2000,"price":50000.000000}]}`
@@ -520,7 +522,13 @@ test "a closed statement is sent in the form that it has always had" {
     _ = empty_trash(wired)
     wait(31 * day)
 
+    if is_old { close_march_as_old_release() }
     closed = close("2027-03")
+    dues = [
+      `,"dues":[{"title":"vogue","share":0.26,"due":0.26}`,
+      `{"title":"wired","share":0.00,"due":0.00}],"total_due":0.26`,
+    ].join(",")
+    (added, mark) = if is_old { ("", "") } else { (dues[..], "\u{feff}") }
     days = List.filled_by(31, at => {
       `{"date":"2027-03-` + (at + 1).zero_pad(2) + `","bytes":3100,"cost":"0.008225806451"}`
     })
@@ -534,14 +542,14 @@ test "a closed statement is sent in the form that it has always had" {
         `"trash_usage":"0.246774193530","rounding":"0.009112903245","amount":0.26}`,
         `{"title":"wired","files":1,"usage":"0.004112903225"`,
         `"trash_usage":"0.000000000000","rounding":"-0.004112903225","amount":0.00}]`,
-        `"days":[` + days.join(",") + `]}`,
+        `"days":[` + days.join(",") + "]{added}}",
       ].join(",")
     expect log_in_at("elle").get("/statements/2027-03/titles/elle").body
-      == "\u{feff}file,path,size,days_alone,days_shared,days_in_trash,cost,trash_cost\r\n"
+      == "{mark}file,path,size,days_alone,days_shared,days_in_trash,cost,trash_cost\r\n"
   })
 }
 
-// Closes March as the releases before the byte-order mark did.
+// Closes March as the releases before the byte-order mark and invoices did.
 fn close_unmarked(caller: http.Staff<Text>, _: http.Request) {
   march = time.YearMonth { year: 2027, month: 3 }
   draft = Frozen.of(ledger.draft(database.state(), march))
@@ -553,7 +561,11 @@ fn close_unmarked(caller: http.Staff<Text>, _: http.Request) {
     database,
     (state, tx, files) => {
       closed = ledger.close(edit state, draft, files, tx.now)
-      state.statements.put(march, Statement { ..closed, blank_lines: closed.blank_lines[3..] })
+      state.statements.put(march, Statement {
+        ..closed,
+        figures: Figures.of(draft.bill),
+        blank_lines: closed.blank_lines[3..],
+      })
     },
   )
 }
@@ -578,9 +590,22 @@ fn main_or_unmarked() -> u8 {
   0
 }
 
-test "lines have a byte-order mark, unless their month was closed without one" {
+fn with_either_release(scene: fn()) {
   settings: List<Text> = ["ADMIN_NAME=boss", "ADMIN_PASSWORD=boss password"]
-  scenarios.run(main_or_unmarked, settings: settings, () => {
+  scenarios.run(main_or_unmarked, settings: settings, scene)
+}
+
+fn close_march_as_old_release() {
+  boss = log_in("boss")
+  kill()
+  start(["UNMARKED=yes"])
+  expect boss.post("/close", "").status() == 204
+  kill()
+  start(["UNMARKED=no"])
+}
+
+test "lines have a byte-order mark, unless their month was closed without one" {
+  with_either_release(() => {
     (vogue, _) = (editor_of("vogue"), editor_of("elle"))
     _ = set_tariff("2027-03", flat_tariff)
     _ = upload(vogue, "/%C3%A9t%C3%A9/caf%C3%A9.jpg", picture("f"))
@@ -590,12 +615,7 @@ test "lines have a byte-order mark, unless their month was closed without one" {
       (title, copy boss.get("/statements/2027-03/titles/{title}").body[3..])
     })
 
-    kill()
-    start(["UNMARKED=yes"])
-    expect boss.post("/close", "").status() == 204
-    kill()
-    start(["UNMARKED=no"])
-
+    close_march_as_old_release()
     for april_is_closed in [false, true] {
       if april_is_closed {
         wait(30 * day)
@@ -958,6 +978,17 @@ fn add_three_titles(sizes: [Int]) {
   }
 }
 
+fn dues(statement: Reply) -> Text {
+  each_due = listed(statement, "dues", ["title", "due"])
+  "{statement.json_at("total_due")} = {each_due.join(", ")}"
+}
+
+fn lines_for_march() -> List<Text> {
+  boss = log_in("boss")
+  titles: List<Text> = ["elle", "vogue", "wired"]
+  titles.map(title => boss.get("/statements/2027-03/titles/{title}").body)
+}
+
 const equal_sizes = [10_000; 3]
 
 test "only an administrator enters an invoice, and only a valid one for a month that can be billed" {
@@ -986,6 +1017,8 @@ test "only an administrator enters an invoice, and only a valid one for a month 
     expect elle.get("/invoices/2027-03").body == `{"entries":[]}`
     expect sign_up("stranger").get("/invoices/2027-03").status() == 403
     expect send_invoice(boss, "2027-03", "1000000000.00", "é".repeat(50)).status() == 200
+    expect dues(elle.get("/statements/2027-03"))
+      == "1000000000.00 = elle 333333333.34, vogue 333333333.33, wired 333333333.33"
   })
 }
 
@@ -1014,6 +1047,73 @@ test "a month with only empty files can be invoiced for nothing, but no more" {
     go_to("04-02")
     expect is_refused(enter_invoice("2027-03", "0.01"), "no_usage")
     expect entered(enter_invoice("2027-03", "0.00")) == ["0.00 INV 2027-03"]
+    expect dues(close("2027-03")) == "0.00 = elle 0.00, vogue 0.00, wired 0.00"
+  })
+}
+
+test "an open month's dues follow its latest invoice, and closing keeps them" {
+  with_three_titles(equal_sizes, () => {
+    go_to("04-02")
+    (before, lines) = (read_as_boss("/statements/2027-03"), lines_for_march())
+    expect not before.contains("invoice")
+      and dues(before) == "3.00 = elle 1.00, vogue 1.00, wired 1.00"
+
+    _ = enter_invoice("2027-03", "9.00")
+    for _ in 0..2 {
+      expect entered(enter_invoice("2027-03", "10.00", "INV-7"))
+        == ["9.00 INV 2027-03", "10.00 INV-7 2027-03"]
+    }
+
+    (open, closed) = (read_as_boss("/statements/2027-03"), close("2027-03"))
+    kill()
+    start([])
+    for shown in [open, closed, read_as_boss("/statements/2027-03")] {
+      expect shown.json_at("invoice") == `{"amount":10.00,"reference":"INV-7"}`
+      expect listed(shown, "dues", ["share"]) == ["3.34", "3.33", "3.33"]
+      expect dues(shown) == "10.00 = elle 3.34, vogue 3.33, wired 3.33"
+      for field in ["list_total", "volume_discount", "total", "charges", "days"] {
+        expect shown.json_at(field) == before.json_at(field)
+      }
+    }
+
+    expect lines_for_march() == lines
+    expect listed(read_as_boss("/statements"), "closed", ["total", "total_due"]) == ["3.00 10.00"]
+  })
+}
+
+test "an invoice is divided by usage, even if the tariff's total comes to nothing" {
+  with_three_titles([10, 0, 30], () => {
+    go_to("04-02")
+    _ = enter_invoice("2027-03", "8.00")
+    closed = close("2027-03")
+    expect closed.json_at("total") == "0.00"
+      and dues(closed) == "8.00 = elle 2.00, vogue 0.00, wired 6.00"
+  })
+}
+
+test "an invoiced month that a tariff leaves with no usage waits for either to be put right" {
+  mends_tariff = each(false, true)
+  with_three_titles(equal_sizes, () => {
+    go_to("04-02")
+    _ = enter_invoice("2027-03", "10.00")
+    _ = set_tariff("2027-03", `{"tiers":[{"from_bytes":0,"price":0}]}`)
+    expect is_refused(read_as_boss("/statements/2027-03"), "no_usage")
+    expect is_refused(close("2027-03"), "no_usage")
+    for amount in ["5.00", "10.00"] {
+      expect is_refused(enter_invoice("2027-03", amount), "no_usage")
+    }
+
+    expect entered(read_as_boss("/invoices/2027-03")).size == 1
+    expect lines_of(read_as_boss("/statements/2027-03/titles/elle")).size == 1
+
+    mended = if mends_tariff {
+      set_tariff("2027-03", flat_tariff)
+    } else {
+      enter_invoice("2027-03", "0.00")
+    }
+
+    expect mended.status() == 200
+    expect close("2027-03").json_at("total_due") == if mends_tariff { "10.00" } else { "0.00" }
   })
 }
 

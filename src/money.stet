@@ -15,6 +15,14 @@ pub fn in_dollars(amount: Picodollars) -> Text {
   "{sign}{amount.abs() / dollar}.{Int(amount.abs() % dollar).zero_pad(12)}"
 }
 
+// Reads what `in_dollars` wrote, for an amount that isn't negative.
+pub fn from_dollars(text: Str) -> Picodollars? {
+  (dollars, rest) = text.cut('.')
+  places = try rest
+  if places.size != 12 { return none }
+  i128(try dollars.to_u64()) * 100 * picodollars_per_cent + i128(try places.to_u64())
+}
+
 // Divides `cents` in proportion to `weights`, by the method of largest remainders. Each share is
 // first rounded down. The cents that are left go to the shares that lost the most by that, and in
 // a tie to the earlier one.

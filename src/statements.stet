@@ -8,8 +8,10 @@ import server/rules
 import server/verbs { Verbs }
 import ./access
 import ./figures { ChargeFigures, Figures }
+import ./invoice { Invoice }
 import ./ledger
 import ./money { Usd }
+import ./settlement { Due }
 import ./state { Statement, database }
 import ./tariff { Tariff }
 
@@ -39,6 +41,11 @@ data StatementView is Json {
   total: Usd,
   charges: List<ChargeFigures>,
   days: List<DayView>,
+
+  // A month that was closed before there were invoices is sent without these.
+  invoice: Invoice?,
+  dues: List<Due>?,
+  total_due: Usd?,
 }
 
 // This only copies the figures. Anything that it worked out could change for a closed month.
@@ -61,6 +68,9 @@ fn view(month: YearMonth, tariff: Tariff, figures: Figures, closed_at: Moment?) 
     total: figures.total,
     charges: figures.charges,
     days,
+    invoice: figures.settlement?.invoice,
+    dues: figures.settlement?.dues,
+    total_due: figures.settlement?.total_due,
   }
 }
 
@@ -69,6 +79,9 @@ spec fn StatementView.shows(self, figures: Figures) -> Bool {
     and @volume_discount == figures.volume_discount
     and @total == figures.total
     and @charges == figures.charges
+    and @invoice == figures.settlement?.invoice
+    and @dues == figures.settlement?.dues
+    and @total_due == figures.settlement?.total_due
     and @days.size == figures.days.size
     and every at, day in figures.days {
       @days[at].bytes == day.bytes and @days[at].cost == day.cost
@@ -94,7 +107,8 @@ fn show(caller: SignedIn<Text>, request: Request, month: YearMonth) -> Statement
     if state.statements.get(month) is some(closed) { return closed_view(month, closed) }
     last = last_billed_day(month, today)
     tariff = ledger.tariff_for(state, month)
-    view(month, tariff, Figures.of(ledger.itemize(state, tariff, last).bill), none)
+    bill = ledger.itemize(state, tariff, last).bill
+    view(month, tariff, ledger.figures_for(state, month, bill), none)
   })
 }
 
@@ -148,7 +162,7 @@ fn close(caller: Staff<Text>, request: Request, month: YearMonth) -> StatementVi
   closed_view(month, closed)
 }
 
-data ClosedMonth is Json { month: YearMonth, total: Usd, closed_at: Moment }
+data ClosedMonth is Json { month: YearMonth, total: Usd, closed_at: Moment, total_due: Usd }
 data ClosedMonths is Json { closed: List<ClosedMonth> }
 
 fn list_closed(caller: SignedIn<Text>, request: Request) -> ClosedMonths {
@@ -159,6 +173,7 @@ fn list_closed(caller: SignedIn<Text>, request: Request) -> ClosedMonths {
         month: row.key(),
         total: row.value().figures.total,
         closed_at: row.value().closed_at,
+        total_due: row.value().figures.total_due(),
       }
     })
 
