@@ -2,12 +2,13 @@
 // later change to the arithmetic can't reach it.
 part figures_v1
 
+import error
 import json { Json }
 import server/store
 import ./billing { Bill, Charge }
 import ./invoice { Invoice }
 import ./money { Picodollars, Usd, in_dollars }
-import ./settlement { Part, Settlement }
+import ./settlement { Correction, Part, Settlement, Split }
 
 // `usage` is the total of the title's lines, and with `rounding` it makes `amount` exactly.
 pub data ChargeFigures is Json {
@@ -64,23 +65,31 @@ pub fn Figures.of(bill: Bill) -> Figures {
 }
 
 // Adds what each title really owes. Everything else stays at the tariff's prices.
-pub fn Figures.settled(self, invoice: Invoice?) -> Figures {
-  Figures { ..self, settlement: Settlement(invoice, @cost(invoice), @shares(invoice)) }
+pub fn Figures.settled(self, invoice: Invoice?, take corrections: List<Correction>) -> Figures {
+  Figures { ..self, settlement: Settlement(invoice, @split(invoice), corrections) }
 }
 
 pub fn Figures.total_due(self) -> Usd { @settlement?.total_due else @total }
 
-fn Figures.cost(self, invoice: Invoice?) -> Usd { invoice?.amount else @total }
-
-// Each charged title's share of the month's cost.
-fn Figures.shares(self, invoice: Invoice?) -> List<Part> {
-  some(given) =
-    invoice else return @charges.map(charge => Part { title: charge.title, amount: charge.amount })
+// Divides the month's own cost, which is the total if there's no invoice.
+pub fn Figures.split(self, invoice: Invoice?) -> Split {
+  some(given) = invoice else return Split(@total, @charges.map(charge => Part {
+    title: charge.title,
+    amount: charge.amount,
+  }))
 
   usages = @charges.map(charge => charge.exact_usage())
-  given.require_divisible(usages.any(used => used > 0))
+  if given.amount > 0 and not usages.any(used => used > 0) {
+    fail error.conflict("that month has no usage to divide its invoice by", code: "no_usage")
+  }
+
   cents = money.apportion(given.amount.units, usages)
-  List.filled_by(cents.size, at => Part { title: @charges[at].title, amount: Usd.units(cents[at]) })
+  shares = List.filled_by(cents.size, at => Part {
+    title: @charges[at].title,
+    amount: Usd.units(cents[at]),
+  })
+
+  Split(given.amount, shares)
 }
 
 // A closed month has its usage only as this text, which has every digit.

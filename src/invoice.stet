@@ -1,9 +1,9 @@
 // What the supplier really charged for a month.
-import error
 import json { Json }
 import time { YearMonth }
 import server/store
 import ./money { Usd }
+import ./settlement { Correction }
 
 pub type InvoiceAmount = Usd where 0 <= it <= 1_000_000_000
 
@@ -14,17 +14,20 @@ pub type Reference = Text
 // `amount` is the month's whole cost.
 pub data Invoice is Json { amount: InvoiceAmount, reference: Reference }
 
-pub fn Invoice.require_divisible(self, has_usage: Bool) {
-  if @amount > 0 and not has_usage {
-    fail error.conflict("that month has no usage to divide its invoice by", code: "no_usage")
-  }
+// One time that an invoice was entered. A month's latest entry is its invoice.
+pub data Entry {
+  month: YearMonth,
+  invoice: Invoice,
+  entered_at: Moment,
+  billed_in: YearMonth,
+  correction: Correction?,  // if `month` was closed by then
 }
 
-// One time that an invoice was entered. A month's latest entry is its invoice.
-pub data Entry { month: YearMonth, invoice: Invoice, entered_at: Moment, billed_in: YearMonth }
-
-pub data EntryIndexes { month: store.Index<YearMonth> }
+pub data EntryIndexes { month: store.Index<YearMonth>, billed_in: store.Index<YearMonth> }
 
 pub EntryIndexes is store.Indexes<Int, Entry> {
-  fn add_keys(edit self, _number: Int, entry: Entry) { @month.add(entry.month) }
+  fn add_keys(edit self, _number: Int, entry: Entry) {
+    @month.add(entry.month)
+    @billed_in.add(entry.billed_in)
+  }
 }

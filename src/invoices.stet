@@ -1,13 +1,14 @@
 // The routes for the supplier's invoices.
-import error
 import json { Json }
 import time { YearMonth }
 import server/http { Request, Response, SignedIn, Staff }
 import server/verbs { Verbs }
 import ./access
+import ./figures { Figures }
 import ./invoice { Entry, Invoice }
 import ./ledger
 import ./money { Usd }
+import ./settlement { Correction }
 import ./state { State, database }
 import ./statements { whole_library }
 
@@ -35,26 +36,38 @@ fn view(state: State, month: YearMonth) -> Entries {
 
 fn set(caller: Staff<Text>, request: Request, month: YearMonth, invoice: Invoice) -> Response {
   now = Clock.now()
-  had_usage = database.read(request, state => has_usage(state, month, now))
+  figures = database.read(request, state => figures_to_divide(state, month, now))
   database.write(request, caller, (state, tx) => {
-    enter(edit state, month, invoice, had_usage, tx.now)
+    enter(edit state, month, invoice, figures, tx.now)
     http.json_of(200, view(state, month))
   })
 }
 
-// Fails unless the month is over and has a tariff. This takes too long to do inside a change.
-fn has_usage(state: State, month: YearMonth, now: Moment) -> Bool {
+// For an open month, this takes too long to do inside a change.
+fn figures_to_divide(state: State, month: YearMonth, now: Moment) -> Figures {
+  if state.statements.get(month) is some(closed) { return closed.figures }
   ledger.require_over(month, state.time_at(now))
-  bill = ledger.itemize(state, ledger.tariff_for(state, month), month.last_day()).bill
-  bill.charges.any(charge => charge.usage > 0)
+  Figures.of(ledger.itemize(state, ledger.tariff_for(state, month), month.last_day()).bill)
 }
 
-// A tariff that was set since `had_usage` was found counts as one that came after this entry.
-fn enter(edit state: State, month: YearMonth, invoice: Invoice, had_usage: Bool, now: Moment) {
-  if state.statements.has(month) { fail error.conflict("that month is closed", code: "closed") }
-  invoice.require_divisible(had_usage)
-  if state.invoice_for(month) == some(invoice) { return }
-  entry = Entry { month, invoice, entered_at: state.time_at(now), billed_in: month }
+// `figures` were read before this change. If the month has been closed since, its statement's are
+// used instead. A tariff that has been set since counts as one that came after this entry.
+fn enter(edit state: State, month: YearMonth, invoice: Invoice, figures: Figures, now: Moment) {
+  closed = state.statements.get(month)?.figures
+  split = (closed else figures).split(invoice)
+  latest = state.invoice_for(month)
+  if latest == some(invoice) { return }
+
+  entry = Entry {
+    month,
+    invoice,
+    entered_at: state.time_at(now),
+    billed_in: if closed is none { month } else { state.month_at(now) },
+    correction: closed.map(
+      shown => Correction(month, invoice.reference, shown.split(latest), split)
+    ),
+  }
+
   state.entries.insert(state.entries.size(), entry)
 }
 

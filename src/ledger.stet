@@ -100,7 +100,7 @@ pub fn file_uses(state: State, calendar_of: fn(Holding) -> Calendar) -> List<Fil
 
 // All that an open month's statement shows, given its bill.
 pub fn figures_for(state: State, month: YearMonth, bill: Bill) -> Figures {
-  Figures.of(bill).settled(state.invoice_for(month))
+  Figures.of(bill).settled(state.invoice_for(month), state.corrections_billed_in(month))
 }
 
 // A month's statement, worked out but not yet saved. `lines` has a CSV for each of the charges.

@@ -525,8 +525,8 @@ test "a closed statement is sent in the form that it had when it was closed" {
     if is_old { close_march_as_old_release() }
     closed = close("2027-03")
     dues = [
-      `,"dues":[{"title":"vogue","share":0.26,"due":0.26}`,
-      `{"title":"wired","share":0.00,"due":0.00}],"total_due":0.26`,
+      `,"corrections":[],"dues":[{"title":"vogue","share":0.26,"corrections":0.00,"due":0.26}`,
+      `{"title":"wired","share":0.00,"corrections":0.00,"due":0.00}],"total_due":0.26`,
     ].join(",")
     (added, mark) = if is_old { ("", "") } else { (dues[..], "\u{feff}") }
     days = List.filled_by(31, at => {
@@ -983,6 +983,15 @@ fn dues(statement: Reply) -> Text {
   "{statement.json_at("total_due")} = {each_due.join(", ")}"
 }
 
+fn corrections(statement: Reply) -> List<Text> {
+  var shown = listed(statement, "corrections", ["month", "reference", "amount"])
+  for i in 0..shown.size {
+    shown[i].add(" = " + listed(statement, "corrections.{i}.parts", ["title", "amount"]).join(", "))
+  }
+
+  shown
+}
+
 fn lines_for_march() -> List<Text> {
   boss = log_in("boss")
   titles: List<Text> = ["elle", "vogue", "wired"]
@@ -1048,6 +1057,8 @@ test "a month with only empty files can be invoiced for nothing, but no more" {
     expect is_refused(enter_invoice("2027-03", "0.01"), "no_usage")
     expect entered(enter_invoice("2027-03", "0.00")) == ["0.00 INV 2027-03"]
     expect dues(close("2027-03")) == "0.00 = elle 0.00, vogue 0.00, wired 0.00"
+    expect is_refused(enter_invoice("2027-03", "0.01"), "no_usage")
+    expect entered(enter_invoice("2027-03", "0.00", "B"))[1..] == ["0.00 B 2027-04"]
   })
 }
 
@@ -1074,6 +1085,10 @@ test "an open month's dues follow its latest invoice, and closing keeps them" {
       for field in ["list_total", "volume_discount", "total", "charges", "days"] {
         expect shown.json_at(field) == before.json_at(field)
       }
+    }
+
+    for shown in [before, open, closed, read_as_boss("/statements/2027-04")] {
+      expect shown.json_at("corrections") == "[]"
     }
 
     expect lines_for_march() == lines
@@ -1114,6 +1129,126 @@ test "an invoiced month that a tariff leaves with no usage waits for either to b
 
     expect mended.status() == 200
     expect close("2027-03").json_at("total_due") == if mends_tariff { "10.00" } else { "0.00" }
+  })
+}
+
+test "a closed month is corrected in the current one, whose own invoice doesn't cover that" {
+  with_three_titles(equal_sizes, () => {
+    go_to("04-10")
+    (march, lines) = (close("2027-03"), lines_for_march())
+    _ = enter_invoice("2027-03", "4.00")
+    for _ in 0..2 {
+      expect entered(enter_invoice("2027-03", "5.00")) == ["4.00 INV 2027-04", "5.00 INV 2027-04"]
+    }
+
+    go_to("04-30")
+    april = read_as_boss("/statements/2027-04")
+    expect corrections(april) == [
+      "2027-03 INV 1.00 = elle 0.34, vogue 0.33, wired 0.33",
+      "2027-03 INV 1.00 = elle 0.33, vogue 0.34, wired 0.33",
+    ]
+    expect listed(april, "dues", ["share", "corrections"])
+      == ["1.00 0.67", "1.00 0.67", "1.00 0.66"]
+    expect dues(april) == "5.00 = elle 1.67, vogue 1.67, wired 1.66"
+    expect read_as_boss("/statements/2027-03").body == march.body and lines_for_march() == lines
+
+    go_to("05-02")
+    _ = enter_invoice("2027-04", "6.00")
+    for shown in [read_as_boss("/statements/2027-04"), close("2027-04")] {
+      expect dues(shown) == "8.00 = elle 2.67, vogue 2.67, wired 2.66"
+    }
+
+    _ = enter_invoice("2027-04", "9.00")
+    expect corrections(read_as_boss("/statements/2027-05"))
+      == ["2027-04 INV 3.00 = elle 1.00, vogue 1.00, wired 1.00"]
+  })
+}
+
+test "a title's part can be negative when the invoice rises, and a new reference alone has no parts" {
+  with_three_titles([60_000, 60_000, 20_000], () => {
+    go_to("04-02")
+    _ = enter_invoice("2027-03", "14.10")
+    expect dues(close("2027-03")) == "14.10 = elle 6.04, vogue 6.04, wired 2.02"
+    expect entered(enter_invoice("2027-03", "14.10")) == ["14.10 INV 2027-03"]
+    for reference in ["A", "B"] { _ = enter_invoice("2027-03", "14.11", reference) }
+
+    april = read_as_boss("/statements/2027-04")
+    expect april.int_at("corrections.size") == 2
+    expect corrections(april)[0] == "2027-03 A 0.01 = elle 0.01, vogue 0.01, wired -0.01"
+    expect april.json_at("corrections.1")
+      == `{"month":"2027-03","reference":"B","amount":0.00,"parts":[]}`
+  })
+}
+
+test "a credit goes to a title that has left, and not to one that came later" {
+  with_three_titles(equal_sizes, () => {
+    go_to("03-31")
+    wired = log_in_at("wired")
+    expect release(wired, "/").int_at("done") == 1 and empty_trash(wired).int_at("done") == 1
+    go_to("04-01")
+    _ = upload(editor_of("gq"), "/cover", "g".repeat(10_000))
+    _ = close("2027-03")
+    go_to("04-10")
+    _ = enter_invoice("2027-03", "0.00")
+
+    go_to("04-30")
+    april = read_as_boss("/statements/2027-04")
+    expect corrections(april) == ["2027-03 INV -3.00 = elle -1.00, vogue -1.00, wired -1.00"]
+    expect charged(april) == "3.00 = elle 1.00, gq 1.00, vogue 1.00"
+    expect dues(april) == "0.00 = elle 0.00, gq 1.00, vogue 0.00, wired -1.00"
+    expect april.json_at("dues.3")
+      == `{"title":"wired","share":0.00,"corrections":-1.00,"due":-1.00}`
+
+    _ = enter_invoice("2027-03", "3.00")
+    expect dues(read_as_boss("/statements/2027-04"))
+      == "3.00 = elle 1.00, gq 1.00, vogue 1.00, wired 0.00"
+  })
+}
+
+test "a month that an old release closed is corrected again and again, and never changes" {
+  with_either_release(() => {
+    add_three_titles(equal_sizes)
+    go_to("04-02")
+    close_march_as_old_release()
+    march = read_as_boss("/statements/2027-03")
+
+    go_to("05-02")
+    expect entered(enter_invoice("2027-03", "2.40")) == ["2.40 INV 2027-05"]
+    expect corrections(read_as_boss("/statements/2027-04")).is_empty()
+
+    go_to("06-01")
+    may = close("2027-05")
+    expect corrections(may) == ["2027-03 INV -0.60 = elle -0.20, vogue -0.20, wired -0.20"]
+    expect may.json_at("total_due") == "2.40"
+    expect entered(enter_invoice("2027-03", "6.00"))[1..] == ["6.00 INV 2027-06"]
+    power_loss()
+    start([])
+
+    expect corrections(read_as_boss("/statements/2027-06"))
+      == ["2027-03 INV 3.60 = elle 1.20, vogue 1.20, wired 1.20"]
+    expect read_as_boss("/statements/2027-05").body == may.body
+    expect read_as_boss("/statements/2027-03").body == march.body and not march.contains("due")
+    expect listed(read_as_boss("/statements"), "closed", ["month", "total_due"])
+      == ["2027-03 3.00", "2027-05 2.40"]
+  })
+}
+
+test "a clock that's set back doesn't bill a correction in a closed month" {
+  today = each("03-15", "04-15")
+  with_three_titles(equal_sizes, () => {
+    go_to("05-02")
+    for month in ["2027-03", "2027-04"] { _ = close(month) }
+    go_to(today)
+    for month in ["2027-04", "2027-03"] {
+      reply = enter_invoice(month, "6.00")
+      expect entered(reply) == ["6.00 INV 2027-05"]
+      expect reply.text_at("entries.0.entered_at") == "2027-05-01T00:00:00.000Z"
+    }
+
+    go_to("06-01")
+    may = close("2027-05")
+    expect listed(may, "corrections", ["month"]) == ["2027-04", "2027-03"]
+    expect dues(may) == "9.00 = elle 3.00, vogue 3.00, wired 3.00"
   })
 }
 

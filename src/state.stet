@@ -6,6 +6,7 @@ import server/store
 import ./figures { BillV1, Figures }
 import ./holding { Holding, HoldingIndexes }
 import ./invoice { Entry, EntryIndexes, Invoice }
+import ./settlement { Correction }
 import ./tariff { Tariff }
 
 const id_characters = ascii_set("abcdefghijklmnopqrstuvwxyz0123456789-")
@@ -146,6 +147,10 @@ pub fn State.holdings_begun(self, title: Str, month: YearMonth) -> Int {
 pub fn State.invoice_for(self, month: YearMonth) -> Invoice? {
   latest = @entries.all_with_key(it => it.month, month).reversed().limit(1).values()
   latest.first()?.invoice
+}
+
+pub fn State.corrections_billed_in(self, month: YearMonth) -> List<Correction> {
+  @entries.all_with_key(it => it.billed_in, month).values().filter_map(entry => entry.correction)
 }
 
 pub fn State.count_revision(edit self, now: Moment) {

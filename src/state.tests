@@ -22,6 +22,7 @@ fn february_entry(amount: invoice.InvoiceAmount) -> Entry {
     invoice: Invoice { amount, reference: "INV" },
     entered_at: april(1),
     billed_in: february,
+    correction: none,
   }
 }
 

@@ -11,7 +11,7 @@ import ./figures { ChargeFigures, Figures }
 import ./invoice { Invoice }
 import ./ledger
 import ./money { Usd }
-import ./settlement { Due }
+import ./settlement { Correction, Due }
 import ./state { Statement, database }
 import ./tariff { Tariff }
 
@@ -44,6 +44,7 @@ data StatementView is Json {
 
   // A month that was closed before there were invoices is sent without these.
   invoice: Invoice?,
+  corrections: List<Correction>?,
   dues: List<Due>?,
   total_due: Usd?,
 }
@@ -69,6 +70,7 @@ fn view(month: YearMonth, tariff: Tariff, figures: Figures, closed_at: Moment?) 
     charges: figures.charges,
     days,
     invoice: figures.settlement?.invoice,
+    corrections: figures.settlement?.corrections,
     dues: figures.settlement?.dues,
     total_due: figures.settlement?.total_due,
   }
@@ -80,6 +82,7 @@ spec fn StatementView.shows(self, figures: Figures) -> Bool {
     and @total == figures.total
     and @charges == figures.charges
     and @invoice == figures.settlement?.invoice
+    and @corrections == figures.settlement?.corrections
     and @dues == figures.settlement?.dues
     and @total_due == figures.settlement?.total_due
     and @days.size == figures.days.size
