@@ -1252,6 +1252,71 @@ test "a clock that's set back doesn't bill a correction in a closed month" {
   })
 }
 
+test "invoices that arrive as their month closes are each billed once" {
+  with_three_titles(equal_sizes, () => {
+    go_to("04-02")
+    boss = log_in("boss")
+    replies = simulate(only: [], () => tasks.map_index(4, task => match task {
+      0 => boss.post("/statements/2027-03/close", "")
+      1 => send_invoice(boss, "2027-03", "6.00")
+      else => send_invoice(boss, "2027-03", "9.00")
+    }))
+
+    expect replies.all(reply => reply.status() == 200)
+    expect boss.get("/statements/2027-03").body == replies[0].body
+    entries = boss.get("/invoices/2027-03")
+    amounts = listed(entries, "entries", ["amount"])
+    expect amounts.has("6.00") and amounts.has("9.00")
+    expect every i in 1..amounts.size { amounts[i - 1] != amounts[i] }
+
+    in_march = listed(entries, "entries", ["billed_in"]).count(month => month == "2027-03")
+    expect replies[0].json_at("total_due") == (amounts[..in_march].last() else "3.00")
+    april = boss.get("/statements/2027-04")
+    expect april.int_at("corrections.size") == amounts.size - in_march
+    expect 3 * (cents_at(replies[0], "dues.0.share") + cents_at(april, "dues.0.corrections"))
+      == cents_at(entries, "entries.{amounts.size - 1}.amount")
+  })
+}
+
+fn cents_at(reply: Reply, field: Str) -> Int {
+  reply.json_at(field).replace(".", "").to_int() else panic("that's an amount")
+}
+
+test "a correction that's billed in a month as it closes is on that month's statement" {
+  with_three_titles(equal_sizes, () => {
+    go_to("04-30")
+    _ = close("2027-03")
+    boss = log_in("boss")
+
+    // The slow disk keeps the entry from being saved until the closing has made its draft.
+    set_disk_fault(:slow(1s))
+    replies = simulate(only: [], () => tasks.map_index(2, task => {
+      if task == 0 { return send_invoice(boss, "2027-03", "6.00") }
+      wait(100ms)
+      move_clock(day)
+      boss.post("/statements/2027-04/close", "")
+    }))
+
+    set_disk_fault(:ok)
+    in_april = replies[0].text_at("entries.0.billed_in") == "2027-04"
+    expect [replies[1], boss.get("/statements/2027-05")].map(it => it.json_at("total_due"))
+      == if in_april { ["6.00", "0.10"] } else { ["3.00", "3.10"] }
+  })
+}
+
+test "whatever fails, an acknowledged correction is kept, and a retry doesn't bill it twice" {
+  set_time_limit(120s)
+  with_three_titles(equal_sizes, () => {
+    go_to("04-30")
+    _ = close("2027-03")
+    boss = log_in("boss")
+    reply = simulate(() => send_invoice(boss, "2027-03", "6.00"))
+    if reply.end is :status(200) { expect boss.get("/invoices/2027-03").body == reply.body }
+    expect entered(send_invoice(boss, "2027-03", "6.00")) == ["6.00 INV 2027-04"]
+    expect dues(boss.get("/statements/2027-04")) == "6.00 = elle 2.00, vogue 2.00, wired 2.00"
+  })
+}
+
 // Each customer is a title, with a file in a folder and another in its trash.
 fn set_up_title(name: Str) -> Customer {
   (editor, boss) = (editor_of(name), log_in("boss"))
@@ -1262,6 +1327,7 @@ fn set_up_title(name: Str) -> Customer {
   _ = boss.put("/tariffs/2027-01", flat_tariff)
   _ = boss.post("/statements/2027-02/close", "")
   _ = send_invoice(boss, "2027-01", "0.00")
+  _ = send_invoice(boss, "2027-02", "0.00", name)
   _ = boss.get("/statements/2027-01")
 
   file = upload(editor, "/{name}-folder/a", "shared picture").text_at("file")

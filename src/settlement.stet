@@ -44,6 +44,18 @@ pub fn Correction.new(month: YearMonth, reference: Str, before: Split, after: Sp
   Correction { month, reference, amount: after.cost - before.cost, parts }
 }
 
+// Whether every title's share in `first`, plus its parts, comes to its share in `last`.
+pub fn leads_to(first: Split, corrections: [Correction], last: Split) -> Bool {
+  var unpaid = Map<Text, Usd>()
+  for share in last.shares { unpaid.get_or_insert(share.title, 0) += share.amount }
+  for share in first.shares { unpaid.get_or_insert(share.title, 0) -= share.amount }
+  for correction in corrections {
+    for part in correction.parts { unpaid.get_or_insert(part.title, 0) -= part.amount }
+  }
+
+  unpaid.all((_, amount) => amount == 0)
+}
+
 // A negative `due` is a credit.
 pub data Due is Json { title: Text, share: Usd = 0, corrections: Usd = 0, due: Usd = 0 }
 

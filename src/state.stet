@@ -153,6 +153,14 @@ pub fn State.corrections_billed_in(self, month: YearMonth) -> List<Correction> {
   @entries.all_with_key(it => it.billed_in, month).values().filter_map(entry => entry.correction)
 }
 
+// Whether what has been billed for a closed month is each title's share of its latest invoice.
+fn State.is_paid_up(self, month: YearMonth, closed: Figures) -> Bool {
+  first = closed.split(closed.settlement?.invoice) catch _ { return false }
+  last = closed.split(@invoice_for(month)) catch _ { return false }
+  entries = @entries.all_with_key(it => it.month, month).values()
+  settlement.leads_to(first, entries.filter_map(entry => entry.correction), last)
+}
+
 pub fn State.count_revision(edit self, now: Moment) {
   month = time.date(now).year_month()
   @revisions.put(month, (@revisions.get(month) else 0) + 1)
@@ -241,6 +249,37 @@ pub State is saved_state.Stored {
     entries_stay = entries.all_old_rows(before.entries, _ => false)
     kept_entries_stay = tx.keeps_rule("an invoice entry is never changed or removed", entries_stay)
     proved require kept_entries_stay
+
+    billed_when_open = entries.all_changes(before.entries, (_, _, new_row) => {
+      new_row is some(entry)
+        and not statements.has(entry.billed_in)
+        and if statements.has(entry.month) {
+          entry.billed_in == before.month_at(tx.now) and entry.correction?.month == entry.month
+        } else {
+          entry.billed_in == entry.month and entry.correction is none
+        }
+    })
+
+    tx.guard_rule(
+      "an entry is billed in its own month, or if that's closed, in the current one",
+      billed_when_open,
+    )
+
+    nothing_missed = statements.all_changes(before.statements, (month, _, new_row) => {
+      shown = new_row?.figures.settlement
+      shown?.invoice == after.invoice_for(month)
+        and (shown?.corrections else []) == after.corrections_billed_in(month)
+    })
+
+    tx.guard_rule("a month is closed with its invoice and all that's billed in it", nothing_missed)
+
+    paid_up = entries.all_changes(before.entries, (_, _, new_row) => {
+      entry = new_row else return false
+      closed = statements.get(entry.month) else return true
+      after.is_paid_up(entry.month, closed.figures)
+    })
+
+    tx.guard_rule("corrections bring each title to its share of the latest invoice", paid_up)
 
     history_stays = holdings.all_changes(before.holdings, (_, old_row, new_row) => {
       cutoff = closed_until(before.statements) else return true

@@ -1,7 +1,11 @@
 // These tests break each rule in `State.rules` on purpose. The routes never do, so nothing else
 // would notice if a rule were weakened or removed.
 import ./billing { Period }
+import ./invoice { InvoiceAmount }
+import ./money { Usd }
+import ./settlement { Part, Split }
 import ./tariff { Tier }
+import ./usage { FileUse, calendar_of }
 
 pub fn empty_state() -> State { State {} }
 
@@ -16,7 +20,34 @@ fn blank_statement(closed_at: Moment) -> Statement {
   Statement { tariff: free, figures: Figures.of(bill), lines: Map(), blank_lines: "", closed_at }
 }
 
-fn february_entry(amount: invoice.InvoiceAmount) -> Entry {
+// Vogue and Wired each pay 0.01.
+fn shared_statement(closed_at: Moment) -> Statement {
+  var file = FileUse("fox", 6_200)
+  for title in ["vogue", "wired"] { file.add(title, calendar_of("H")) }
+  tariff = Tariff { tiers: [Tier { from_bytes: 0, price: 100_000 }] }
+  bill = billing.itemize(tariff, Period { days: 31, days_in_month: 31 }, [file]).bill
+  Statement { ..blank_statement(closed_at), tariff, figures: Figures.of(bill) }
+}
+
+fn split_of(vogue: Usd, wired: Usd) -> Split {
+  Split(vogue + wired, [
+    Part { title: "vogue", amount: vogue },
+    Part { title: "wired", amount: wired },
+  ])
+}
+
+// Enters an invoice of 1.00 for March, which takes each title from 0.01 to these shares.
+fn march_correction(billed_in: Int, vogue: Usd = 0.50, wired: Usd = 0.50) -> Entry {
+  Entry {
+    month: march,
+    invoice: Invoice { amount: 1, reference: "INV" },
+    entered_at: april(2),
+    billed_in: YearMonth { year: 2027, month: billed_in },
+    correction: Correction(march, "INV", split_of(0.01, 0.01), split_of(vogue, wired)),
+  }
+}
+
+fn february_entry(amount: InvoiceAmount) -> Entry {
   Entry {
     month: february,
     invoice: Invoice { amount, reference: "INV" },
@@ -47,17 +78,22 @@ fn change(edit state: State, id: Str, f: fn(edit Holding)) {
 // and has had it in the trash too since 31 March, and may begin 2 holdings a month. Boss is an
 // administrator. February is open, and has an invoice.
 fn broken_by(user: Str, now: Moment, make_edit: fn(edit State)) -> Text {
+  broken_after([], user, now, make_edit)
+}
+
+fn broken_after(entries: [Entry], user: Str, now: Moment, make_edit: fn(edit State)) -> Text {
   var before = State {}
   before.titles.insert("vogue", Title { name: "Vogue" })
   before.seats.insert(("ann", "vogue"), Seat { since: april(-9) })
   before.allowances.insert("vogue", 2)
   for id in ["held", "trashed"] { hold(edit before, id, "fox", april(-9)) }
   change(edit before, "trashed", holding => holding.move_to_trash(april(0), "ann"))
-  before.statements.insert(march, blank_statement(april(1)))
+  before.statements.insert(march, shared_statement(april(1)))
 
   // Closing an earlier month afterward mustn't reopen March's history.
   before.statements.insert(YearMonth { year: 2027, month: 1 }, blank_statement(april(1)))
   before.entries.insert(0, february_entry(0))
+  for entry in entries { before.entries.insert(before.entries.size(), entry) }
 
   var after = copy before
   var tx = saved_state.fake_tx(user, now, if user == "boss" { administrator } else { 0 })
@@ -135,6 +171,49 @@ test "an invoice entry is never changed or removed" {
   })
 
   expect broken == "an invoice entry is never changed or removed"
+}
+
+test "an entry is billed in its own month, or if that's closed, in the current one" {
+  expect broken_by("boss", april(2), state => state.entries.insert(1, march_correction(4))) == ""
+  entry = each(
+    march_correction(2),
+    march_correction(3),
+    march_correction(5),
+    Entry { ..march_correction(3), correction: none },
+    Entry { ..march_correction(4), correction: none },
+    Entry { ..february_entry(0), billed_in: YearMonth { year: 2027, month: 4 } },
+    Entry { ..february_entry(0), correction: march_correction(4).correction },
+  )
+
+  expect broken_by("boss", april(2), state => state.entries.insert(1, entry))
+    .starts_with("an entry is billed")
+}
+
+test "a month is closed with its invoice and all that's billed in it" {
+  (month, has_invoice, copies) =
+    (YearMonth { year: 2027, month: each(2, 4) }, each(false, true), each(0..3))
+  invoice = if has_invoice { some(february_entry(0).invoice) } else { none }
+  correction = march_correction(4).correction else panic("it's a correction")
+  blank = blank_statement(april(40))
+  figures = blank.figures.settled(invoice, List.filled(copies, correction))
+  broken = broken_after([march_correction(4)], "boss", april(40), state => {
+    state.statements.insert(month, Statement { ..blank, figures })
+  })
+
+  is_whole = (has_invoice, copies) == if month == february { (true, 0) } else { (false, 1) }
+  expect if is_whole { broken == "" } else { broken.starts_with("a month is closed with") }
+}
+
+test "corrections bring each title to its share of the latest invoice" {
+  (earlier, entry) = each(
+    (0, march_correction(4, 0.51, 0.49)),
+    (0, march_correction(4, 0.50, 0.49)),
+    (1, march_correction(4)),
+  )
+
+  expect broken_after(List.filled(earlier, march_correction(4)), "boss", april(2), state => {
+    state.entries.insert(state.entries.size(), entry)
+  }).starts_with("corrections bring each title")
 }
 
 test "a closed month's history never changes" {
