@@ -78,7 +78,7 @@ fn Model.occupant(self, title: Title, place: Place) -> Picture? {
   )?.picture
 }
 
-fn Model.pass(edit self, hours: Int) {
+pub fn Model.pass(edit self, hours: Int) {
   for _ in 0..hours {
     @hour += 1
     @note()
@@ -135,7 +135,7 @@ pub table Prices | tiers: Str {
   free           | `[{"from_bytes":0,"price":0}]`
 }
 
-fn Prices.tariff(self) -> Tariff { json.decode<Tariff>("\{\"tiers\":{@tiers}}") }
+pub fn Prices.tariff(self) -> Tariff { json.decode<Tariff>("\{\"tiers\":{@tiers}}") }
 
 // In 10^-15 dollars a month.
 fn Prices.cost(self, bytes: i128) -> i128 {
@@ -147,7 +147,7 @@ fn Prices.cost(self, bytes: i128) -> i128 {
   }
 }
 
-fn Model.prices(self, month: Int) -> Prices {
+pub fn Model.prices(self, month: Int) -> Prices {
   @tariffs.get(month) else if month <= 1 { :discounted } else { @prices(month - 1) }
 }
 
@@ -191,6 +191,15 @@ pub fn Model.steady_month(self, copies: [Kept]) -> List<Int> {
   today = time.date(at_hour(@hour))
   bill = steady.bill(@prices(12 * (today.year - 2028) + today.month), 0, 1, 1)
   Title.all.map(title => bill.charges.first_where(it => it.0 == title.name)?.2 else 0)
+}
+
+// Each title's cents of an invoice, or else of the total. It's none if there's no usage to go by.
+pub fn Model.shares(self, month: Int, prices: Prices, invoice: Int?) -> List<(Text, Int)>? {
+  (_, first_day, days) = months.get(month - 1) else (5, 97, 31)
+  bill = @bill(prices, first_day, days, days)
+  cents = invoice else bill.cents
+  if cents > 0 and bill.shares.all(it => it.cost == 0) { return none }
+  divide(cents, bill.shares).map(it => (it.0, it.2))
 }
 
 fn to_cents(cost: i128) -> Int { Int((cost / 1_000_000_000_000 + 5) / 10) }
