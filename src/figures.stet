@@ -66,6 +66,14 @@ pub fn Figures.of(bill: Bill) -> Figures {
 
 // Adds what each title really owes. Everything else stays at the tariff's prices.
 pub fn Figures.settled(self, invoice: Invoice?, take corrections: List<Correction>) -> Figures {
+  claim if succeeds {
+    identical(result, Figures { ..self, settlement: result.settlement })
+  }
+
+  claim if succeeds {
+    result.settlement is some(it) and it.invoice == invoice and it.corrections == old corrections
+  }
+
   Figures { ..self, settlement: Settlement(invoice, @split(invoice), corrections) }
 }
 
@@ -73,6 +81,31 @@ pub fn Figures.total_due(self) -> Usd { @settlement?.total_due else @total }
 
 // Divides the month's own cost, which is the total if there's no invoice.
 pub fn Figures.split(self, invoice: Invoice?) -> Split {
+  claim fails
+    == (invoice is some(it)
+      and it.amount > 0
+      and every charge in @charges { charge.shown_usage() == 0 })
+  claim if succeeds { result.cost == (invoice?.amount else @total) }
+  claim if succeeds {
+    result.shares.map(share => share.title) == @charges.map(charge => charge.title)
+  }
+
+  claim if succeeds {
+    cents = result.shares.map(share => share.amount.units)
+    if invoice is some(it) {
+      money.is_apportioned(it.amount.units, @charges.map(charge => charge.shown_usage()), cents)
+    } else {
+      cents == @charges.map(charge => charge.amount.units)
+    }
+  }
+
+  // No part of an invoice falls on a title that used nothing, and none is paid to a title.
+  claim if succeeds and invoice is not none {
+    every at, share in result.shares {
+      share.amount >= 0 and (@charges[at].shown_usage() > 0 or share.amount == 0)
+    }
+  }
+
   some(given) = invoice else return Split(@total, @charges.map(charge => Part {
     title: charge.title,
     amount: charge.amount,
@@ -96,6 +129,8 @@ pub fn Figures.split(self, invoice: Invoice?) -> Split {
 fn ChargeFigures.exact_usage(self) -> Picodollars {
   money.from_dollars(@usage) else panic("usage is written with twelve places")
 }
+
+spec fn ChargeFigures.shown_usage(self) -> i128 { money.from_dollars(@usage) else 0 }
 
 spec fn ChargeFigures.are_of(self, charge: Charge) -> Bool {
   @title == charge.title and @files == charge.files and @amount == charge.amount
