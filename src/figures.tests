@@ -43,4 +43,9 @@ test "a bill that the first release saved has the figures that it showed" {
       "vogue 2 0.250887096755 0.246774193530 0.009112903245 0.26",
       "wired 1 0.004112903225 0.000000000000 -0.004112903225 0.00",
     ]
+
+  // It can be corrected, by the usage that it shows.
+  expect shown.settlement is none and shown.total_due() == 0.26
+  expect shown.split(Invoice { amount: 100, reference: "INV" }).shares.map(it => "{it.amount}")
+    == ["98.39", "1.61"]
 }

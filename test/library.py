@@ -65,6 +65,13 @@ try:
     assert len(lines) == PICTURES
     assert sum(Decimal(line["cost"]) for line in lines) + Decimal(vogue["rounding"]) == vogue["amount"]
 
+    # No month that's over has any usage yet, but an open one's invoice still goes through the history.
+    with timed("invoices"):
+        for month in ["2020-01", "2020-02"]:
+            [entry] = call(boss, "PUT", f"/invoices/{month}", {"amount": 0, "reference": "r" * 100})["entries"]
+            assert entry["billed_in"] == (month if month == "2020-02" else entry["entered_at"][:7])
+    assert call(token, "GET", "/statements/2020-01") == closed
+
     with timed("preview"):
         preview = call(token, "GET", "/titles/vogue/release-preview?path=/archive/")
     assert preview["once_deleted"]["saves"] == preview["lasting_charge"] == preview["monthly_charge"] > 0
