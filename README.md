@@ -30,7 +30,8 @@ Then, in another shell:
 
 Statements that the first release closed are upgraded as they're read, and show what they always did.
 That release can't read the new form, so going back to it takes a backup. So does going back to any
-release without allowances, once one has been set.
+release without allowances, once one has been set, or without invoices, once one has been entered or
+another month has been closed.
 
 ## How the bill is divided
 
@@ -46,6 +47,21 @@ release without allowances, once one has been set.
 
 A released file stays in the title's trash for 30 days, unless it's restored or deleted sooner. Its
 bytes are deleted once no title holds it or has it in the trash.
+
+## What each title really owes
+
+Those charges are at the tariff's prices. Once a month is over, an administrator can enter the
+supplier's invoice for it, and the latest entry counts.
+
+- **A title's share** is the invoice divided as in step 4. With no invoice, it's the title's charge.
+- **If the month is closed,** the entry is a correction, which is billed in the current month. A
+  title's part is its share of the new invoice less its share just before, and can be negative.
+- **A statement** shows its own `invoice`, the `corrections` that are billed in it, and each title's
+  `share`, `corrections` and `due` in `dues`. A negative `due` is a credit. `total_due` is the
+  invoice, or else the `total`, plus the corrections.
+
+A month that was closed before there were invoices is sent without those fields, and can still be
+corrected.
 
 ## Routes
 
@@ -63,8 +79,10 @@ of files and holdings take `limit`, and `from`, which is the previous page's `ne
 | `PUT /titles/:title/allowance` | Administrators | Sets `{holdings_per_month}`, from 0 to 10,000,000, and answers as the `GET` does |
 | `PUT /tariffs/:month` | Administrators | Sets `{tiers}` from that month until the next tariff |
 | `POST /statements/:month/close` | Administrators | Closes a month that's over |
-| `GET /titles`, `/tariffs`, `/statements` | Any editor* | Lists the titles, the tariffs and the closed months |
-| `GET /statements/:month` | Any editor* | Shows the total, each title's charge and each day's cost, so far if it's open |
+| `PUT /invoices/:month` | Administrators | Enters `{amount, reference}` as the whole cost of a month that's over, and answers as the `GET` does |
+| `GET /titles`, `/tariffs`, `/statements` | Any editor* | Lists the titles, the tariffs and the closed months, each with its `total` and `total_due` |
+| `GET /invoices/:month` | Any editor* | Lists its `entries`, oldest first, each with the month that it's `billed_in` |
+| `GET /statements/:month` | Any editor* | Shows the total, each title's charge and dues, and each day's cost, so far if it's open |
 | `GET /files`, `/files/:file` | Any editor* | Lists the files that are held, or downloads one |
 | `GET /files/:file/holdings` | Any editor* | Shows who held a file and when, even if it's been deleted |
 | `GET /statements/:month/titles/:title` | Its editors* | Gives the title's usage, file by file, as CSV |
@@ -102,6 +120,17 @@ These cover a bill that gets made: an amount that overflowed would fail its requ
 month's tariff and last day, and writing the CSV, the JSON and the twelve-place amounts, are only
 tested.
 
+**Proved of dues,** in src/figures.stet and src/settlement.stet:
+- An invoice is divided as in step 4, by the usage that's read back from the statement's text. A
+  title with no usage gets none of it, and it's refused just when it's above 0.00 and no title has any.
+- In a correction, each title's part is its new share less its old one. The parts add up to the
+  correction's amount, which is the change in the month's cost.
+- Each title's due is its share plus its parts, and no title is left out if either comes to anything.
+  The dues add up to `total_due`, to the cent.
+
+Reading the usage back, finding a month's latest invoice and its corrections, passing the right
+shares from one of those steps to the next, and the order of the lists are only tested.
+
 **Proved of every route and job,** and also checked on every change:
 - A month is closed only once it's over, and its record is then never changed or removed. The record
   has every amount that the statement shows, and the function that presents it only copies them.
@@ -112,20 +141,24 @@ tested.
   trash.
 - Only a title's editors change its holdings, apart from trash that expires. Where the holdings come
   from an index, as in a release, their title or their expiry is checked on every call.
-- A title is never changed or removed.
+- A title is never changed or removed, and nor is an invoice entry.
 - No change that begins a holding leaves its title over its allowance for that month. Working out
   the month, looking up the allowance, and that a request within it is accepted are only tested.
 
 The proofs take the store's word for how it keeps rows and files.
 
 **Only checked on every change,** which is refused if it fails: only an administrator changes titles,
-editors, allowances, tariffs and statements; whoever changes a role is still an administrator
-afterward, so one remains; there are at most 1,000 titles; a new holding has its file's size; and a
-file is deleted once nobody needs it.
+editors, allowances, tariffs, statements and invoices; whoever changes a role is still an
+administrator afterward, so one remains; there are at most 1,000 titles; a new holding has its file's
+size; a file is deleted once nobody needs it; an entry is billed in a month that's open; a month is
+closed with its invoice and all the corrections that are billed in it; and a title's share of a
+closed month, plus its parts in all the corrections to it, is its share of the latest invoice.
 
 **Only tested**
 - CSV lines and a preview's amounts, against a slow model on generated histories and four tariffs.
   The model also checks statements, for whole and part months.
+- Dues and corrections, against a slow model on generated invoices, closings, tariffs and clocks.
+- That a month which was closed before there were invoices is sent as it always was.
 - That a release takes just the files that its preview priced, and at a flat price, changes every
   title's later statements as the preview said.
 - That `once_deleted` and `lasting_charge` don't depend on anyone's trash, on generated histories.
@@ -141,6 +174,12 @@ The history is kept in memory, and an open statement or a preview goes through a
 200,000 files and 370,000 holdings, those and closing a month each took 1 to 3 seconds, and the
 server used about 600 MB. slow/large_library.sh runs a library of that size. Closing a month in
 which 1,000 titles shared 300 files took 2 seconds.
+
+An open month's invoice goes through the history too, and a correction doesn't. With 1,000 titles,
+the 800th correction to a month took under 0.1 seconds. Closing a month saves its corrections in one
+change, which the store limits to 64 MiB. With 1,000 titles whose ids had the full 64 bytes, a month
+with 800 corrections closed in a second, and one with 1,200 got 413. Closing that one would take a
+build with a larger `max_change_bytes`.
 
 **On the default allowance of 100,000 holdings, a title can use up about 420 MB of memory in a
 month.** That's for a different file in each holding, at paths of the full 1,024 bytes. With paths of
