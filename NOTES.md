@@ -1,7 +1,9 @@
 # Notes
 
 ## Open questions about the spec
-None.
+- Should a move work on a full disk? The ticket says that it should just go through, but its new
+  paths have to be saved, and the only room left is the small reserve that releasing and deleting
+  need to free space. For now it gets 507, and moves nothing.
 
 ## Rules that must always hold
 1. The titles' charges add up to the total bill, to the cent.
@@ -10,7 +12,7 @@ None.
 4. A closed statement never changes, and nor does any byte of its lines, or the history behind it.
 5. My title pays only for files that it held or had in its trash, and only for those days.
 6. A file is stored once, and is never lost while any title holds it or can restore it.
-7. Only my title's editors can add to or release its holdings.
+7. Only my title's editors can add to, move or release its holdings.
 8. No title begins a holding beyond its allowance, even by simultaneous requests.
 9. A preview's `once_deleted` and `lasting_charge` never depend on what's in anyone's trash.
 10. At least one administrator always remains.
@@ -19,6 +21,9 @@ None.
 12. No invoice entry is removed, lost or billed twice, even if it arrives while a month is being closed.
 13. A statement's dues add up to its `total_due`, to the cent.
 14. My title pays nothing toward a month in which it had no usage.
+15. A move never changes any title's usage, charge or dues, in any month.
+16. My title never loses a picture by moving it. Even after a crash, all of a request's files are at
+    their old paths, or all are at their new ones.
 
 ## Other rules that a user would notice
 - A day's holders are all the titles that held the file at any moment of that day, in UTC. They pay
@@ -58,13 +63,23 @@ None.
 - A path is case-sensitive, has at most 1,024 bytes, and has no empty, `.` or `..` part and no
   control character. Nor may a new one have `.` or `..` set off by a backslash or a semicolon, as in
   `/a\..\b` or `/..;b`. In a URL, write those two characters as `%5C` and `%3B`.
+- A move is from a file to a file, or from a folder to a folder, beside whatever is there. It takes up
+  to 1,000 held files in the order of their paths. Nothing goes to the trash, and what's already there
+  keeps its path.
+- A move gets 400 if its two paths are the same or of different kinds, if one folder is inside the
+  other, or if an upload would refuse `to` as malformed, even with nothing to move. Its files' new
+  paths are tested only for the 1,000 that it takes: 400 if an upload would refuse any, and otherwise
+  409 `path_taken` if any has a different file. So a later request can be refused with part of a folder
+  moved.
+- A moved file keeps its `id` and `since`, and a file's history shows each holding at its latest path.
+  If the new path already had the same file, the holding that was there ends, with no time in the trash.
 - A file that's only in the trash can't be adopted or downloaded, but can be uploaded again.
 - On a full disk, a release of up to 100 files still works, and so does deleting from the trash if
   that frees a file, until the store's small reserve runs out. Other changes to holdings get 507.
 - A restore is all or nothing, and starts a new holding, unless the title holds that file at that
   path again.
 - A title may begin 100,000 holdings in a calendar month (UTC), or as many as an administrator sets.
-  Uploads, adoptions and restores all count, and releasing or deleting gives none back. A request
+  Uploads, adoptions and restores all count, but moves don't, and nothing gives any back. A request
   that would go over gets 409 `allowance_used`, unless it's refused for another reason, and changes
   nothing. An upload finds that out after its body is sent.
 - A new allowance applies at once, and until it's set again. One that's below what's been used takes
@@ -80,8 +95,10 @@ None.
   and a correction is billed in that later month.
 - A title's CSV begins with a UTF-8 byte-order mark, for Excel. A month that was closed without one
   stays as it was.
-- A statement line shows one path for a file: the one where the title last put it. A `'` goes before
-  any part of it that a spreadsheet could take for a formula, so `/a,=b` is shown as `/a,'=b`.
+- A statement line shows one path for a file: the one where the title last put it. A move counts
+  as putting it there from the month of the move on, and earlier months keep the old path, even if
+  they're open. A `'` goes before any part of the path that a spreadsheet could take for a formula, so
+  `/a,=b` is shown as `/a,'=b`.
 - A preview is for a whole month in which nothing else changes. For `monthly_charge` and
   `while_in_trash`, every title's present trash stays all month. For `lasting_charge` and
   `once_deleted` it's all gone. A preview is in whole cents, so a few small files show as 0.00, and a
