@@ -84,7 +84,12 @@ fn past_holding(holding: Holding, shows_details: Bool) -> PastHolding {
   }
 
   if not shows_details { return shared }
-  PastHolding { ..shared, path: holding.path, added_by: holding.added_by, released_by: release?.by }
+  PastHolding {
+    ..shared,
+    path: holding.path(),
+    added_by: holding.added_by,
+    released_by: release?.by,
+  }
 }
 
 data Adoption is Json { file: Text, path: NewPath }

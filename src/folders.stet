@@ -33,11 +33,11 @@ pub data HoldingView is Json {
 }
 
 pub fn view(id: Str, holding: Holding) -> HoldingView {
-  Holding { path, file, size, since, .. } = holding
+  Holding { file, size, since, .. } = holding
   release = holding.release()
   HoldingView {
     id,
-    path,
+    path: holding.path(),
     file,
     size,
     since,
@@ -83,7 +83,7 @@ fn download(
   (file, path) = database.read(request, state => {
     (_, holding) =
       error.found(library.held_at(state, access.desk(state, caller, title), "/{rest.text}"))
-    (library.contents(state, holding.file), holding.path)
+    (library.contents(state, holding.file), holding.path())
   })
 
   send(request, file, paths.file_name(path), edit out)

@@ -1,5 +1,6 @@
-// The record that a title had a file at one path, and when. A holding only goes forward, from held
-// to in the trash to ended, and is never removed. Restoring a file starts a new one.
+// The record that a title had a copy of a file, where and when. A holding only goes forward, from
+// held to in the trash to ended, and is never removed. Restoring a file starts a new one, but
+// moving it doesn't.
 import time { Date, YearMonth }
 import server/store
 import ./paths { FilePath }
@@ -12,16 +13,42 @@ pub data Release { at: Moment, by: Text, until: Moment } where at <= until
 
 pub type Stage = held | in_trash(Release) | ended(Release)
 
+// `id` comes from the same series as holdings' ids, so it shows which put a file in place last.
+pub data Move { id: Text, month: YearMonth, to: FilePath }
+
 // `file` is the SHA-256 of the contents, in hex. `size` is kept here because a file is still billed
 // for after its contents are deleted.
 pub data Holding {
   title: Text,
-  path: FilePath,
+  first_path: FilePath,
   file: Text,
   size: Size,
   since: Moment,
   added_by: Text,
   stage: Stage = :held,
+  moves: List<Move> = [],  // the last of each month, oldest first
+}
+
+pub Holding is store.Row { first_path as "path" }
+
+pub fn Holding.path(self) -> FilePath { @moves.last()?.to else @first_path }
+
+// The move that a month's statement goes by, if there had been one by then.
+pub fn Holding.last_move_through(self, month: YearMonth) -> Move? {
+  @moves.last_where(move => move.month <= month)
+}
+
+fn Holding.moves_before(self, month: YearMonth) -> List<Move> {
+  @moves.filter(move => move.month < month)
+}
+
+// No allowance limits moves, so each replaces any other in its month, and they can't fill the
+// memory. It also replaces any in a later month, as there are if the clock has been set back.
+pub fn Holding.move(edit self, move: Move) {
+  require @stage is :held
+
+  @moves = @moves_before(move.month)
+  @moves.push(move)
 }
 
 pub fn Holding.first_month(self) -> YearMonth { time.date(@since).year_month() }
@@ -110,7 +137,11 @@ pub spec fn Holding.standing_on(self, day: Int, last: Date) -> Standing {
 
 // Whether this is the next step of `earlier`, or a proper start if there's none.
 pub fn Holding.can_follow(self, earlier: Holding?) -> Bool {
-  before = earlier else return @stage is :held
+  before = earlier else return @stage is :held and @moves.is_empty()
+  if before.stage is :held and @stage is :held {
+    return self == Holding { ..before, moves: @moves }
+  }
+
   self == Holding { ..before, stage: @stage } and match (before.stage, @stage) {
     (:held, :in_trash(release)) => release.at >= @since
     (:in_trash(first), :ended(last)) =>
@@ -119,7 +150,7 @@ pub fn Holding.can_follow(self, earlier: Holding?) -> Bool {
   }
 }
 
-// Whether this tells the same story as `earlier` up to `cutoff`.
+// Whether this tells the same story as `earlier` up to `cutoff`. Its paths go by whole months.
 pub fn Holding.agrees_before(self, earlier: Holding?, cutoff: Moment) -> Bool {
   claim if result {
     every start: Moment {
@@ -127,7 +158,9 @@ pub fn Holding.agrees_before(self, earlier: Holding?, cutoff: Moment) -> Bool {
     }
   }
 
+  month = time.date(cutoff).year_month()
   @times_up_to(cutoff) == (earlier?.times_up_to(cutoff) else (cutoff, cutoff, cutoff))
+    and @moves_before(month) == (earlier?.moves_before(month) else [])
 }
 
 fn Holding.times_up_to(self, cutoff: Moment) -> (Moment, Moment, Moment) {
@@ -159,11 +192,11 @@ pub HoldingIndexes is store.Indexes<Text, Holding> {
       :held => {
         @needed_file.add(holding.file)
         @held_file.add(holding.file)
-        @held_path.add_unique((holding.title, holding.path))
+        @held_path.add_unique((holding.title, holding.path()))
       }
       :in_trash(release) => {
         @needed_file.add(holding.file)
-        @trash_path.add((holding.title, holding.path))
+        @trash_path.add((holding.title, holding.path()))
         @expires.add(release.until)
       }
       :ended(_) => {}

@@ -165,13 +165,13 @@ const byte_order_mark = "\u{feff}"
 
 // A title's lines, dearest first.
 pub fn lines_as_csv(state: State, title: Str, last: Date, lines: [Line]) -> Text {
-  paths = latest_paths(state, title, last)
+  places = latest_places(state, title, last)
   var writer = csv.Writer.for_people(',')
   writer.write_row(columns)
   for line in lines.sorted_by(line => -line.cost) {
     writer.write_row([
       line.file,
-      paths.get(line.file) else panic("each line comes from a holding"),
+      places.get(line.file)?.path else panic("each line comes from a holding"),
       "{line.size}",
       "{line.days_alone}",
       "{line.days_shared}",
@@ -184,13 +184,20 @@ pub fn lines_as_csv(state: State, title: Str, last: Date, lines: [Line]) -> Text
   byte_order_mark + writer.take_text()
 }
 
+// `id` is that of the holding or the move that put a file at `path`. Later ids sort after it.
+data Placement { id: Text, path: Text }
+
 // A line is for a file, which may be in several folders. It shows the one that got it last.
-fn latest_paths(state: State, title: Str, last: Date) -> Map<Text, Text> {
-  var paths = Map<Text, Text>()
+fn latest_places(state: State, title: Str, last: Date) -> Map<Text, Placement> {
+  var places = Map<Text, Placement>()
   for row in state.holdings.all_with_key(it => it.title, title) {
     holding = row.value()
-    if not usage.is_blank(holding.calendar_through(last)) { paths.put(holding.file, holding.path) }
+    if usage.is_blank(holding.calendar_through(last)) { continue }
+    move = holding.last_move_through(last.year_month())
+    place = Placement { id: move?.id else row.key(), path: move?.to else holding.first_path }
+    if places.get(holding.file) is some(other) and other.id > place.id { continue }
+    places.put(holding.file, place)
   }
 
-  paths
+  places
 }

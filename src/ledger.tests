@@ -392,7 +392,7 @@ fn library_of(titles: Int, files: Int, folders: Int) -> State {
     for n in 0..files * folders {
       state.holdings.insert(state.holdings.size().zero_pad(8), Holding {
         title: "{title}",
-        path: "/{n}",
+        first_path: "/{n}",
         file: "{n % files}",
         size: 1_000,
         since: at_hour(0),

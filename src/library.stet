@@ -61,7 +61,7 @@ fn hold(edit state: State, edit tx: Tx, desk: Desk, path: FilePath, file: Str) -
 
   size = contents(state, file).blob.size
   since = state.time_at(tx.now)
-  holding = Holding { title: desk.title, path, file, size, since, added_by: tx.user_id }
+  holding = Holding { title: desk.title, first_path: path, file, size, since, added_by: tx.user_id }
   id = tx.new_id()
   state.holdings.insert(id, holding)
   Placed { id, holding, is_new: true }
@@ -141,7 +141,7 @@ fn restore(edit state: State, edit tx: Tx, desk: Desk, id: Str) -> Placed {
   }
 
   // The new holding comes first, or ending the old one could delete the file.
-  placed = hold(edit state, edit tx, desk, holding.path, holding.file)
+  placed = hold(edit state, edit tx, desk, holding.path(), holding.file)
   end(edit state, edit tx, id)
   placed
 }

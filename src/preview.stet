@@ -64,7 +64,7 @@ fn preview(state: State, desk: Desk, selection: Selection, now: Moment) -> Previ
 data Proposal { title: Text, selection: Selection }
 
 fn Proposal.covers(self, holding: Holding) -> Bool {
-  holding.title == @title and paths.covers(@selection, holding.path)
+  holding.title == @title and paths.covers(@selection, holding.path())
 }
 
 // A month's bill, if what `release` would take had the standing `selected`, and all that's in any

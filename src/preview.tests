@@ -160,7 +160,7 @@ fn expect_same_selections(uploads: [(Owner, Names)]) {
     expect library.release(edit after, edit tx, desk, selection).done == shown.holdings
     for holding in after.holdings.all().values() {
       expect (holding.stage is :in_trash(_))
-        == (holding.title == desk.title and paths.covers(selection, holding.path))
+        == (holding.title == desk.title and paths.covers(selection, holding.path()))
     }
 
     expect library.empty_trash(edit after, edit tx, desk, selection).done == shown.holdings

@@ -1,6 +1,7 @@
 // These tests break each rule in `State.rules` on purpose. The routes never do, so nothing else
 // would notice if a rule were weakened or removed.
 import ./billing { Period }
+import ./holding { Move }
 import ./invoice { InvoiceAmount }
 import ./money { Usd }
 import ./settlement { Part, Split }
@@ -62,7 +63,7 @@ fn hold(edit state: State, id: Str, contents: Str, since: Moment) {
   if not state.contents.has(file.sha256) { state.contents.insert(file.sha256, file) }
   state.holdings.put(id, Holding {
     title: "vogue",
-    path: "/{id}",
+    first_path: "/{id}",
     file: file.sha256,
     size: file.blob.size,
     since,
@@ -72,6 +73,10 @@ fn hold(edit state: State, id: Str, contents: Str, since: Moment) {
 
 fn change(edit state: State, id: Str, f: fn(edit Holding)) {
   _ = state.holdings.update(id, holding => f(edit holding))
+}
+
+fn move_in(month: Int) -> Move {
+  Move { id: "move", month: YearMonth { year: 2027, month }, to: "/moved" }
 }
 
 // Returns the rule that an edit breaks, or "". March is closed. Ann edits Vogue, which holds a fox
@@ -149,6 +154,38 @@ test "a holding's record is only added to" {
 
   expect broken == "a holding's record is only added to"
   expect broken_by("ann", april(2), state => state.holdings.remove("trashed")) != ""
+}
+
+test "a path changes only by a move, made by an editor while the file is held" {
+  user = each("ann", "bo", "boss")
+  moved = broken_by(user, april(2), state => change(edit state, "held", it => it.move(move_in(4))))
+  expect if user == "ann" { moved == "" } else { moved.starts_with("only a title's editors") }
+
+  way = each(0..3)
+  broken = broken_by("ann", april(2), state => match way {
+    0 => change(edit state, "held", holding => { holding.first_path = "/moved" })
+    1 => change(edit state, "trashed", holding => holding.moves.push(move_in(4)))
+    else => change(edit state, "trashed", holding => {
+      holding.moves.push(move_in(4))
+      holding.end(april(2))
+    })
+  })
+
+  expect broken == "a holding's record is only added to"
+}
+
+test "a move leaves earlier months' paths alone, whether they're closed or open" {
+  (month, rule) = each(
+    (3, "a closed month's history never changes"),
+    (4, "no change to a holding is backdated"),
+    (5, ""),
+  )
+
+  expect broken_by(
+    "ann",
+    april(31),
+    state => change(edit state, "held", it => it.move(move_in(month))),
+  ) == rule
 }
 
 test "a closed statement never changes, and is made only once its month is over" {
