@@ -20,6 +20,7 @@ pub fn add_routes(edit router: http.Router<Text>) {
 
   router.stream("GET /titles/:title/files/*", download)
   router.read("GET /titles/:title/holdings", list)
+  router.write("POST /titles/:title/moves", move)
 }
 
 pub data HoldingView is Json {
@@ -109,5 +110,14 @@ fn list(caller: SignedIn<Text>, request: Request, title: Str, wanted: Wanted) ->
     held = library.held(state, access.desk(state, caller, title), wanted.path)
     page = held.page(wanted.from, wanted.limit, (id, holding) => view(id, holding))
     Holdings { holdings: page.items, next: page.next }
+  })
+}
+
+data ToMove is Json { from: Selection, to: Selection }
+
+fn move(caller: SignedIn<Text>, request: Request, title: Str, wanted: ToMove) -> Response {
+  database.write(request, caller, (state, tx) => {
+    desk = access.desk_in(state, tx, title)
+    http.json_of(200, library.move(edit state, edit tx, desk, wanted.from, wanted.to))
   })
 }

@@ -5,7 +5,7 @@ import server/attachments
 import server/saved_state { Tx }
 import server/store
 import ./access { Desk }
-import ./holding { Holding }
+import ./holding { Holding, Move }
 import ./paths { FilePath, Selection }
 import ./state { State, has_expired }
 
@@ -56,7 +56,7 @@ fn hold(edit state: State, edit tx: Tx, desk: Desk, path: FilePath, file: Str) -
 
   if held_at(state, desk, path) is some((id, holding)) {
     if holding.file == file { return Placed { id, holding, is_new: false } }
-    fail error.conflict("another file is at that path, so release it first", code: "path_taken")
+    fail path_taken()
   }
 
   size = contents(state, file).blob.size
@@ -65,6 +65,10 @@ fn hold(edit state: State, edit tx: Tx, desk: Desk, path: FilePath, file: Str) -
   id = tx.new_id()
   state.holdings.insert(id, holding)
   Placed { id, holding, is_new: true }
+}
+
+fn path_taken() -> error.Error {
+  error.conflict("another file is at that path, so release it first", code: "path_taken")
 }
 
 // Other writers wait for a change, so a larger folder takes several requests.
@@ -88,6 +92,44 @@ pub fn release(edit state: State, edit tx: Tx, desk: Desk, selection: Selection)
 
   if ids.size <= batch_size_when_full { tx.allow_when_full() }
   Progress { done: ids.size, remaining: held(state, desk, selection).count() }
+}
+
+// A move begins no holding, so it uses none of the allowance.
+pub fn move(
+  edit state: State,
+  edit tx: Tx,
+  desk: Desk,
+  from: Selection,
+  to: Selection,
+) -> Progress {
+  if paths.is_folder(from) != paths.is_folder(to) {
+    fail error.bad_request("a file moves to a file's path, and a folder to a folder's")
+  }
+
+  if paths.overlap(from, to) {
+    fail error.bad_request("the paths are the same, or one is inside the other")
+  }
+
+  if not paths.fits_in_url(to) { fail bad_new_path() }
+
+  // Every new path is made first, since a bad one is refused ahead of one that's taken.
+  batch = held(state, desk, from).limit(batch_size).to_list().map(((id, holding)) => {
+    (id, paths.after_move(holding.path(), from, to) else fail bad_new_path())
+  })
+
+  for (id, path) in batch { move_one(edit state, edit tx, desk, id, path) }
+  Progress { done: batch.size, remaining: held(state, desk, from).count() }
+}
+
+fn bad_new_path() -> error.Error {
+  error.bad_request("a new path would be malformed or too long")
+}
+
+fn move_one(edit state: State, edit tx: Tx, desk: Desk, id: Str, to: FilePath) {
+  require_own(state, desk, id)
+  if held_at(state, desk, to) is not none { fail path_taken() }
+  move = Move { id: tx.new_id(), month: state.month_at(tx.now), to }
+  _ = state.holdings.update(id, holding => holding.move(move))
 }
 
 pub fn empty_trash(edit state: State, edit tx: Tx, desk: Desk, selection: Selection) -> Progress {

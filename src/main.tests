@@ -1317,6 +1317,201 @@ test "whatever fails, an acknowledged correction is kept, and a retry doesn't bi
   })
 }
 
+fn move(editor: TestClient, from: Str, to: Str) -> Reply {
+  editor.post("/titles/{editor.name}/moves", json.object().put("from", from).put("to", to).finish())
+}
+
+fn progress(reply: Reply) -> (Int, Int) { (reply.int_at("done"), reply.int_at("remaining")) }
+
+fn download(editor: TestClient, path: Str) -> Reply {
+  editor.get("/titles/{editor.name}/files{path}")
+}
+
+fn trashed_paths(editor: TestClient) -> List<Text> {
+  listed(editor.get("/titles/{editor.name}/trash"), "holdings", ["path"])
+}
+
+fn line_paths(title: Str, month: Str) -> List<Text> {
+  lines_of(read_as_boss("/statements/{month}/titles/{title}")).map(line => line[1])
+}
+
+// A file of 10,000 bytes, which costs 1.00 a month.
+fn first_uploaded_at(path: Str) -> Text { path.pad_end(10_000) }
+
+// Vogue has a different file at each path.
+fn with_files(paths: [Text], scene: fn(TestClient)) {
+  with_server(() => {
+    _ = set_tariff("2027-03", flat_tariff)
+    vogue = editor_of("vogue")
+    for path in paths {
+      expect upload(vogue, path, first_uploaded_at(path)).status() == 201
+    }
+
+    scene(vogue)
+  })
+}
+
+test "a folder moves with its subfolders, and leaves nothing behind" {
+  with_files(["/spring/a.jpg", "/spring/raw/b.jpg", "/springer/c.jpg"], vogue => {
+    wired = editor_of("wired")
+    _ = upload(wired, "/spring/a.jpg", "a red fox")
+    expect move(vogue, "/spring/", "/2027/spring/").body == `{"done":2,"remaining":0}`
+    for _ in 0..2 {
+      expect held_paths(vogue)
+        == ["/2027/spring/a.jpg", "/2027/spring/raw/b.jpg", "/springer/c.jpg"]
+      expect download(vogue, "/2027/spring/a.jpg").body == first_uploaded_at("/spring/a.jpg")
+      expect download(vogue, "/spring/a.jpg").status() == 404 and trashed_paths(vogue).is_empty()
+      expect progress(move(vogue, "/spring/", "/2027/spring/")) == (0, 0)
+      expect held_paths(wired) == ["/spring/a.jpg"]
+      power_loss()
+      start([])
+    }
+  })
+}
+
+test "a line shows a moved file's new path from that month on, and nobody's charge changes" {
+  with_files(["/a.jpg"], uploader => {
+    file = uploader.get("/files").text_at("files.0.file")
+    _ = adopt(editor_of("wired"), "/w.jpg", file)
+    go_to("04-10")
+    expect progress(move(log_in_at("vogue"), "/a.jpg", "/b.jpg")) == (1, 0)
+
+    go_to("04-30")
+    expect charged(read_as_boss("/statements/2027-04")) == "1.00 = vogue 0.50, wired 0.50"
+    expect lines_of(read_as_boss("/statements/2027-04/titles/vogue"))
+        .map(line => line[..6].join(" "))
+      == ["{file} /b.jpg 10000 0 30 0"]
+    for _ in 0..2 {
+      expect line_paths("vogue", "2027-03") == ["/a.jpg"]
+      for month in ["2027-03", "2027-04"] { expect line_paths("wired", month) == ["/w.jpg"] }
+      expect close("2027-03").status() == 200
+    }
+  })
+}
+
+test "a moved folder is previewed and released at its new path, and no copy keeps it on the bill" {
+  with_files([], vogue => {
+    _ = upload(vogue, "/in/a.jpg", "a".repeat(31_000))
+    _ = move(vogue, "/in/", "/out/")
+    expect preview(vogue, "/in/").json_at("once_deleted.saves") == "0.00"
+    expect preview(vogue, "/out/").json_at("once_deleted.saves") == "3.10"
+    expect progress(release(vogue, "/in/")) == (0, 0)
+      and progress(release(vogue, "/out/")) == (1, 0)
+    expect progress(vogue.delete("/titles/vogue/trash?path=/out/")) == (1, 0)
+
+    go_to("03-31")
+    expect charged(read_as_boss("/statements/2027-03")) == "0.10 = vogue 0.10"
+  })
+}
+
+test "the trash keeps its paths through a move, and a file is restored to where it was released" {
+  with_files(["/old/k.jpg", "/old/t.jpg"], vogue => {
+    _ = release(vogue, "/old/t.jpg")
+    expect progress(move(vogue, "/old/", "/new/")) == (1, 0)
+    expect trashed_paths(vogue) == ["/old/t.jpg"]
+
+    _ = release(vogue, "/new/")
+    expect restore(vogue, listed(vogue.get("/titles/vogue/trash"), "holdings", ["id"])).status()
+      == 200
+    expect held_paths(vogue) == ["/new/k.jpg", "/old/t.jpg"]
+  })
+}
+
+fn folder_of_size(bytes: Int) -> Text { "/" + "f".repeat(bytes - 2) + "/" }
+
+test "only an editor moves a title's files, and only to paths that an upload would take" {
+  with_files(["/a/x", "/a/yy"], vogue => {
+    refused: List<(Text, Text)> = [
+      ("/a/", "/b"),
+      ("/a/x", "/b/"),
+      ("/a/x", "/a/x"),
+      ("/a/", "/a/"),
+      ("/a/", "/a/b/"),
+      ("/a/b/", "/a/"),
+      ("/", "/b/"),
+      ("/a/", "/"),
+      ("/a/x", "/..;x"),
+      ("/a/", `/b\../`),
+      ("/nothing/", "/..;b/"),
+      ("/a/x", "b"),
+      ("/a/", folder_of_size(1_023)),
+    ]
+
+    for (from, to) in refused {
+      expect (from, to, move(vogue, from, to).status()) == (from, to, 400)
+    }
+
+    for outsider in [editor_of("wired"), log_in("boss")] {
+      expect outsider.post("/titles/vogue/moves", `{"from":"/a/","to":"/b/"}`).status() == 403
+    }
+
+    expect held_paths(vogue) == ["/a/x", "/a/yy"]
+    longest = folder_of_size(1_022)
+    expect progress(move(vogue, "/a/", longest)) == (2, 0)
+    expect download(vogue, "{longest}yy").body == first_uploaded_at("/a/yy")
+  })
+}
+
+test "a path that's taken refuses the whole move, but one that's too long is refused first" {
+  folder = folder_of_size(1_022)
+  paths: List<Text> = ["/a/w", "/a/x", "/a/zzz", "/b/x", "{folder}x"]
+  with_files(paths, vogue => {
+    expect is_refused(move(vogue, "/a/", "/b/"), "path_taken")
+    expect is_refused(move(vogue, "/a/w", "/a/x"), "path_taken")
+    expect move(vogue, "/a/", folder).status() == 400
+    expect held_paths(vogue) == paths
+
+    // Neither the trash nor a folder of the same name is in the way.
+    _ = release(vogue, "/b/x")
+    expect progress(move(vogue, "/a/w", "/a/x/w")) == (1, 0)
+    expect progress(move(vogue, "/a/", "/b/")) == (3, 0)
+    expect held_paths(vogue, "/b/") == ["/b/x", "/b/x/w", "/b/zzz"]
+  })
+}
+
+test "a move needs no allowance, and uses none" {
+  with_files(["/a/x", "/a/y"], vogue => {
+    _ = set_allowance("vogue", 0)
+    expect progress(move(vogue, "/a/", "/b/")) == (2, 0) and used(vogue) == 2
+    go_to("04-10")
+    editor = log_in_at("vogue")
+    expect progress(move(editor, "/b/", "/c/")) == (2, 0) and used(editor) == 0
+  })
+}
+
+test "a line shows where a file was last put or moved, even after a restart with an earlier clock" {
+  with_files(["/a"], vogue => {
+    file = vogue.get("/files").text_at("files.0.file")
+    _ = adopt(vogue, "/b", file)
+    go_to("04-10")
+    _ = move(log_in_at("vogue"), "/a", "/c")
+    expect line_paths("vogue", "2027-04") == ["/c"]
+
+    kill()
+    go_to("04-05")
+    start([])
+    _ = adopt(log_in_at("vogue"), "/d", file)
+    go_to("05-10")
+    _ = move(log_in_at("vogue"), "/b", "/e")
+    go_to("06-10")
+    expect [3, 4, 5, 6].flat_map(month => line_paths("vogue", "2027-0{month}"))
+      == ["/b", "/d", "/e", "/e"]
+  })
+}
+
+test "a move with the clock set back into a closed month counts from the next one" {
+  with_server(() => {
+    vogue = pass_march()
+    _ = close("2027-03")
+    lines = read_as_boss("/statements/2027-03/titles/vogue").body
+    move_clock(-10 * day)
+    expect progress(move(vogue, "/fox", "/zoo/fox")) == (1, 0)
+    move_clock(20 * day)
+    expect read_as_boss("/statements/2027-03/titles/vogue").body == lines
+    expect line_paths("vogue", "2027-04") == ["/zoo/fox"]
+  })
+}
+
 // Each customer is a title, with a file in a folder and another in its trash.
 fn set_up_title(name: Str) -> Customer {
   (editor, boss) = (editor_of(name), log_in("boss"))
@@ -1332,6 +1527,8 @@ fn set_up_title(name: Str) -> Customer {
 
   file = upload(editor, "/{name}-folder/a", "shared picture").text_at("file")
   _ = editor.get("/titles/{name}/files/{name}-folder/a")
+  _ = adopt(editor, "/{name}-inbox/b", file)
+  _ = move(editor, "/{name}-inbox/", "/{name}-folder/")
   ids = [1, 2].map(n => adopt(editor, "/{name}-old/{n}", file).text_at("id"))
   _ = preview(editor, "/{name}-old/")
   _ = release(editor, "/{name}-old/")
@@ -1427,7 +1624,11 @@ test "nothing that another title is sent depends on the names of Vogue's folders
 }
 
 fn fill_folder(editor: TestClient, folder: Str, file: Str) -> Reply {
-  for name in ["held", "trashed"] { expect adopt(editor, folder + name, file).status() == 201 }
+  for name in ["held", "trashed", "new"] {
+    expect adopt(editor, folder + name, file).status() == 201
+  }
+
+  expect move(editor, "{folder}new", "{folder}moved").status() == 200
   release(editor, "{folder}trashed")
 }
 

@@ -4,6 +4,10 @@ expect Selection.of("/") is not none
 expect file_name("/spring/cover.jpg") == "cover.jpg"
 expect covers("/a/", "/a/b/c") and covers("/a", "/a")
 expect not covers("/a/", "/ab") and not covers("/a", "/a/b")
+expect overlap("/a", "/a") and overlap("/", "/a/") and overlap("/a/b/", "/a/")
+expect not overlap("/a/", "/ab/") and not overlap("/a", "/a/b")
+expect after_move("/a/b/a/c", "/a/", "/é/") == "/é/b/a/c" and after_move("/a", "/a", "/b") == "/b"
+expect after_move("/a/..;b", "/a/", "/c/") is none and after_move("/..;b", "/..;b", "/b") == "/b"
 
 test "a path has one spelling" {
   path = each("", "a.jpg", "//a.jpg", "/a//", "/a/../b", "/./a", "/a\nb", "/" + "a".repeat(1_024))
