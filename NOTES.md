@@ -72,7 +72,8 @@
   409 `path_taken` if any has a different file. So a later request can be refused with part of a folder
   moved.
 - A moved file keeps its `id` and `since`, and a file's history shows each holding at its latest path.
-  If the new path already had the same file, the holding that was there ends, with no time in the trash.
+  If the new path already had the same file, the holding that was there ends, and the history shows it
+  with `in_trash_until` equal to `released_at`.
 - A file that's only in the trash can't be adopted or downloaded, but can be uploaded again.
 - On a full disk, a release of up to 100 files still works, and so does deleting from the trash if
   that frees a file, until the store's small reserve runs out. Other changes to holdings get 507.

@@ -1,6 +1,6 @@
 // The record that a title had a copy of a file, where and when. A holding only goes forward, from
 // held to in the trash to ended, and is never removed. Restoring a file starts a new one, but
-// moving it doesn't.
+// moving it doesn't. One that's merged into another skips the trash.
 import time { Date, YearMonth }
 import server/store
 import ./paths { FilePath }
@@ -65,6 +65,15 @@ pub fn Holding.move_to_trash(edit self, now: Moment, by: Str) {
 
   at = max(now, @since)  // The clock may have been set back.
   @stage = :in_trash(Release { at, by, until: at + time_in_trash })
+}
+
+// Ends this holding, since `heir` has the same file and takes its place. If the clock has been set
+// back, it lasts until the heir began, so that no day goes unbilled.
+pub fn Holding.merge_into(edit self, heir: Holding, now: Moment, by: Str) {
+  require @stage is :held
+
+  at = max(now, max(@since, heir.since))
+  @stage = :ended(Release { at, by, until: at })
 }
 
 // Ending late, as after the server was down, doesn't lengthen the time that's billed.
@@ -144,6 +153,7 @@ pub fn Holding.can_follow(self, earlier: Holding?) -> Bool {
 
   self == Holding { ..before, stage: @stage } and match (before.stage, @stage) {
     (:held, :in_trash(release)) => release.at >= @since
+    (:held, :ended(release)) => release.at >= @since and release.until == release.at
     (:in_trash(first), :ended(last)) =>
       last.until <= first.until and last.at == first.at and last.by == first.by
     else => false

@@ -127,9 +127,15 @@ fn bad_new_path() -> error.Error {
 
 fn move_one(edit state: State, edit tx: Tx, desk: Desk, id: Str, to: FilePath) {
   require_own(state, desk, id)
-  if held_at(state, desk, to) is not none { fail path_taken() }
-  move = Move { id: tx.new_id(), month: state.month_at(tx.now), to }
-  _ = state.holdings.update(id, holding => holding.move(move))
+  var holding = state.holdings.get(id) else panic("holdings are never removed")
+  if held_at(state, desk, to) is some((twin_id, twin)) {
+    if twin.file != holding.file { fail path_taken() }
+    now = state.time_at(tx.now)
+    _ = state.holdings.update(twin_id, it => it.merge_into(holding, now, tx.user_id))
+  }
+
+  holding.move(Move { id: tx.new_id(), month: state.month_at(tx.now), to })
+  state.holdings.put(id, holding)
 }
 
 pub fn empty_trash(edit state: State, edit tx: Tx, desk: Desk, selection: Selection) -> Progress {

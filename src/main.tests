@@ -1469,6 +1469,48 @@ test "a path that's taken refuses the whole move, but one that's too long is ref
   })
 }
 
+test "two copies of a file become one, unless another file is in the way" {
+  is_in_the_way = each(false, true)
+  with_files(["/in/x.jpg", "/in/y.jpg"], vogue => {
+    _ = upload(vogue, "/out/x.jpg", first_uploaded_at("/in/x.jpg"))
+    if is_in_the_way {
+      _ = upload(vogue, "/out/y.jpg", first_uploaded_at("/out/y.jpg"))
+    }
+
+    before = vogue.get("/titles/vogue/holdings")
+    reply = move(vogue, "/in/", "/out/")
+    expect trashed_paths(vogue).is_empty()
+    if is_in_the_way {
+      expect is_refused(reply, "path_taken") and before.int_at("holdings.size") == 4
+      expect vogue.get("/titles/vogue/holdings").body == before.body
+      return
+    }
+
+    expect progress(reply) == (2, 0) and held_paths(vogue) == ["/out/x.jpg", "/out/y.jpg"]
+    expect download(vogue, "/out/x.jpg").body == first_uploaded_at("/in/x.jpg")
+    expect line_paths("vogue", "2027-03").sorted() == ["/out/x.jpg", "/out/y.jpg"]
+
+    // No spare copy keeps the file, or its cost.
+    expect release(vogue, "/").int_at("done") == 2 and empty_trash(vogue).int_at("done") == 2
+    go_to("03-31")
+    expect charged(read_as_boss("/statements/2027-03")) == "0.06 = vogue 0.06"
+    expect becomes_true(1m, () => count_files_containing("/in/x.jpg".pad_end(100)) == 0)
+  })
+}
+
+test "merging two copies with the clock set back leaves no day unbilled" {
+  (from, to) = each(("/early", "/late"), ("/late", "/early"))
+  with_files(["/early"], vogue => {
+    go_to("03-20")
+    _ = upload(vogue, "/late", first_uploaded_at("/early"))
+    go_to("03-05")
+    expect progress(move(vogue, from, to)) == (1, 0) and held_paths(vogue) == [to]
+    go_to("04-02")
+    expect charged(close("2027-03")) == "1.00 = vogue 1.00"
+    expect line_paths("vogue", "2027-03") == [to]
+  })
+}
+
 test "a move needs no allowance, and uses none" {
   with_files(["/a/x", "/a/y"], vogue => {
     _ = set_allowance("vogue", 0)

@@ -237,6 +237,20 @@ pub State is saved_state.Stored {
     kept_goes_forward = tx.keeps_rule("a holding's record is only added to", goes_forward)
     proved require kept_goes_forward
 
+    only_twins_merge = holdings.all_changes(before.holdings, (_, old_row, new_row) => {
+      holding = new_row else return true
+      :ended(release) = holding.stage else return true
+      if old_row?.stage is not some(:held) { return true }
+      holdings.find(it => it.held_path, (holding.title, holding.path())) is some((_, heir))
+        and heir.file == holding.file
+        and heir.since <= release.at
+    })
+
+    tx.guard_rule(
+      "a holding skips the trash only if the same file takes its place",
+      only_twins_merge,
+    )
+
     statements_stay = statements.all_old_rows(before.statements, _ => false)
     kept_statements_stay = tx.keeps_rule("a closed statement never changes", statements_stay)
     proved require kept_statements_stay

@@ -188,6 +188,18 @@ test "a move leaves earlier months' paths alone, whether they're closed or open"
   ) == rule
 }
 
+test "a holding skips the trash only if the same file takes its place, with no gap" {
+  (contents, path, since) = (each("fox", "owl"), each("/held", "/other"), april(each(2, 3)))
+  broken = broken_by("ann", april(2), state => {
+    change(edit state, "held", holding => holding.merge_into(copy holding, april(2), "ann"))
+    hold(edit state, "heir", contents, since)
+    change(edit state, "heir", holding => { holding.first_path = path })
+  })
+
+  is_heir = contents == "fox" and path == "/held" and since == april(2)
+  expect if is_heir { broken == "" } else { broken.starts_with("a holding skips the trash") }
+}
+
 test "a closed statement never changes, and is made only once its month is over" {
   expect broken_by("boss", april(2), state => state.statements.remove(march))
     == "a closed statement never changes"
