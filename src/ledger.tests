@@ -23,6 +23,20 @@ pub table Place | path: Str {
   a1            | "/a/1"
   a2            | "/a/2"
   b1            | "/b/1"
+  b2            | "/b/2"
+}
+
+pub table Trip | from: Str | to: Str {
+  a1_to_a2     | "/a/1"    | "/a/2"
+  a2_to_b1     | "/a/2"    | "/b/1"
+  b1_to_a1     | "/b/1"    | "/a/1"
+  a_to_b       | "/a/"     | "/b/"
+  b_to_a       | "/b/"     | "/a/"
+}
+
+fn Trip.end_for(self, start: Place) -> Place? {
+  if not start.path.starts_with(@from) { return none }
+  Place.all.first_where(it => it.path == start.path.replace(@from, @to))
 }
 
 pub table Scope | path: Str {
@@ -41,6 +55,7 @@ pub table Pause | hours: Int {
 pub type Step =
   | upload(Title, Place, Picture)
   | release(Title, Scope)
+  | move(Title, Trip)
   | restore(Title)
   | empty_trash(Title, Scope)
   | pause(Pause)
@@ -91,6 +106,26 @@ pub fn Kept.is_in(self, title: Title, scope: Scope) -> Bool {
   @title == title and @place.path.starts_with(scope.path)
 }
 
+fn Model.move(edit self, title: Title, trip: Trip) {
+  moving = @copies
+    .filter(it => it.title == title and it.released is none and trip.end_for(it.place) is not none)
+    .sorted_by(it => it.place.path)
+    .map(it => (it, trip.end_for(it.place) else panic("it's on the trip")))
+  if moving.any(((it, place)) => (@occupant(title, place) else it.picture) != it.picture) { return }
+
+  month_began = @hour / 24 - (time.date(at_hour(@hour)).day - 1)
+  for (kept, place) in moving {
+    moved = Kept { ..kept, number: @places.size, place }
+    @copies.retain(it => it != kept and (it.title, it.place, it.released) != (title, place, none))
+    @copies.push(moved)
+
+    // For statement lines, it has been there all month.
+    for (day, it) in @places.keys() {
+      if it == kept and day >= month_began { @places.add((day, moved)) }
+    }
+  }
+}
+
 fn Model.apply(edit self, step: Step) {
   match step {
     :upload(title, place, picture) => if @occupant(title, place) is none {
@@ -102,6 +137,7 @@ fn Model.apply(edit self, step: Step) {
         if it.is_in(title, scope) and it.released is none { it.released = now }
       }
     }
+    :move(title, trip) => @move(title, trip)
     // This restores the first picture in the trash from /a/1.
     :restore(title) => {
       at = @copies.find_where(it => it.is_in(title, :one) and it.released is not none) else return
@@ -255,8 +291,10 @@ fn Model.lines(self, bill: ModelBill, title: Title, first_day: Int) -> List<List
   rows.sorted().map(((_, row)) => row)
 }
 
-// It moves on a little with each holding, so that ids come in order.
-pub fn time_of(state: State, hour: Int) -> Moment { at_hour(hour) + 1ms * state.holdings.size() }
+// It moves on a little with each change, so that ids come in order.
+pub fn time_of(state: State, hour: Int) -> Moment {
+  at_hour(hour) + 1ms * state.revisions.all().values().sum()
+}
 
 // Takes a step as the routes do. A refusal changes nothing, and every other change has to pass the
 // store's rules.
@@ -279,6 +317,10 @@ fn attempt(edit state: State, edit tx: saved_state.Tx, step: Step) {
     :release(title, scope) => {
       desk = access.desk_in(state, tx, title.name)
       _ = library.release(edit state, edit tx, desk, scope.path)
+    }
+    :move(title, trip) => {
+      desk = access.desk_in(state, tx, title.name)
+      _ = library.move(edit state, edit tx, desk, trip.from, trip.to)
     }
     :restore(title) => {
       desk = access.desk_in(state, tx, title.name)
@@ -339,6 +381,10 @@ fn expect_figures(bill: Bill, expected: ModelBill, prices: Prices, days_in_month
 const months = [(1, -24, 31), (2, 7, 29), (3, 36, 31), (4, 67, 30)]
 
 test "statements and their lines agree with the model" (steps: List<Step>) {
+  expect_statements(steps)
+}
+
+fn expect_statements(steps: [Step]) {
   (state, played) = play(steps)
   var model = played
   model.pass(max(97 * 24 - model.hour, 0))
@@ -351,6 +397,51 @@ test "statements and their lines agree with the model" (steps: List<Step>) {
       expect csv.rows(made.lines[at].utf8_lossy(), ',')[1..]
         == model.lines(expected, title, first_day)
     }
+  }
+}
+
+// Few generated histories move a file onto its twin, or move one of several copies. In these, one
+// title has two pictures in its four places.
+type Errand = upload(Place, Bool) | move(Trip) | release(Scope) | empty_trash | pause(Pause)
+
+fn steps_for(errands: [Errand]) -> List<Step> {
+  start: List<Errand> = [:upload(:a1, true), :upload(:a2, false), :upload(:b1, true)]
+  steps: List<Step> = (start + errands).map(errand => match errand {
+    :upload(place, is_fox) => Step.upload(:vogue, place, if is_fox { :fox } else { :owl })
+    :move(trip) => Step.move(:vogue, trip)
+    :release(scope) => Step.release(:vogue, scope)
+    :empty_trash => Step.empty_trash(:vogue, :root)
+    :pause(pause) => Step.pause(pause)
+  })
+
+  [Step.upload(:wired, :a1, :fox)] + steps
+}
+
+test "they agree when a title keeps moving the same pictures" (errands: List<Errand>) {
+  expect_statements(steps_for(errands))
+}
+
+fn bills(state: State) -> List<Figures> {
+  months.map(((month, _, _)) => Figures.of(draft(state, YearMonth { year: 2028, month }).bill))[..]
+}
+
+fn held_files(state: State) -> Set<(Text, Text)> {
+  Set.of(
+    state.holdings.all().values().filter(it => it.stage is :held).map(it => (it.title, it.file))
+  )
+}
+
+type Hour = Int where 0 <= it < 97 * 24
+
+test "a move changes no bill and loses no picture, whatever the clock says" (
+  errands: List<Errand>,
+  hour: Hour,
+) {
+  (before, _) = play(steps_for(errands))
+  for trip in Trip.all {
+    var after = copy before
+    apply(edit after, :move(:vogue, trip), hour)
+    expect bills(after) == bills(before) and held_files(after) == held_files(before)
   }
 }
 

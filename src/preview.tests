@@ -45,7 +45,7 @@ test "previews agree with the model" (steps: List<Step>) {
 
 test "the last holder's release shares its cost with another title's trash, but not once deleted" {
   (state, _) = play([:upload(:elle, :a1, :fox), :upload(:vogue, :a1, :fox), :release(:elle, :root)])
-  expires = time_of(state, 30 * 24)
+  expires = time_of(state, 30 * 24) - 1ms  // The clock has moved on since the release.
   shown = preview_of(state, :vogue, "/", expires - 1ms)
   expect shown.while_in_trash == expected_effect(:vogue, [0, 10, 0], [5, 5, 0])
   expect shown.once_deleted == expected_effect(:vogue, [0, 10, 0], [0, 0, 0])
