@@ -98,3 +98,20 @@ test "a large folder is refused then, which leaves the reserve for a small one" 
     expect release_at("/old/small/").done == 100 and empty_at("/").done == 100
   }
 }
+
+fn move_to(from: Selection, to: Selection) -> Progress {
+  database.change(rules.no_caller(), (state, tx) => {
+    desk = vogue(state, tx)
+    move(edit state, edit tx, desk, from, to)
+  })
+}
+
+test "a move frees nothing, so it leaves the reserve for a release" {
+  with saved_state.Store = database.open() {
+    appoint_editor()
+    upload_all(["/kept", "/old"])
+    fill_disk()
+    expect move_to("/old", "/new") fails error.Error { status: 507, .. }
+    expect release_at("/old").done == 1 and empty_at("/").done == 1
+  }
+}

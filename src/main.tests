@@ -1554,6 +1554,102 @@ test "a move with the clock set back into a closed month counts from the next on
   })
 }
 
+fn big_folder() -> List<Text> { List.filled_by(2_500, n => "/big/{(n + 1).zero_pad(4)}") }
+
+fn first_held(editor: TestClient, folder: Str) -> Text? {
+  listed(editor.get("/titles/{editor.name}/holdings?path={folder}&limit=1"), "holdings", ["path"])
+    .first()
+}
+
+test "a large folder moves 1,000 files at a time, and a refusal leaves the earlier ones moved" {
+  set_time_limit(5m)
+  with_files(big_folder(), vogue => {
+    _ = upload(vogue, "/huge/2000", "in the way")
+    charges = vogue.get("/statements/2027-03").json_at("charges")
+    expect progress(move(vogue, "/big/", "/huge/")) == (1_000, 1_500)
+    expect is_refused(move(vogue, "/big/", "/huge/"), "path_taken")
+    expect first_held(vogue, "/big/") == "/big/1001" and first_held(vogue, "/huge/") == "/huge/0001"
+
+    _ = release(vogue, "/huge/2000")
+    for expected in [(1_000, 500), (500, 0)] {
+      expect vogue.get("/statements/2027-03").json_at("charges") == charges
+      expect progress(move(vogue, "/big/", "/huge/")) == expected
+    }
+
+    expect vogue.get("/statements/2027-03").json_at("charges") == charges
+    expect first_held(vogue, "/big/") is none
+  })
+}
+
+test "whatever fails, a request's files are all at their old paths or all at their new ones" {
+  set_time_limit(120s)
+  with_files(["/in/x", "/in/y", "/in/z"], vogue => {
+    _ = upload(vogue, "/out/y", first_uploaded_at("/in/y"))
+    before = held_paths(vogue)
+    reply = simulate(() => move(vogue, "/in/", "/out/"))
+    has_moved = held_paths(vogue) != before
+    if reply.end is :status(200) { expect has_moved }
+    if has_moved { expect held_paths(vogue) == ["/out/x", "/out/y", "/out/z"] }
+
+    expect progress(move(vogue, "/in/", "/out/")) == (if has_moved { 0 } else { 3 }, 0)
+    for name in ["x", "y", "z"] {
+      expect download(vogue, "/out/{name}").body == first_uploaded_at("/in/{name}")
+    }
+  })
+}
+
+test "two copies that are moved onto each other at once leave one" {
+  with_files(["/a"], vogue => {
+    _ = upload(vogue, "/b", first_uploaded_at("/a"))
+    trips = [("/a", "/b"), ("/b", "/a")]
+    replies = simulate(only: [], () => tasks.map(trips, ((from, to)) => move(vogue, from, to)))
+    expect replies.all(reply => progress(reply) == (1, 0))
+    left = held_paths(vogue)
+    expect left.size == 1 and download(vogue, left[0]).body == first_uploaded_at("/a")
+  })
+}
+
+test "a move that races an upload, a release and another move loses nothing" {
+  with_files(["/in/x", "/in/y"], vogue => {
+    replies = simulate(only: [], () => tasks.map_index(4, task => match task {
+      0 => move(vogue, "/in/", "/out/")
+      1 => move(vogue, "/in/", "/other/")
+      2 => upload(vogue, "/out/y", "a red fox")
+      else => release(vogue, "/in/x")
+    }))
+
+    went_out = not is_refused(replies[0], "path_taken") and replies[0].int_at("done") > 0
+    (folder, is_released) =
+      (if went_out { "/out/" } else { "/other/" }, replies[3].int_at("done") == 1)
+    expect download(vogue, "{folder}y").body == first_uploaded_at("/in/y")
+    expect held_paths(vogue, "/in/").is_empty()
+      and held_paths(vogue).has("{folder}x") != is_released
+    expect trashed_paths(vogue).has("/in/x") == is_released
+    expect replies[2].status() == if went_out { 409 } else { 201 }
+    if not went_out { expect download(vogue, "/out/y").body == "a red fox" }
+  })
+}
+
+test "a move that's dated in a month as it closes is on that month's lines" {
+  with_server(() => {
+    (vogue, boss) = (pass_march(), log_in("boss"))
+
+    // The slow disk keeps the move from being saved until the closing has read the history.
+    move_clock(-day)
+    set_disk_fault(:slow(1s))
+    _ = simulate(only: [], () => tasks.map_index(2, task => {
+      if task == 0 { return move(vogue, "/fox", "/zoo/fox") }
+      wait(100ms)
+      move_clock(day)
+      boss.post("/statements/2027-03/close", "")
+    }))
+
+    set_disk_fault(:ok)
+    expect close("2027-03").status() == 200
+    expect line_paths("vogue", "2027-03") == ["/zoo/fox"]
+  })
+}
+
 // Each customer is a title, with a file in a folder and another in its trash.
 fn set_up_title(name: Str) -> Customer {
   (editor, boss) = (editor_of(name), log_in("boss"))

@@ -72,12 +72,16 @@ try:
             assert entry["billed_in"] == (month if month == "2020-02" else entry["entered_at"][:7])
     assert call(token, "GET", "/statements/2020-01") == closed
 
+    with timed("move"):
+        move = {"from": "/archive/", "to": "/2027/"}
+        assert until_done(token, "POST", "/titles/vogue/moves", move) == PICTURES
+
     with timed("preview"):
-        preview = call(token, "GET", "/titles/vogue/release-preview?path=/archive/")
+        preview = call(token, "GET", "/titles/vogue/release-preview?path=/2027/")
     assert preview["once_deleted"]["saves"] == preview["lasting_charge"] == preview["monthly_charge"] > 0
 
     with timed("release"):
-        assert until_done(token, "POST", "/titles/vogue/releases", {"path": "/archive/"}) == PICTURES
+        assert until_done(token, "POST", "/titles/vogue/releases", {"path": "/2027/"}) == PICTURES
     with timed("restore 1000"):
         ids = [it["id"] for it in call(token, "GET", "/titles/vogue/trash?limit=1000")["holdings"]]
         call(token, "POST", "/titles/vogue/restores", {"holdings": ids})
