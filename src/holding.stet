@@ -1,6 +1,8 @@
 // The record that a title had a copy of a file, where and when. A holding only goes forward, from
 // held to in the trash to ended, and is never removed. Restoring a file starts a new one, but
 // moving it doesn't. One that's merged into another skips the trash.
+part proofs/holding
+
 import time { Date, YearMonth }
 import server/store
 import ./paths { FilePath }
@@ -46,6 +48,19 @@ fn Holding.moves_before(self, month: YearMonth) -> List<Move> {
 // memory. It also replaces any in a later month, as there are if the clock has been set back.
 pub fn Holding.move(edit self, move: Move) {
   require @stage is :held
+
+  // It's at the new path from the month of the move on, and earlier months keep theirs.
+  claim @path() == move.to
+  claim every month: YearMonth {
+    @last_move_through(month)
+      == if month < move.month { (old self).last_move_through(month) } else { some(move) }
+  }
+
+  claim every month: YearMonth {
+    if month <= move.month { @moves_before(month) == (old self).moves_before(month) }
+  } by {
+    earlier_moves_stay(old @moves, move, month)
+  }
 
   @moves = @moves_before(move.month)
   @moves.push(move)
@@ -147,11 +162,9 @@ pub spec fn Holding.standing_on(self, day: Int, last: Date) -> Standing {
 // Whether this is the next step of `earlier`, or a proper start if there's none.
 pub fn Holding.can_follow(self, earlier: Holding?) -> Bool {
   before = earlier else return @stage is :held and @moves.is_empty()
-  if before.stage is :held and @stage is :held {
-    return self == Holding { ..before, moves: @moves }
-  }
-
-  self == Holding { ..before, stage: @stage } and match (before.stage, @stage) {
+  moves = if before.stage is :held { @moves } else { before.moves }
+  self == Holding { ..before, stage: @stage, moves } and match (before.stage, @stage) {
+    (:held, :held) => true
     (:held, :in_trash(release)) => release.at >= @since
     (:held, :ended(release)) => release.at >= @since and release.until == release.at
     (:in_trash(first), :ended(last)) =>

@@ -1,13 +1,18 @@
 // The changes that editors make to their title's holdings.
+part library_spec, proofs/library
+
 import error
 import json { Json }
+import time { Date }
 import server/attachments
 import server/saved_state { Tx }
 import server/store
 import ./access { Desk }
 import ./holding { Holding, Move }
+import ./ledger
 import ./paths { FilePath, Selection }
 import ./state { State, has_expired }
+import ./tariff { Tariff }
 
 // `is_new` is false if the title already held that file at that path.
 pub data Placed { id: Text, holding: Holding, is_new: Bool }
@@ -102,6 +107,13 @@ pub fn move(
   from: Selection,
   to: Selection,
 ) -> Progress {
+  // No title gains or loses a day of any file, and nothing else that's billed from is touched.
+  claim has_same_days(state, old state) and has_same_terms(state, old state)
+
+  // No picture is lost or sent to the trash, and no holding is begun.
+  claim holds_all_of(state, old state) and identical(state.contents, (old state).contents)
+  claim changes_only_held(state, old state, desk.title)
+
   if paths.is_folder(from) != paths.is_folder(to) {
     fail error.bad_request("a file moves to a file's path, and a folder to a folder's")
   }
@@ -117,8 +129,42 @@ pub fn move(
     (id, paths.after_move(holding.path(), from, to) else fail bad_new_path())
   })
 
-  for (id, path) in batch { move_one(edit state, edit tx, desk, id, path) }
+  for (id, path) in batch {
+    invariant tx.now == old tx.now
+    invariant state.agrees_before(old state, (old state).time_at(tx.now))
+    invariant changes_only_held(state, old state, desk.title)
+    invariant has_same_days(state, old state)
+    invariant holds_all_of(state, old state)
+
+    move_one(edit state, edit tx, desk, id, path)
+  }
+
   Progress { done: batch.size, remaining: held(state, desk, from).count() }
+}
+
+// What `move` claims leaves every title's usage and charge as they were, in any month.
+pub proof fn a_move_changes_no_charge(
+  before: State,
+  after: State,
+  title: Str,
+  tariff: Tariff,
+  last: Date,
+) {
+  require has_same_days(after, before) and changes_only_held(after, before, title)
+  require agrees_on_sizes(before)
+
+  claim if ledger.itemize(before, tariff, last) returns first
+      and ledger.itemize(after, tariff, last) returns second {
+    ledger.are_alike(first.bill, second.bill)
+  }
+
+  prove every holding in ledger.history(after) {
+    any was in ledger.history(before) { was.file == holding.file and was.size == holding.size }
+  }
+
+  other_days_add_nothing(after, before, last)
+  other_days_add_nothing(before, after, last)
+  ledger.folders_and_order_change_nothing(before, after, tariff, last)
 }
 
 fn bad_new_path() -> error.Error {
@@ -126,6 +172,11 @@ fn bad_new_path() -> error.Error {
 }
 
 fn move_one(edit state: State, edit tx: Tx, desk: Desk, id: Str, to: FilePath) {
+  claim state.agrees_before(old state, (old state).time_at(tx.now))
+  claim changes_only_held(state, old state, desk.title)
+  claim has_same_days(state, old state)
+  claim holds_all_of(state, old state)
+
   require_own(state, desk, id)
   var holding = state.holdings.get(id) else panic("holdings are never removed")
   if held_at(state, desk, to) is some((twin_id, twin)) {

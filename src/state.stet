@@ -110,11 +110,13 @@ spec fn State.has_lost_nothing(self) -> Bool {
 
 pub proof fn new_state_has_lost_nothing() { claim State {}.has_lost_nothing() }
 
-// Whether the holdings tell the same story as `earlier`'s up to `cutoff`.
+// Whether the holdings tell the same story as `earlier`'s up to `cutoff`, or any time before it.
 pub spec fn State.agrees_before(self, earlier: State, cutoff: Moment) -> Bool {
   every id: Text {
     if @holdings.row(id) is some(holding) {
-      holding.agrees_before(earlier.holdings.row(id), cutoff)
+      every moment: Moment {
+        if moment <= cutoff { holding.agrees_before(earlier.holdings.row(id), moment) }
+      }
     } else {
       earlier.holdings.row(id) is none
     }
