@@ -158,10 +158,7 @@ pub proof fn a_move_changes_no_charge(
     ledger.are_alike(first.bill, second.bill)
   }
 
-  prove every holding in ledger.history(after) {
-    any was in ledger.history(before) { was.file == holding.file and was.size == holding.size }
-  }
-
+  // Neither history has a day that the other lacks.
   other_days_add_nothing(after, before, last)
   other_days_add_nothing(before, after, last)
   ledger.folders_and_order_change_nothing(before, after, tariff, last)

@@ -1,4 +1,4 @@
-// Lemmas for the claims about a holding's moves.
+// A lemma for the claims about a holding's moves.
 part of holding
 
 proof fn earlier_moves_stay(moves: [Move], move: Move, month: YearMonth) {
@@ -8,12 +8,4 @@ proof fn earlier_moves_stay(moves: [Move], move: Move, month: YearMonth) {
   }
 
   if moves.size > 0 { earlier_moves_stay(moves[..moves.size - 1], move, month) }
-}
-
-pub proof fn months_go_forward(earlier: Moment, later: Moment) {
-  claim if earlier <= later {
-    time.date(earlier).year_month() <= time.date(later).year_month()
-  }
-
-  time.epoch_day_is_monotonic(time.date(later), time.date(earlier))
 }

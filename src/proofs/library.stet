@@ -1,4 +1,4 @@
-// Lemmas for the claims in library.stet.
+// A lemma for the claims in library.stet.
 part of library
 
 proof fn other_days_add_nothing(state: State, other: State, last: Date) {
@@ -18,7 +18,5 @@ proof fn other_days_add_nothing(state: State, other: State, last: Date) {
           :absent
         }
     }
-  } by {
-    unfold holding.standing_on(day, last)
   }
 }
