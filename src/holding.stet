@@ -1,8 +1,6 @@
 // The record that a title had a copy of a file, where and when. A holding only goes forward, from
 // held to in the trash to ended, and is never removed. Restoring a file starts a new one, but
 // moving it doesn't. One that's merged into another skips the trash.
-part proofs/holding
-
 import time { Date, YearMonth }
 import server/store
 import ./paths { FilePath }
@@ -15,9 +13,6 @@ pub data Release { at: Moment, by: Text, until: Moment } where at <= until
 
 pub type Stage = held | in_trash(Release) | ended(Release)
 
-// `id` comes from the same series as holdings' ids, so it shows which put a file in place last.
-pub data Move { id: Text, month: YearMonth, to: FilePath }
-
 // `file` is the SHA-256 of the contents, in hex. `size` is kept here because a file is still billed
 // for after its contents are deleted.
 pub data Holding {
@@ -28,43 +23,12 @@ pub data Holding {
   since: Moment,
   added_by: Text,
   stage: Stage = :held,
-  moves: List<Move> = [],  // the last of each month, oldest first
+  moved_to: FilePath? = none,  // `State.moves` has where it was in each month
 }
 
 pub Holding is store.Row { first_path as "path" }
 
-pub fn Holding.path(self) -> FilePath { @moves.last()?.to else @first_path }
-
-// The move that a month's statement goes by, if there had been one by then.
-pub fn Holding.last_move_through(self, month: YearMonth) -> Move? {
-  @moves.last_where(move => move.month <= month)
-}
-
-fn Holding.moves_before(self, month: YearMonth) -> List<Move> {
-  @moves.filter(move => move.month < month)
-}
-
-// No allowance limits moves, so each replaces any other in its month, and they can't fill the
-// memory. It also replaces any in a later month, as there are if the clock has been set back.
-pub fn Holding.move(edit self, move: Move) {
-  require @stage is :held
-
-  // It's at the new path from the month of the move on, and earlier months keep theirs.
-  claim @path() == move.to
-  claim every month: YearMonth {
-    @last_move_through(month)
-      == if month < move.month { (old self).last_move_through(month) } else { some(move) }
-  }
-
-  claim every month: YearMonth {
-    if month <= move.month { @moves_before(month) == (old self).moves_before(month) }
-  } by {
-    earlier_moves_stay(old @moves, move, month)
-  }
-
-  @moves = @moves_before(move.month)
-  @moves.push(move)
-}
+pub fn Holding.path(self) -> FilePath { @moved_to else @first_path }
 
 pub fn Holding.first_month(self) -> YearMonth { time.date(@since).year_month() }
 
@@ -161,9 +125,9 @@ pub spec fn Holding.standing_on(self, day: Int, last: Date) -> Standing {
 
 // Whether this is the next step of `earlier`, or a proper start if there's none.
 pub fn Holding.can_follow(self, earlier: Holding?) -> Bool {
-  before = earlier else return @stage is :held and @moves.is_empty()
-  moves = if before.stage is :held { @moves } else { before.moves }
-  self == Holding { ..before, stage: @stage, moves } and match (before.stage, @stage) {
+  before = earlier else return @stage is :held and @moved_to is none
+  moved_to = if before.stage is :held { @moved_to } else { before.moved_to }
+  self == Holding { ..before, stage: @stage, moved_to } and match (before.stage, @stage) {
     (:held, :held) => true
     (:held, :in_trash(release)) => release.at >= @since
     (:held, :ended(release)) => release.at >= @since and release.until == release.at
@@ -173,7 +137,7 @@ pub fn Holding.can_follow(self, earlier: Holding?) -> Bool {
   }
 }
 
-// Whether this tells the same story as `earlier` up to `cutoff`. Its paths go by whole months.
+// Whether this tells the same story as `earlier` up to `cutoff`.
 pub fn Holding.agrees_before(self, earlier: Holding?, cutoff: Moment) -> Bool {
   claim if result {
     every start: Moment {
@@ -181,9 +145,7 @@ pub fn Holding.agrees_before(self, earlier: Holding?, cutoff: Moment) -> Bool {
     }
   }
 
-  month = time.date(cutoff).year_month()
   @times_up_to(cutoff) == (earlier?.times_up_to(cutoff) else (cutoff, cutoff, cutoff))
-    and @moves_before(month) == (earlier?.moves_before(month) else [])
 }
 
 fn Holding.times_up_to(self, cutoff: Moment) -> (Moment, Moment, Moment) {

@@ -44,23 +44,3 @@ test "a clock that's set back doesn't end a holding before it began" {
   holding.end(at("2027-02-01T12:00:00Z"))
   expect holding.days_through("2027-03-31") == calendar_of("..H")
 }
-
-fn in_2027(month: Int) -> YearMonth { YearMonth { year: 2027, month } }
-
-fn Holding.paths_from_march(self) -> List<Text> {
-  List.filled_by(4, at => @last_move_through(in_2027(3 + at))?.to else @first_path)
-}
-
-test "a move counts from its month on, and only a month's last one is kept" {
-  var holding = held_since("2027-03-03T12:00:00Z")
-  for (month, to) in [(4, "/a"), (4, "/b"), (6, "/c"), (6, "/d")] {
-    holding.move(Move { id: to, month: in_2027(month), to })
-    expect holding.path() == to
-  }
-
-  expect holding.paths_from_march() == ["/fox", "/b", "/b", "/d"] and holding.moves.size == 2
-
-  // The clock is set back.
-  holding.move(Move { id: "e", month: in_2027(5), to: "/e" })
-  expect holding.paths_from_march() == ["/fox", "/b", "/e", "/e"] and holding.path() == "/e"
-}

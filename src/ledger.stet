@@ -193,7 +193,12 @@ fn latest_places(state: State, title: Str, last: Date) -> Map<Text, Placement> {
   for row in state.holdings.all_with_key(it => it.title, title) {
     holding = row.value()
     if usage.is_blank(holding.calendar_through(last)) { continue }
-    move = holding.last_move_through(last.year_month())
+    move = if holding.moved_to is none {
+      none
+    } else {
+      state.last_move_through(row.key(), last.year_month())
+    }
+
     place = Placement { id: move?.id else row.key(), path: move?.to else holding.first_path }
     if places.get(holding.file) is some(other) and other.id > place.id { continue }
     places.put(holding.file, place)

@@ -8,10 +8,10 @@ import server/attachments
 import server/saved_state { Tx }
 import server/store
 import ./access { Desk }
-import ./holding { Holding, Move }
+import ./holding { Holding }
 import ./ledger
 import ./paths { FilePath, Selection }
-import ./state { State, has_expired }
+import ./state { Move, State, has_expired }
 import ./tariff { Tariff }
 
 // `is_new` is false if the title already held that file at that path.
@@ -132,6 +132,8 @@ pub fn move(
   for (id, path) in batch {
     invariant tx.now == old tx.now
     invariant state.agrees_before(old state, (old state).time_at(tx.now))
+    invariant state.agrees_before(old state, tx.now)
+    invariant state.keeps_moves_before(old state, (old state).month_at(tx.now))
     invariant changes_only_held(state, old state, desk.title)
     invariant has_same_days(state, old state)
     invariant holds_all_of(state, old state)
@@ -170,20 +172,23 @@ fn bad_new_path() -> error.Error {
 
 fn move_one(edit state: State, edit tx: Tx, desk: Desk, id: Str, to: FilePath) {
   claim state.agrees_before(old state, (old state).time_at(tx.now))
+  claim state.keeps_moves_before(old state, (old state).month_at(tx.now))
   claim changes_only_held(state, old state, desk.title)
   claim has_same_days(state, old state)
   claim holds_all_of(state, old state)
 
   require_own(state, desk, id)
   var holding = state.holdings.get(id) else panic("holdings are never removed")
+  if holding.stage is not :held { panic("a move takes only what's held") }
   if held_at(state, desk, to) is some((twin_id, twin)) {
     if twin.file != holding.file { fail path_taken() }
     now = state.time_at(tx.now)
     _ = state.holdings.update(twin_id, it => it.merge_into(holding, now, tx.user_id))
   }
 
-  holding.move(Move { id: tx.new_id(), month: state.month_at(tx.now), to })
+  holding.moved_to = to
   state.holdings.put(id, holding)
+  state.record_move(id, state.month_at(tx.now), Move { id: tx.new_id(), to })
 }
 
 pub fn empty_trash(edit state: State, edit tx: Tx, desk: Desk, selection: Selection) -> Progress {

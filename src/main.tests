@@ -1581,6 +1581,19 @@ test "a large folder moves 1,000 files at a time, and a refusal leaves the earli
   })
 }
 
+// A test counts CPU time in steps, so a request that took more each month would soon be stopped.
+test "1,000 of the longest paths can be moved month after month" {
+  set_time_limit(120s)
+  with_files([], vogue => {
+    file = upload(vogue, "/fox", "a red fox").text_at("file")
+    for n in 0..1_000 { _ = adopt(vogue, "/0/{n}".pad_end(1_024, 'x'), file) }
+    for n in 0..10 {
+      move_clock(31 * day)
+      expect progress(move(log_in_at("vogue"), "/{n % 2}/", "/{1 - n % 2}/")) == (1_000, 0)
+    }
+  })
+}
+
 test "whatever fails, a request's files are all at their old paths or all at their new ones" {
   set_time_limit(120s)
   with_files(["/in/x", "/in/y", "/in/z"], vogue => {

@@ -6,6 +6,7 @@ import server/store
 import ./figures { BillV1, Figures }
 import ./holding { Holding, HoldingIndexes }
 import ./invoice { Entry, EntryIndexes, Invoice }
+import ./paths { FilePath }
 import ./settlement { Correction }
 import ./tariff { Tariff }
 
@@ -35,6 +36,9 @@ pub data SeatIndexes { title: store.Index<Text> }
 pub SeatIndexes is store.Indexes<(Text, Text), Seat> {
   fn add_keys(edit self, key: (Text, Text), _seat: Seat) { @title.add(key.1) }
 }
+
+// `id` comes from the same series as holdings' ids, so it shows which put a file in place last.
+pub data Move { id: Text, to: FilePath }
 
 // A closed month. It has all that its statement shows, so that nothing is ever worked out again.
 pub data Statement {
@@ -81,6 +85,9 @@ pub type State {
   pub contents: store.Table<Text, attachments.File> = store.Table(),
   pub holdings: store.Table<Text, Holding, store.InMemory, HoldingIndexes> = store.Table(),
 
+  // By holding and month. No allowance limits moves, so only a month's last one is kept.
+  pub moves: store.Table<(Text, YearMonth), Move> = store.Table(),
+
   // By the first month that each applies to.
   pub tariffs: store.Table<YearMonth, Tariff> = store.Table(),
   pub statements: store.Table<YearMonth, Statement> = store.Table(),
@@ -110,16 +117,20 @@ spec fn State.has_lost_nothing(self) -> Bool {
 
 pub proof fn new_state_has_lost_nothing() { claim State {}.has_lost_nothing() }
 
-// Whether the holdings tell the same story as `earlier`'s up to `cutoff`, or any time before it.
+// Whether the holdings tell the same story as `earlier`'s up to `cutoff`.
 pub spec fn State.agrees_before(self, earlier: State, cutoff: Moment) -> Bool {
   every id: Text {
     if @holdings.row(id) is some(holding) {
-      every moment: Moment {
-        if moment <= cutoff { holding.agrees_before(earlier.holdings.row(id), moment) }
-      }
+      holding.agrees_before(earlier.holdings.row(id), cutoff)
     } else {
       earlier.holdings.row(id) is none
     }
+  }
+}
+
+pub spec fn State.keeps_moves_before(self, earlier: State, month: YearMonth) -> Bool {
+  every key: (Text, YearMonth) {
+    if key.1 < month { identical(@moves.row(key), earlier.moves.row(key)) }
   }
 }
 
@@ -144,6 +155,28 @@ pub fn State.allowance(self, title: Str) -> Allowance {
 // This doesn't visit the holdings, so it takes no longer as they grow.
 pub fn State.holdings_begun(self, title: Str, month: YearMonth) -> Int {
   @holdings.count_by(it => it.begun, (title, month))
+}
+
+// The move that a month's statement goes by, if the holding had been moved by then.
+pub fn State.last_move_through(self, id: Str, month: YearMonth) -> Move? {
+  @moves.all().under(id).through((id, month)).reversed().limit(1).values().first()
+}
+
+// A move counts from its month on. There are later ones only if the clock has been set back.
+pub fn State.record_move(edit self, id: Str, month: YearMonth, move: Move) {
+  claim @keeps_moves_before(old self, month)
+
+  for key in @moves.all().under(id).after((id, month)).keys() {
+    if key.1 <= month { panic("a walk has only the keys in its range") }
+    @moves.remove(key)
+  }
+
+  @moves.put((id, month), move)
+}
+
+fn State.is_where_last_moved(self, id: Str) -> Bool {
+  latest = @moves.all().under(id).reversed().limit(1).values()
+  @holdings.get(id)?.moved_to == latest.first()?.to
 }
 
 pub fn State.invoice_for(self, month: YearMonth) -> Invoice? {
@@ -193,6 +226,7 @@ pub State is saved_state.Stored {
       allowances,
       contents,
       holdings,
+      moves,
       tariffs,
       statements,
       entries,
@@ -252,6 +286,22 @@ pub State is saved_state.Stored {
       "a holding skips the trash only if the same file takes its place",
       only_twins_merge,
     )
+
+    moves_match = holdings.all_changes(before.holdings, (id, old_row, new_row) => {
+      new_row?.moved_to == old_row?.moved_to or after.is_where_last_moved(id)
+    })
+      and moves.all_changes(before.moves, ((id, _), _, _) => {
+        holdings.get(id)?.moved_to != before.holdings.get(id)?.moved_to
+          and after.is_where_last_moved(id)
+      })
+
+    tx.guard_rule("a move is recorded just when a holding's path changes", moves_match)
+
+    // This month comes after every closed one.
+    earlier_paths_stay =
+      moves.all_changes(before.moves, ((_, month), _, _) => month >= before.month_at(tx.now))
+    kept_earlier_paths_stay = tx.keeps_rule("earlier months keep their paths", earlier_paths_stay)
+    proved require kept_earlier_paths_stay
 
     statements_stay = statements.all_old_rows(before.statements, _ => false)
     kept_statements_stay = tx.keeps_rule("a closed statement never changes", statements_stay)

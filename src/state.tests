@@ -1,7 +1,6 @@
 // These tests break each rule in `State.rules` on purpose. The routes never do, so nothing else
 // would notice if a rule were weakened or removed.
 import ./billing { Period }
-import ./holding { Move }
 import ./invoice { InvoiceAmount }
 import ./money { Usd }
 import ./settlement { Part, Split }
@@ -75,8 +74,11 @@ fn change(edit state: State, id: Str, f: fn(edit Holding)) {
   _ = state.holdings.update(id, holding => f(edit holding))
 }
 
-fn move_in(month: Int) -> Move {
-  Move { id: "move", month: YearMonth { year: 2027, month }, to: "/moved" }
+fn in_2027(month: Int) -> YearMonth { YearMonth { year: 2027, month } }
+
+fn move_in(edit state: State, id: Str, month: Int, to: FilePath = "/moved") {
+  change(edit state, id, holding => { holding.moved_to = to })
+  state.record_move(id, in_2027(month), Move { id: to, to })
 }
 
 // Returns the rule that an edit breaks, or "". March is closed. Ann edits Vogue, which holds a fox
@@ -158,34 +160,57 @@ test "a holding's record is only added to" {
 
 test "a path changes only by a move, made by an editor while the file is held" {
   user = each("ann", "bo", "boss")
-  moved = broken_by(user, april(2), state => change(edit state, "held", it => it.move(move_in(4))))
+  moved = broken_by(user, april(2), state => move_in(edit state, "held", 4))
   expect if user == "ann" { moved == "" } else { moved.starts_with("only a title's editors") }
 
   way = each(0..3)
   broken = broken_by("ann", april(2), state => match way {
     0 => change(edit state, "held", holding => { holding.first_path = "/moved" })
-    1 => change(edit state, "trashed", holding => holding.moves.push(move_in(4)))
-    else => change(edit state, "trashed", holding => {
-      holding.moves.push(move_in(4))
-      holding.end(april(2))
-    })
+    1 => move_in(edit state, "trashed", 4)
+    else => {
+      move_in(edit state, "trashed", 4)
+      change(edit state, "trashed", holding => holding.end(april(2)))
+    }
   })
 
   expect broken == "a holding's record is only added to"
 }
 
-test "a move leaves earlier months' paths alone, whether they're closed or open" {
-  (month, rule) = each(
-    (3, "a closed month's history never changes"),
-    (4, "no change to a holding is backdated"),
-    (5, ""),
-  )
+test "a move is recorded just when a holding's path changes" {
+  (moved_to, recorded) = (each("", "/a", "/b"), each("", "/a"))
+  broken = broken_by("ann", april(2), state => {
+    change(edit state, "held", holding => { holding.moved_to = FilePath.of(moved_to) })
+    if FilePath.of(recorded) is some(to) {
+      state.record_move("held", in_2027(4), Move { id: to, to })
+    }
+  })
 
-  expect broken_by(
-    "ann",
-    april(31),
-    state => change(edit state, "held", it => it.move(move_in(month))),
-  ) == rule
+  expect if moved_to == recorded { broken == "" } else { broken.starts_with("a move is recorded") }
+}
+
+test "a move leaves earlier months' paths alone, whether they're closed or open" {
+  month = each(3, 4, 5)
+  expect broken_by("ann", april(31), state => move_in(edit state, "held", month))
+    == if month == 5 { "" } else { "earlier months keep their paths" }
+}
+
+fn State.paths_from_march(self, id: Str) -> List<Text> {
+  List.filled_by(4, at => @last_move_through(id, in_2027(3 + at))?.to else "/first")
+}
+
+test "a move counts from its month on, and only a month's last one is kept" {
+  var state = State {}
+  for neighbor in ["a", "b2"] { move_in(edit state, neighbor, 6) }
+  for (month, to) in [(4, "/a"), (4, "/b"), (6, "/c"), (6, "/d")] {
+    move_in(edit state, "b", month, to)
+  }
+
+  expect state.paths_from_march("b") == ["/first", "/b", "/b", "/d"]
+  expect state.moves.count_under("b") == 2
+
+  // The clock is set back.
+  move_in(edit state, "b", 5, "/e")
+  expect state.paths_from_march("b") == ["/first", "/b", "/e", "/e"] and state.moves.size() == 4
 }
 
 test "a holding skips the trash only if the same file takes its place, with no gap" {
