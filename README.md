@@ -30,8 +30,8 @@ Then, in another shell:
 
 Statements that the first release closed are upgraded as they're read, and show what they always did.
 That release can't read the new form, so going back to it takes a backup. So does going back to any
-release without allowances, once one has been set, or without invoices, once one has been entered or
-another month has been closed.
+release without allowances, once one has been set, without invoices, once one has been entered or
+another month has been closed, or without moves, once a file has been moved.
 
 ## How the bill is divided
 
@@ -92,6 +92,7 @@ of files and holdings take `limit`, and `from`, which is the previous page's `ne
 | `POST /titles/:title/adoptions` | Its editors | Holds `{file, path}` with no upload |
 | `GET /titles/:title/holdings?path=`, `/titles/:title/trash?path=` | Its editors | Lists what it holds, or has in the trash |
 | `GET /titles/:title/release-preview?path=` | Its editors | Shows what it would save in a month and what would shift to whom: `while_in_trash`, against its `monthly_charge`, and `once_deleted`, against its `lasting_charge` when all present trash is gone |
+| `POST /titles/:title/moves` | Its editors | Moves or renames `{from, to}`, which are both files or both folders† |
 | `POST /titles/:title/releases` | Its editors | Moves `{path}` to the trash† |
 | `POST /titles/:title/restores` | Its editors | Restores `{holdings}`, a list of up to 1,000 ids from the trash |
 | `DELETE /titles/:title/trash?path=` | Its editors | Deletes from the trash† |
@@ -131,12 +132,25 @@ tested.
 Reading the usage back, finding a month's latest invoice and its corrections, passing the right
 shares from one of those steps to the next, and the order of the lists are only tested.
 
+**Proved of a move,** in src/library.stet and src/library_spec.stet:
+- Every title has the same files on the same days afterward, whatever the clock says. So each title's
+  usage and charge are the same in every month, supposing again that a file's holdings agree on its
+  size. The tariffs, invoices and closed statements, which dues also go by, aren't touched.
+- Every title still holds each file that it held. No file is deleted or goes to the trash, the trash
+  isn't changed, and no holding is begun.
+
+That the files arrive at the right paths, which moves are refused, and which path a statement line
+shows are only tested.
+
 **Proved of every route and job,** and also checked on every change:
 - A month is closed only once it's over, and its record is then never changed or removed. The record
   has every amount that the statement shows, and the function that presents it only copies them.
   That the routes use it, and the text that they send, are only tested.
-- A holding's record is only added to, no change to it is dated earlier than the server's clock, and
-  a closed month's history stays as it was. Finding the latest closed month is only tested.
+- A holding's record is only added to, but for its present path while it's held. No change to it is
+  dated earlier than the server's clock, and a closed month's history stays as it was. Finding the
+  latest closed month is only tested.
+- A holding's first path never changes, and no move is added to, changed in or removed from a month
+  before the current one.
 - A file is stored once, under its hash, and isn't deleted while a title holds it or has it in the
   trash.
 - Only a title's editors change its holdings, apart from trash that expires. Where the holdings come
@@ -150,9 +164,11 @@ The proofs take the store's word for how it keeps rows and files.
 **Only checked on every change,** which is refused if it fails: only an administrator changes titles,
 editors, allowances, tariffs, statements and invoices; whoever changes a role is still an
 administrator afterward, so one remains; there are at most 1,000 titles; a new holding has its file's
-size; a file is deleted once nobody needs it; an entry is billed in a month that's open; a month is
-closed with its invoice and all the corrections that are billed in it; and a title's share of a
-closed month, plus its parts in all the corrections to it, is its share of the latest invoice.
+size; a file is deleted once nobody needs it; a move is recorded just when a holding's path changes;
+a holding skips the trash only if the same file takes its place; an entry is billed in a month that's
+open; a month is closed with its invoice and all the corrections that are billed in it; and a title's
+share of a closed month, plus its parts in all the corrections to it, is its share of the latest
+invoice.
 
 **Only tested**
 - CSV lines and a preview's amounts, against a slow model on generated histories and four tariffs.
@@ -162,6 +178,7 @@ closed month, plus its parts in all the corrections to it, is its share of the l
 - That a release takes just the files that its preview priced, and at a flat price, changes every
   title's later statements as the preview said.
 - That `once_deleted` and `lasting_charge` don't depend on anyone's trash, on generated histories.
+- That a refused move moves nothing, and that after a crash it has moved all of its files or none.
 - That a new password ends the old tokens, and that a dismissed administrator stays dismissed.
 - That a CSV has a byte-order mark, unless its month was closed without one.
 - That trash lasts 30 days, and that closing a month saves each title's own lines.
@@ -186,3 +203,7 @@ month.** That's for a different file in each holding, at paths of the full 1,024
 40 bytes it's about 160 MB, and releasing and restoring 1,000 of the longest paths in a loop takes
 about 170 MB. Holdings are never removed, so the months add up, and an open statement or a preview
 needs more while it runs. An upload takes no longer as the month's count grows.
+
+Moves use no allowance, so only a holding's last move in each month is kept. Moving 100,000 files with
+the longest paths took 5 seconds and 200 MB, and moving them again that month added next to nothing.
+Each later month in which a file is moved keeps one more path for it.
