@@ -114,23 +114,24 @@ src/ledger_spec.stet and src/billing_spec.stet have the exact terms.
   included, in however many folders and whatever the order. This supposes that a file's holdings
   agree on its size, which is checked as each one is made.
 - The tiers never cost more than the list price.
-- A statement is made with its bill's total and amounts.
-- What a preview says a title saves is what shifts to the others, plus what the bill falls by.
+- A statement's `total` and each title's `amount` are copied from a bill unchanged.
+- In a preview, `saves` is `shifted` plus `bill_falls_by`. Each other title's part, in `shifts`, is
+  only tested.
 
-These cover a bill that gets made: an amount that overflowed would fail its request. Choosing a
-month's tariff and last day, and writing the CSV, the JSON and the twelve-place amounts, are only
-tested.
+An amount that overflowed would fail its request. These are only tested: that a statement gets the
+bill for the right tariff and days, the `usage`, `trash_usage`, `rounding` and daily costs that it
+shows, and writing the CSV and the JSON.
 
 **Proved of dues,** in src/figures.stet and src/settlement.stet:
-- An invoice is divided as in step 4, by the usage that's read back from the statement's text. A
-  title with no usage gets none of it, and it's refused just when it's above 0.00 and no title has any.
+- An invoice is divided as in step 4, by the `usage` that the statement shows. A title with no usage
+  pays none of it. The only invoice that can't be divided is one above 0.00 when no title has usage.
 - In a correction, each title's part is its new share less its old one. The parts add up to the
   correction's amount, which is the change in the month's cost.
 - Each title's due is its share plus its parts, and no title is left out if either comes to anything.
   The dues add up to `total_due`, to the cent.
 
-Reading the usage back, finding a month's latest invoice and its corrections, passing the right
-shares from one of those steps to the next, and the order of the lists are only tested.
+Reading `usage` from the statement, finding a month's latest invoice and its corrections, passing the
+right shares from one of those steps to the next, and the order of the lists are only tested.
 
 **Proved of a move,** in src/library.stet and src/library_spec.stet:
 - Every title has the same files on the same days afterward, whatever the clock says. So each title's
@@ -143,23 +144,27 @@ That the files arrive at the right paths, which moves are refused, and which pat
 shows are only tested.
 
 **Proved of every route and job,** and also checked on every change:
-- A month is closed only once it's over, and its record is then never changed or removed. The record
-  has every amount that the statement shows, and the function that presents it only copies them.
-  That the routes use it, and the text that they send, are only tested.
-- A holding's record is only added to, but for its present path while it's held. No change to it is
-  dated earlier than the server's clock, and a closed month's history stays as it was. Finding the
-  latest closed month is only tested.
-- A holding's first path never changes, and no move is added to, changed in or removed from a month
-  before the current one.
-- A file is stored once, under its hash, and isn't deleted while a title holds it or has it in the
-  trash.
-- Only a title's editors change its holdings, apart from trash that expires. Where the holdings come
-  from an index, as in a release, their title or their expiry is checked on every call.
+- A month is closed only once it's over, and its saved statement is then never changed or removed.
+  That has every amount that's shown, and presenting it only copies them. That the routes send the
+  saved statement, and its text, are only tested.
+- A holding is never removed, and its title, file, start and first path never change. Once it's
+  released it stays so, and no change to it is dated earlier than the server's clock.
+- Who held a file or had it in the trash, and when, never changes for a closed month. The path in a
+  file's history isn't covered, since it follows a move.
+- The moves that are recorded for months before the current one never change.
+- A file is stored once, under its hash, and the server doesn't delete it while a title holds it or
+  has it in the trash.
+- Only a title's editors change its holdings, apart from trash that expires. That a release, a move or
+  a deletion picks only that title's files, and that expiry picks only expired ones, is checked on
+  every call.
 - A title is never changed or removed, and nor is an invoice entry.
-- No change that begins a holding leaves its title over its allowance for that month. Working out
-  the month, looking up the allowance, and that a request within it is accepted are only tested.
+- No change that begins a holding leaves its title over its allowance for that month. Counting the
+  month's holdings, looking up the allowance, and that a request within it is accepted are only tested.
 
-The proofs take the store's word for how it keeps rows and files.
+Working out when a month ends, which one is current and which is the latest closed one is only tested.
+
+The proofs take the store's word for how it keeps rows and files, so they don't cover damage on disk.
+Uploading a damaged file again is accepted, but doesn't repair it (see REVIEWS.md).
 
 **Only checked on every change,** which is refused if it fails: only an administrator changes titles,
 editors, allowances, tariffs, statements and invoices; whoever changes a role is still an
