@@ -1,5 +1,61 @@
 # Reviews
 
+## 2027-01-09, at cd6a93a
+
+This review looked where the one below didn't. Nothing in it lost data or gave a wrong amount.
+
+### Bug: a valid upload can get 500 while a large folder expires from the trash
+
+**Input.** Vogue uploads 90,000 small files under `/archive/`, which is within the default allowance,
+and releases the folder. Thirty days later, as the trash expires, it uploads a new file of a few bytes
+at a free path every 0.3 s. Nothing else is using the server.
+
+**The right answer.** 201, since the upload is valid and expiry is the server's own routine work. If the
+server has to hold it off, that's a wait, or a 503 that says to try again.
+
+**What it did.** An upload hung for 5 s, and then got 500 `unsure`, with no `Retry-After`: "this needs
+more CPU time than a request's limit of 250 ms: it may have been done, so check before you try again".
+The file wasn't stored. It depends on timing. I saw it in one of two runs with 90,000 files, and in all
+three with 150,000 to 300,000, but not with 20,000. Other uploads waited up to 20 s, and all was well
+again within a minute. Deleting up to 400,000 files by hand caused only a wait.
+
+It also strikes a title whose own trash is empty. Elle adopted 150,000 of Vogue's files, Vogue deleted
+its copies, and Elle released its own. When Elle's trash expired, 4 of Vogue's 79 uploads got 500, and
+all of Elle's went through at once.
+
+### For the owner to decide
+
+1. **The bill stops working before the memory is full.** README.md says only that an open statement
+   needs more memory while it runs. With `STET_MEMORY=400M`, the open statement got 503 at 200,000
+   files, but uploads were accepted up to 231,000. By then a preview got 503 too. Closing the month got
+   500 `unsure`, even after a restart, and worked with 800M.
+2. **Emptying the trash ignores a parameter that it doesn't know.** So if a folder's name begins with
+   `&` and the caller doesn't escape it, its parent is emptied for good.
+   `DELETE /titles/vogue/trash?path=/v/&D/` deleted all seven files in the trash under `/v/`, none of
+   which was in `/v/&D/`. A release with an unknown field in its body gets 400.
+
+### Tried, with nothing wrong
+
+All of this was on the built server, with its clock shifted where months had to pass.
+
+- Upgrades from real builds of 5cf49f1, 7177508 and cf0d818, in turn and directly, after clean stops and
+  kills. No closed statement or CSV changed by a byte, old months could be corrected, and old files
+  could be moved and downloaded. The build before moves refused the newer data, and left it usable.
+- Forty titles with 4 million files. With a holding for each, an open statement took 9 s, closing 14 s
+  and a preview 40 s. With 8 million holdings, a preview of one file took 76 s. With 12 million, closing
+  took 52 s, and the server reached 15 GB.
+- Forty previews and statements at once on 370,000 holdings, with 1 GB and with 2 GB. Some got 503, and
+  uploads carried on. Sixty simultaneous transfers of 200 MiB, each way.
+- Closing a month, uploading the same pictures again and killing the server, all while 200,000 files
+  expired. Every acknowledged upload could be downloaded, and no stray file was left on disk.
+- Partial, compressed, chunked and empty uploads, resumed downloads, paging through one path that's in
+  the trash seven times, and another title's cursor. Uploads, adoptions and downloads agreed on 8,000
+  random paths of dots, escapes and separators.
+- A password changed during an upload, a repeat under an idempotency key after a dismissal or an
+  editor's removal, a dismissed `ADMIN_NAME` in other capitals, and a second server on the same data.
+
+I didn't try backups, whose guide isn't in this copy of Stet.
+
 ## 2027-01-09, at a6e156a
 
 ### Bug: a good upload is accepted and thrown away if the stored copy is damaged
