@@ -10,7 +10,8 @@ import server/two_worlds
 import server/verbs { Verbs }
 import server/scenarios {
   Reply, TestClient, anonymous, as_user, becomes_true, checkpoint, count_files_containing, day,
-  hour, kill, move_clock, power_loss, served_routes, set_disk_fault, start, wait,
+  hour, kill, move_clock, power_loss, read_file_bytes, remove_file, served_routes, set_disk_fault,
+  start, wait, write_file,
 }
 import ./figures { Figures }
 import ./ledger
@@ -1660,6 +1661,75 @@ test "a move that's dated in a month as it closes is on that month's lines" {
     set_disk_fault(:ok)
     expect close("2027-03").status() == 200
     expect line_paths("vogue", "2027-03") == ["/zoo/fox"]
+  })
+}
+
+// 31,000 bytes, which cost 3.10 a month.
+fn cover() -> Text { "a cover!".repeat(3_875) }
+
+type Damage = cut_short | removed | altered
+
+// Damages the stored copy of the only picture, if that's still on the disk.
+fn damage_copy(damage: Damage) {
+  wait(1s)
+  paths = scenarios.main_host().edit_disk(disk => disk.files.keys())
+  for path in paths.filter(it => it.contains("/blobs/") and not it.contains("/blobs/-")) {
+    var bytes = read_file_bytes(path) else continue
+    match damage {
+      :cut_short => write_file(path, bytes.first_items(1_000))
+      :removed => remove_file(path)
+      :altered => {
+        for at in 500..504 { bytes[at] = '?' }
+        write_file(path, bytes)
+      }
+    }
+  }
+}
+
+fn has_one_copy() -> Bool {
+  becomes_true(1m, () => count_files_containing("a cover!") == 1)
+}
+
+test "an upload repairs a damaged picture for every title, and changes no charge" {
+  damage = each(Damage.all)
+  with_files([], vogue => {
+    (elle, wired) = (editor_of("elle"), editor_of("wired"))
+    file = upload(vogue, "/a.jpg", cover()).text_at("file")
+    _ = adopt(elle, "/e.jpg", file)
+    damage_copy(damage)
+    expect download(vogue, "/a.jpg").status() == 503
+    expect upload(wired, "/w.jpg", cover()).status() == 201
+    for _ in 0..2 {
+      for (editor, path) in [(vogue, "/a.jpg"), (elle, "/e.jpg"), (wired, "/w.jpg")] {
+        expect download(editor, path).status() == 200 and download(editor, path).body == cover()
+      }
+
+      expect elle.get("/files/{file}").body == cover() and has_one_copy()
+      kill()
+      start([])
+    }
+
+    go_to("03-31")
+    expect charged(read_as_boss("/statements/2027-03"))
+      == "3.10 = elle 1.04, vogue 1.03, wired 1.03"
+  })
+}
+
+test "an upload at a path that has the picture repairs it, even in the trash, and begins no holding" {
+  with_files([], vogue => {
+    elle = editor_of("elle")
+    _ = set_allowance("vogue", 1)
+    first = upload(vogue, "/a.jpg", cover())
+    trashed = adopt(elle, "/e.jpg", first.text_at("file")).text_at("id")
+    _ = release(elle, "/")
+    damage_copy(:altered)
+
+    again = upload(vogue, "/a.jpg", cover())
+    expect again.status() == 200 and again.body == first.body and used(vogue) == 1
+    expect restore(elle, [trashed]).status() == 200
+    for reply in [download(vogue, "/a.jpg"), download(elle, "/e.jpg")] {
+      expect reply.status() == 200 and reply.body == cover()
+    }
   })
 }
 
