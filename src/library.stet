@@ -25,6 +25,12 @@ pub fn upload(
   path: FilePath,
   upload: attachments.File,
 ) -> Placed {
+  // Every holding of the picture now leads to the bytes that have just arrived.
+  claim if succeeds {
+    result.holding.file == upload.sha256
+      and identical(state.contents.row(upload.sha256), some(upload))
+  }
+
   if not state.contents.has(upload.sha256) { state.contents.insert(upload.sha256, upload) }
   placed = hold(edit state, edit tx, desk, path, upload.sha256)
   if placed.is_new { require_within_allowance(state, desk, tx.now) }

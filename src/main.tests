@@ -1733,6 +1733,89 @@ test "an upload at a path that has the picture repairs it, even in the trash, an
   })
 }
 
+type Incident =
+  | upload(at_elle: Bool)
+  | adopt(at_elle: Bool)
+  | release(at_elle: Bool)
+  | empty_trash(at_elle: Bool)
+  | damage(Damage)
+  | power_loss
+
+type Incidents = List<Incident> where it.size <= 8
+
+fn expect_whole(editor: TestClient) {
+  for path in held_paths(editor) {
+    reply = download(editor, path)
+    expect reply.status() == 200 and reply.body == cover()
+  }
+}
+
+test "whatever came before an upload, every title's copy then downloads whole" (
+  incidents: Incidents,
+  last_is_elle: Bool,
+) {
+  set_time_limit(120s)
+  with_files([], vogue => {
+    editors = Map.of_pairs([(false, vogue), (true, editor_of("elle"))])
+    file = upload(vogue, "/a.jpg", cover()).text_at("file")
+    var is_whole = true
+    for incident in incidents + [Incident.upload(last_is_elle), Incident.power_loss] {
+      match incident {
+        :upload(at_elle) => {
+          expect upload(editors[at_elle], "/a.jpg", cover()).status() is 200 | 201
+          is_whole = true
+        }
+        :adopt(at_elle) => _ = adopt(editors[at_elle], "/b.jpg", file)
+        :release(at_elle) => _ = release(editors[at_elle], "/")
+        :empty_trash(at_elle) => _ = empty_trash(editors[at_elle])
+        :damage(damage) => {
+          damage_copy(damage)
+          is_whole = false
+        }
+        :power_loss => {
+          power_loss()
+          start([])
+        }
+      }
+
+      if is_whole {
+        for _, editor in editors { expect_whole(editor) }
+      }
+    }
+
+    expect has_one_copy()
+  })
+}
+
+test "whatever fails, an upload that's acknowledged has repaired the picture" {
+  set_time_limit(120s)
+  with_files([], vogue => {
+    _ = upload(vogue, "/a.jpg", cover())
+    damage_copy(:altered)
+    reply = simulate(() => upload(vogue, "/a.jpg", cover()))
+    if reply.end is not :status(200) { expect upload(vogue, "/a.jpg", cover()).status() == 200 }
+    power_loss()
+    start([])
+    expect_whole(vogue)
+    expect has_one_copy()
+  })
+}
+
+test "an upload that's sent again under its idempotency key repairs the picture too" {
+  with_files([], vogue => {
+    keyed = vogue.with_header("idempotency-key", "the-cover-for-march")
+    first = upload(keyed, "/a.jpg", cover())
+    damage_copy(:removed)
+    expect upload(keyed, "/a.jpg", cover()).body == first.body
+    expect_whole(vogue)
+
+    // A late repeat still doesn't bring back a file that was released.
+    _ = release(vogue, "/")
+    expect upload(keyed, "/a.jpg", cover()).body == first.body
+    expect held_paths(vogue).is_empty() and used(vogue) == 1
+  })
+}
+
 // Each customer is a title, with a file in a folder and another in its trash.
 fn set_up_title(name: Str) -> Customer {
   (editor, boss) = (editor_of(name), log_in("boss"))
