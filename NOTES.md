@@ -24,6 +24,8 @@
 15. A move never changes any title's usage, charge or dues, in any month.
 16. My title never loses a picture by moving it. Even after a crash, all of a request's files are at
     their old paths, or all are at their new ones.
+17. Once my upload is acknowledged, the picture downloads whole, even after a crash, whatever had
+    happened to the stored copy before.
 
 ## Other rules that a user would notice
 - A day's holders are all the titles that held the file at any moment of that day, in UTC. They pay
@@ -59,7 +61,12 @@
   `ADMIN_NAME` adds an administrator, but a name that's been used doesn't become one again.
 - An administrator has to be one of a title's editors to use its folders.
 - A path has one file. Putting another there, or restoring one to it, gets 409 until the first is
-  released. Putting the same one there again changes nothing.
+  released. Putting the same one there again begins no holding.
+- Every upload replaces the stored copy, damaged or not. A download that's under way carries on, but
+  the `ETag` changes, so one that's resumed afterward starts from the beginning.
+- An upload to a path that has a file ignores its `idempotency-key`, so a repeat gets 200. If the file
+  has been moved or released meanwhile, a repeat isn't a new upload: it gets the first reply, with
+  `x-already-done`, and neither holds nor repairs anything.
 - A path is case-sensitive, has at most 1,024 bytes, and has no empty, `.` or `..` part and no
   control character. Nor may a new one have `.` or `..` set off by a backslash or a semicolon, as in
   `/a\..\b` or `/..;b`. In a URL, write those two characters as `%5C` and `%3B`.
@@ -104,4 +111,5 @@
   `while_in_trash`, every title's present trash stays all month. For `lasting_charge` and
   `once_deleted` it's all gone. A preview is in whole cents, so a few small files show as 0.00, and a
   leftover cent may fall differently on the real statement.
-- There are at most 1,000 titles, and a title can have uploaded at most 5,000,000 of the stored files.
+- There are at most 1,000 titles, and a title can be the last to have uploaded at most 5,000,000 of
+  the stored files.

@@ -99,6 +99,9 @@ of files and holdings take `limit`, and `from`, which is the previous page's `ne
 
 \* And administrators. † Up to 1,000 files at a time, so repeat it until `remaining` is 0.
 
+If a picture's stored copy is damaged or missing, downloading it gets 503. Uploading it again, at any
+path, repairs it for every title that holds it or has it in the trash. Adopting it repairs nothing.
+
 ## What's proved, and what isn't
 
 **Proved of a bill,** from the stored holdings and a tariff to each title's lines and charge.
@@ -164,7 +167,8 @@ shows are only tested.
 Working out when a month ends, which one is current and which is the latest closed one is only tested.
 
 The proofs take the store's word for how it keeps rows and files, so they don't cover damage on disk.
-Uploading a damaged file again is accepted, but doesn't repair it (see REVIEWS.md).
+It's proved, in src/library.stet, that an upload's own bytes become the file's stored copy. That the
+picture then downloads whole, whatever the damage was, is only tested.
 
 **Only checked on every change,** which is refused if it fails: only an administrator changes titles,
 editors, allowances, tariffs, statements and invoices; whoever changes a role is still an

@@ -59,9 +59,16 @@ fn upload(
   rest: http.Rest,
 ) {
   path = NewPath.of("/{rest.text}") else fail error.bad_request("that isn't a file's path")
+
+  // A repeat under an idempotency key is answered without being stored, so it would repair nothing.
+  // At a path that has a file no holding can begin, so it's safe to run it again.
+  is_taken = database.read(request, state => {
+    library.held_at(state, access.desk(state, caller, title), path) is not none
+  })
+
   attachments.receive(
     request,
-    rules.caller(caller),
+    if is_taken { rules.caller(caller).ignore_idempotency_key() } else { rules.caller(caller) },
     database.upload_folder(),
     max_file_bytes,
     edit out,
@@ -90,15 +97,20 @@ fn download(
   send(request, file, paths.file_name(path), edit out)
 }
 
+// An upload may replace `file` before it's opened, and then the new copy is sent.
 pub fn send(request: Request, file: attachments.File, name: Str, edit out: http.Stream) {
-  attachments.send(
-    request,
-    database.upload_folder(),
-    file,
-    "application/octet-stream",
-    name,
-    edit out,
-  )
+  folder = database.upload_folder()
+  var stored = copy file
+  loop {
+    attachments.send(request, folder, stored, "application/octet-stream", name, edit out) catch e {
+      latest = copy (database.state().contents.get(file.sha256) else fail e)
+      if latest == stored or out.status() != 0 { fail e }
+      stored = latest
+      continue
+    }
+
+    return
+  }
 }
 
 pub type PageSize = Int where 1 <= it <= 1_000

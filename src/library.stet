@@ -17,7 +17,7 @@ import ./tariff { Tariff }
 // `is_new` is false if the title already held that file at that path.
 pub data Placed { id: Text, holding: Holding, is_new: Bool }
 
-// If the library already has these bytes, no row takes `upload`, and so the store deletes it.
+// Any copy that's already stored may be damaged, so `upload` replaces it, and the store deletes it.
 pub fn upload(
   edit state: State,
   edit tx: Tx,
@@ -31,7 +31,7 @@ pub fn upload(
       and identical(state.contents.row(upload.sha256), some(upload))
   }
 
-  if not state.contents.has(upload.sha256) { state.contents.insert(upload.sha256, upload) }
+  state.contents.put(upload.sha256, upload)
   placed = hold(edit state, edit tx, desk, path, upload.sha256)
   if placed.is_new { require_within_allowance(state, desk, tx.now) }
   placed

@@ -1816,6 +1816,22 @@ test "an upload that's sent again under its idempotency key repairs the picture 
   })
 }
 
+test "a picture downloads whole while other titles upload it again" {
+  with_files([], vogue => {
+    (elle, wired) = (editor_of("elle"), editor_of("wired"))
+    file = upload(vogue, "/a.jpg", cover()).text_at("file")
+    replies = simulate(only: [], () => tasks.map_index(4, task => match task {
+      0 => upload(elle, "/e.jpg", cover())
+      1 => upload(wired, "/w.jpg", cover())
+      2 => download(vogue, "/a.jpg")
+      else => vogue.get("/files/{file}")
+    }))
+
+    expect replies.map(reply => reply.status()) == [201, 201, 200, 200]
+    expect replies[2..].all(reply => reply.body == cover()) and has_one_copy()
+  })
+}
+
 // Each customer is a title, with a file in a folder and another in its trash.
 fn set_up_title(name: Str) -> Customer {
   (editor, boss) = (editor_of(name), log_in("boss"))
@@ -1869,6 +1885,9 @@ test "each route keeps titles apart, but for what they have in common" {
     // A title's costs depend on who else holds its files, and on all that the group stores.
     :shared_reply("GET /statements/:month/titles/:title"),
     :shared_reply("GET /titles/:title/release-preview"),
+
+    // Any title's upload replaces the one stored copy of a picture.
+    :shared_table("kit_files"),
   ])
 }
 

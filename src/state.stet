@@ -376,8 +376,8 @@ pub State is saved_state.Stored {
       tx.keeps_rule("no title begins a holding beyond its allowance", within_allowance)
     proved require kept_within_allowance
 
-    stored_once = contents.all_changes(before.contents, (id, old_row, new_row) => {
-      new_row is none or (old_row is none and new_row?.sha256 == id)
+    stored_once = contents.all_changes(before.contents, (id, _, new_row) => {
+      new_row is none or new_row?.sha256 == id
     })
 
     kept_stored_once = tx.keeps_rule("a file is stored once, under its own hash", stored_once)
