@@ -1832,6 +1832,23 @@ test "a picture downloads whole while other titles upload it again" {
   })
 }
 
+test "emptying the trash refuses a query that has anything but its path" {
+  with_files(["/v/keep.jpg", "/v/R", "/v/&D/x.jpg"], vogue => {
+    _ = release(vogue, "/")
+    for query in [
+      "path=/v/&D/", "path=/v/R&D/", "path=/v/&", "path=/v/&dry_run=true", "limit=1&path=/v/",
+    ] {
+      expect (query, vogue.delete("/titles/vogue/trash?{query}").status()) == (query, 400)
+      expect trashed_paths(vogue).size == 3
+    }
+
+    // Other routes ignore what they don't know.
+    expect vogue.get("/titles/vogue/trash?path=/v/&D/").int_at("holdings.size") == 3
+    expect vogue.delete("/titles/vogue/trash?path=/v/%26D/").int_at("done") == 1
+    expect trashed_paths(vogue) == ["/v/R", "/v/keep.jpg"]
+  })
+}
+
 // Each customer is a title, with a file in a folder and another in its trash.
 fn set_up_title(name: Str) -> Customer {
   (editor, boss) = (editor_of(name), log_in("boss"))
