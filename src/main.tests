@@ -1849,6 +1849,33 @@ test "emptying the trash refuses a query that has anything but its path" {
   })
 }
 
+fn folder_names(length: Int) -> List<Text> {
+  if length == 0 { return ["z"] }
+  starts: List<Text> = ["a", "a/", "&", "=", ";", "?", "path=/"]
+  folder_names(length - 1).flat_map(name => starts.map(start => start + name))
+}
+
+test "whatever a folder is called, and escaped or not, emptying it deletes nothing outside it" {
+  set_time_limit(120s)
+  others: List<Text> = ["/v/a", "/v/a/keep", "/v/keep"]
+  with_files(others, vogue => {
+    file = upload(vogue, "/fox", "a red fox").text_at("file")
+    _ = release(vogue, "/v/")
+    for name in folder_names(1) + folder_names(2) + folder_names(3) {
+      _ = adopt(vogue, "/v/{name}/x", file)
+      _ = release(vogue, "/v/")
+      reply = vogue.delete("/titles/vogue/trash?path=/v/{name}/")
+      expect (name, trashed_paths(vogue).filter(path => others.has(path))) == (name, others)
+      expect reply.status() == if name.contains("&") { 400 } else { 200 }
+
+      escaped = vogue.delete("/titles/vogue/trash?path=/v/{name.percent_encode()}/")
+      expect escaped.int_at("done") == if reply.status() == 400 { 1 } else { 0 }
+    }
+
+    expect trashed_paths(vogue) == others
+  })
+}
+
 // Each customer is a title, with a file in a folder and another in its trash.
 fn set_up_title(name: Str) -> Customer {
   (editor, boss) = (editor_of(name), log_in("boss"))
