@@ -67,7 +67,8 @@ corrected.
 
 A `path` is a file, such as `/spring/cover.jpg`. Where it selects files, it can also be a folder,
 which ends in a slash. A `file` is the SHA-256 of the contents. A month is written `2027-03`. Lists
-of files and holdings take `limit`, and `from`, which is the previous page's `next`.
+of files and holdings take `limit`, and `from`, which is the previous page's `next`. In a query's
+path, `&`, `+` and `#` must be escaped, as `%26`, `%2B` and `%23`.
 
 | Route | For | What it does |
 |-|-|-|
@@ -95,7 +96,7 @@ of files and holdings take `limit`, and `from`, which is the previous page's `ne
 | `POST /titles/:title/moves` | Its editors | Moves or renames `{from, to}`, which are both files or both folders† |
 | `POST /titles/:title/releases` | Its editors | Moves `{path}` to the trash† |
 | `POST /titles/:title/restores` | Its editors | Restores `{holdings}`, a list of up to 1,000 ids from the trash |
-| `DELETE /titles/:title/trash?path=` | Its editors | Deletes from the trash† |
+| `DELETE /titles/:title/trash?path=` | Its editors | Deletes from the trash†. A query with anything but the one `path` gets 400 |
 
 \* And administrators. † Up to 1,000 files at a time, so repeat it until `remaining` is 0.
 

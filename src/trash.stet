@@ -1,4 +1,5 @@
 // The routes for releasing files, and for a title's trash.
+import error
 import json { Json }
 import server/http { Request, Response, SignedIn }
 import server/jobs
@@ -56,6 +57,11 @@ fn restore(caller: SignedIn<Text>, request: Request, title: Str, wanted: ToResto
 data ToDelete is http.Query { path: Selection }
 
 fn empty(caller: SignedIn<Text>, request: Request, title: Str, wanted: ToDelete) -> Response {
+  // What follows an & would be ignored, though it may be the rest of the path.
+  if request.target().cut('?').1 is some(query) and query.contains("&") {
+    fail error.bad_request("send only the path, and write an & in it as %26")
+  }
+
   database.write(request, caller, (state, tx) => {
     desk = access.desk_in(state, tx, title)
     http.json_of(200, library.empty_trash(edit state, edit tx, desk, wanted.path))
