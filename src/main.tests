@@ -1876,6 +1876,55 @@ test "whatever a folder is called, and escaped or not, emptying it deletes nothi
   })
 }
 
+fn paths_of(history: Reply, holding: Int) -> List<Text> {
+  listed(history, "holdings.{holding}.paths", ["month", "path"])
+}
+
+test "a file's history shows each month's path, but only to its title and administrators" {
+  with_files([], vogue => {
+    file = upload(vogue, "/march/a.jpg", cover()).text_at("file")
+    _ = adopt(editor_of("wired"), "/w.jpg", file)
+    go_to("04-10")
+    _ = close("2027-03")
+    for (from, to) in [("/march/", "/x/"), ("/x/", "/april/")] {
+      _ = move(log_in_at("vogue"), from, to)
+    }
+
+    go_to("05-05")
+    _ = move(log_in_at("vogue"), "/april/", "/may/")
+    for reader in [log_in_at("vogue"), log_in("boss")] {
+      history = reader.get("/files/{file}/holdings")
+      expect history.text_at("holdings.0.path") == "/may/a.jpg"
+      expect history.json_at("holdings.0.paths")
+        == [
+          `[{"month":"2027-03","path":"/march/a.jpg"}`,
+          `{"month":"2027-04","path":"/april/a.jpg"}`,
+          `{"month":"2027-05","path":"/may/a.jpg"}]`,
+        ].join(",")
+    }
+
+    for_wired = log_in_at("wired").get("/files/{file}/holdings")
+    expect not for_wired.json_at("holdings.0").contains("path")
+    expect for_wired.json_at("holdings.1.paths") == `[{"month":"2027-03","path":"/w.jpg"}]`
+  })
+}
+
+test "a history keeps the first path beside that month's move, and a merged copy's own" {
+  with_files([], vogue => {
+    file = upload(vogue, "/in/a.jpg", cover()).text_at("file")
+    _ = move(vogue, "/in/a.jpg", "/march/a.jpg")
+    _ = adopt(vogue, "/b.jpg", file)
+    go_to("04-10")
+    _ = close("2027-03")
+    _ = move(log_in_at("vogue"), "/march/a.jpg", "/b.jpg")
+
+    history = log_in_at("vogue").get("/files/{file}/holdings")
+    expect paths_of(history, 0) == ["2027-03 /in/a.jpg", "2027-03 /march/a.jpg", "2027-04 /b.jpg"]
+    expect paths_of(history, 1) == ["2027-03 /b.jpg"]
+    expect history.text_at("holdings.1.in_trash_until").starts_with("2027-04-10")
+  })
+}
+
 // Each customer is a title, with a file in a folder and another in its trash.
 fn set_up_title(name: Str) -> Customer {
   (editor, boss) = (editor_of(name), log_in("boss"))
