@@ -26,6 +26,8 @@
     their old paths, or all are at their new ones.
 17. Once my upload is acknowledged, the picture downloads whole, even after a crash, whatever had
     happened to the stored copy before.
+18. Nothing that a file's history shows of a closed month ever changes, including its `paths`.
+19. Only my title's editors and administrators see its paths.
 
 ## Other rules that a user would notice
 - A day's holders are all the titles that held the file at any moment of that day, in UTC. They pay
@@ -78,9 +80,10 @@
   paths are tested only for the 1,000 that it takes: 400 if an upload would refuse any, and otherwise
   409 `path_taken` if any has a different file. So a later request can be refused with part of a folder
   moved.
-- A moved file keeps its `id` and `since`, and a file's history shows each holding at its latest path.
-  If the new path already had the same file, the holding that was there ends, and the history shows it
-  with `in_trash_until` equal to `released_at`.
+- A moved file keeps its `id` and `since`. If the new path already had the same file, the holding that
+  was there ends, and the history shows it with `in_trash_until` equal to `released_at`.
+- If the clock is set back, a move replaces that holding's moves in later months, on lines and in
+  `paths`. One that's dated before its holding began counts in the holding's first month.
 - A file that's only in the trash can't be adopted or downloaded, but can be uploaded again.
 - On a full disk, a release of up to 100 files still works, and so does deleting from the trash if
   that frees a file, until the store's small reserve runs out. Other changes to holdings get 507.

@@ -85,7 +85,7 @@ path, `&`, `+` and `#` must be escaped, as `%26`, `%2B` and `%23`.
 | `GET /invoices/:month` | Any editor* | Lists its `entries`, oldest first, each with the month that it's `billed_in` |
 | `GET /statements/:month` | Any editor* | Shows the total, each title's charge and dues, and each day's cost, so far if it's open |
 | `GET /files`, `/files/:file` | Any editor* | Lists the files that are held, or downloads one |
-| `GET /files/:file/holdings` | Any editor* | Shows who held a file and when, even if it's been deleted |
+| `GET /files/:file/holdings` | Any editor* | Shows who held a file and when, even if it's been deleted. A title's own editors* also see each holding's latest `path`, and its `paths`: a list of `{month, path}` with where it began, and then where each month's last move left it |
 | `GET /statements/:month/titles/:title` | Its editors* | Gives the title's usage, file by file, as CSV |
 | `GET /titles/:title/editors` | Its editors* | Lists them |
 | `GET /titles/:title/allowance` | Its editors* | Shows the `holdings_per_month` that it may begin, and how many it has `used` this month |
@@ -153,9 +153,9 @@ shows are only tested.
   saved statement, and its text, are only tested.
 - A holding is never removed, and its title, file, start and first path never change. Once it's
   released it stays so, and no change to it is dated earlier than the server's clock.
-- Who held a file or had it in the trash, and when, never changes for a closed month. The path in a
-  file's history isn't covered, since it follows a move.
-- The moves that are recorded for months before the current one never change.
+- Who held a file or had it in the trash, and when, never changes for a closed month.
+- The moves that are recorded for months before the current one never change. That a file's history
+  makes the right `paths` of them is only tested.
 - A file is stored once, under its hash, and the server doesn't delete it while a title holds it or
   has it in the trash.
 - Only a title's editors change its holdings, apart from trash that expires. That a release, a move or

@@ -1,6 +1,7 @@
 // The routes for the files that all the titles can see, adopt and trace.
 import error
 import json { Json }
+import time { YearMonth }
 import server/http { Request, Response, SignedIn }
 import server/verbs { Verbs }
 import ./access
@@ -8,7 +9,7 @@ import ./folders { PageSize }
 import ./holding { Holding }
 import ./library
 import ./paths { NewPath }
-import ./state { database }
+import ./state { State, database }
 
 pub fn add_routes(edit router: http.Router<Text>) {
   router.read("GET /files", list)
@@ -47,13 +48,16 @@ fn download(caller: SignedIn<Text>, edit out: http.Stream, request: Request, fil
   folders.send(request, contents, file, edit out)
 }
 
-// The last three fields are left out for another title's holding.
+data MonthPath is Json { month: YearMonth, path: Text }
+
+// The last four fields are left out for another title's holding.
 data PastHolding is Json {
   title: Text,
   since: Moment,
   released_at: Moment?,
   in_trash_until: Moment?,
   path: Text? = none,
+  paths: List<MonthPath>? = none,
   added_by: Text? = none,
   released_by: Text? = none,
 }
@@ -66,15 +70,15 @@ fn history(caller: SignedIn<Text>, request: Request, file: Str, wanted: Wanted) 
     access.require_insider(state, caller)
     if state.holdings.count_by(it => it.file, file) == 0 { fail error.not_found() }
     rows = state.holdings.all_with_key(it => it.file, file)
-    page = rows.page(wanted.from, wanted.limit, (_, holding) => {
-      past_holding(holding, access.may_audit(state, caller, holding.title))
+    page = rows.page(wanted.from, wanted.limit, (id, holding) => {
+      past_holding(state, id, holding, access.may_audit(state, caller, holding.title))
     })
 
     History { holdings: page.items, next: page.next }
   })
 }
 
-fn past_holding(holding: Holding, shows_details: Bool) -> PastHolding {
+fn past_holding(state: State, id: Str, holding: Holding, shows_details: Bool) -> PastHolding {
   release = holding.release()
   shared = PastHolding {
     title: holding.title,
@@ -87,9 +91,26 @@ fn past_holding(holding: Holding, shows_details: Bool) -> PastHolding {
   PastHolding {
     ..shared,
     path: holding.path(),
+    paths: paths_by_month(state, id, holding),
     added_by: holding.added_by,
     released_by: release?.by,
   }
+}
+
+// Where a holding began, and then where each month's last move left it. If the clock was set back,
+// a move may be dated before it began. That counts in its first month, as it does for a line.
+fn paths_by_month(state: State, id: Str, holding: Holding) -> List<MonthPath> {
+  first = holding.first_month()
+  var shown: List<MonthPath> = [MonthPath { month: first, path: holding.first_path }]
+  if state.last_move_through(id, first) is some(move) {
+    shown.push(MonthPath { month: first, path: move.to })
+  }
+
+  for row in state.moves.all().under(id).after((id, first)) {
+    shown.push(MonthPath { month: row.key().1, path: row.value().to })
+  }
+
+  shown
 }
 
 data Adoption is Json { file: Text, path: NewPath }
