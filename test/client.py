@@ -7,8 +7,8 @@ local = threading.local()
 
 
 class Refused(Exception):
-    def __init__(self, method, path, status, body):
-        self.status, self.code = status, json.loads(body)["error"]
+    def __init__(self, method, path, status, body, retry_after):
+        self.status, self.code, self.retry_after = status, json.loads(body)["error"], retry_after
 
 
 def start():
@@ -31,7 +31,7 @@ def send(token, method, path, body=None, headers={}):
     reply = local.connection.getresponse()
     local.used = time.monotonic()
     if reply.status >= 300:
-        raise Refused(method, path, reply.status, reply.read())
+        raise Refused(method, path, reply.status, reply.read(), reply.headers["Retry-After"])
     return reply
 
 

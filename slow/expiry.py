@@ -1,0 +1,76 @@
+#!/usr/bin/env python3
+"""Keeps uploading while a large trash expires. PORT is a free port, and `stet` is on the PATH.
+
+A scene can't show how much CPU time an upload takes, and a built server's clock can't be moved. So
+this builds a copy of the project in which trash lasts for half a minute.
+"""
+import os, shutil, subprocess, sys, tempfile, time
+from collections import Counter
+from concurrent.futures import ThreadPoolExecutor
+from pathlib import Path
+
+PROJECT = Path(__file__).resolve().parent.parent
+sys.path.insert(0, str(PROJECT / "test"))
+from client import Refused, call, send, set_up, start, timed, until_done
+
+
+def build():
+    for folder in ["src", "saved"]:
+        shutil.copytree(PROJECT / folder, folder)
+    shutil.copy(PROJECT / "package.stet", ".")
+    source, line = Path("src/holding.stet"), "const time_in_trash = 30 * 24h"
+    assert line in source.read_text()
+    source.write_text(source.read_text().replace(line, "const time_in_trash = 30s"))
+    subprocess.run(["stet", "build"], check=True)
+    os.environ["PROGRAM"] = os.path.abspath("tmp/main")
+
+
+def status_of(*request):
+    try:
+        reply = send(*request)
+    except Refused as refusal:
+        return refusal.status, refusal.retry_after
+    return reply.status, reply.read()
+
+
+def keep_uploading(token, uploader):
+    statuses = Counter()
+    while any(call(token, "GET", f"/titles/{title}/trash?limit=1")["holdings"] for title in ["elle", "vogue"]):
+        path = f"/titles/vogue/files/new/{uploader}/{sum(statuses.values())}"
+        status, detail = status_of(token, "PUT", path, path.encode())
+        if status == 201:
+            assert status_of(token, "GET", path) == (200, path.encode())
+        else:
+            assert status == 503 and detail is not None, f"an upload got {status}, with Retry-After {detail}"
+            assert status_of(token, "GET", path)[0] == 404
+        statuses[status] += 1
+        time.sleep(0.3)
+    return statuses
+
+
+def expire(files):
+    shutil.rmtree("data", ignore_errors=True)
+    server = start()
+    try:
+        boss, token = set_up(["elle", "vogue"])
+
+        def add_picture(n):
+            call(token, "PUT", f"/titles/vogue/files/archive/{n}.jpg", b"picture %d" % n)
+
+        with ThreadPoolExecutor(16) as pool:
+            list(pool.map(add_picture, range(files)))
+        until_done(token, "POST", "/titles/vogue/releases", {"path": "/archive/"})
+
+        with timed(f"{files} files expire from vogue's trash"):
+            statuses = keep_uploading(token, 0)
+        print(dict(statuses))
+        assert statuses[201] > 0
+    finally:
+        server.kill()
+        server.wait()
+
+
+with tempfile.TemporaryDirectory() as folder:
+    os.chdir(folder)
+    build()
+    expire(95_000)
