@@ -48,21 +48,30 @@ def keep_uploading(token, uploader):
     return statuses
 
 
-def expire(files):
+def expire(files, last_holder, uploaders):
+    """Vogue uploads the files, but they're last in `last_holder`'s trash."""
     shutil.rmtree("data", ignore_errors=True)
     server = start()
     try:
         boss, token = set_up(["elle", "vogue"])
+        for title in ["elle", "vogue"]:
+            call(boss, "PUT", f"/titles/{title}/allowance", {"holdings_per_month": 10_000_000})
 
         def add_picture(n):
-            call(token, "PUT", f"/titles/vogue/files/archive/{n}.jpg", b"picture %d" % n)
+            path = f"/archive/{n}.jpg"
+            file = call(token, "PUT", f"/titles/vogue/files{path}", b"picture %d" % n)["file"]
+            if last_holder != "vogue":
+                call(token, "POST", f"/titles/{last_holder}/adoptions", {"file": file, "path": path})
 
         with ThreadPoolExecutor(16) as pool:
             list(pool.map(add_picture, range(files)))
         until_done(token, "POST", "/titles/vogue/releases", {"path": "/archive/"})
+        if last_holder != "vogue":
+            until_done(token, "DELETE", "/titles/vogue/trash?path=/")
+            until_done(token, "POST", f"/titles/{last_holder}/releases", {"path": "/archive/"})
 
-        with timed(f"{files} files expire from vogue's trash"):
-            statuses = keep_uploading(token, 0)
+        with timed(f"{files} files expire from {last_holder}'s trash"), ThreadPoolExecutor(uploaders) as pool:
+            statuses = sum(pool.map(lambda n: keep_uploading(token, n), range(uploaders)), Counter())
         print(dict(statuses))
         assert statuses[201] > 0
     finally:
@@ -73,4 +82,5 @@ def expire(files):
 with tempfile.TemporaryDirectory() as folder:
     os.chdir(folder)
     build()
-    expire(95_000)
+    expire(200_000, "elle", uploaders=50)
+    expire(95_000, "vogue", uploaders=1)
