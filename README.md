@@ -103,6 +103,10 @@ path, `&`, `+` and `#` must be escaped, as `%26`, `%2B` and `%23`.
 If a picture's stored copy is damaged or missing, downloading it gets 503. Uploading it again, at any
 path, repairs it for every title that holds it or has it in the trash. Adopting it repairs nothing.
 
+An upload waits while the server is deleting files that its title was the last to upload, as when a
+large trash expires or is emptied, whoever's it is. If that takes over 20 seconds, which it can with
+100,000 files, the upload gets 503 with `Retry-After`, and nothing is stored.
+
 ## What's proved, and what isn't
 
 **Proved of a bill,** from the stored holdings and a tariff to each title's lines and charge.
@@ -192,6 +196,7 @@ invoice.
 - That a new password ends the old tokens, and that a dismissed administrator stays dismissed.
 - That a CSV has a byte-order mark, unless its month was closed without one.
 - That trash lasts 30 days, and that closing a month saves each title's own lines.
+- That an upload gets 201 or 503 while a large trash expires, by slow/expiry.py.
 - Who may read what, and that no reply to another title depends on the names of a title's folders.
 - That valid requests are accepted, and crashes, disk faults and simultaneous requests.
 

@@ -14,7 +14,9 @@ import ./state { database }
 const max_file_bytes = 2 << 30
 
 pub fn add_routes(edit router: http.Router<Text>) {
-  router.with(http.Options { max_body: max_file_bytes, stream_body: true }, group => {
+  // An upload waits up to 20 s for its title's old files to be deleted from the disk. It's woken
+  // again and again meanwhile, so `cpu` has to be more than that, or it could be stopped with 500.
+  router.with(http.Options { max_body: max_file_bytes, stream_body: true, cpu: 30s }, group => {
     group.write_stream("PUT /titles/:title/files/*", upload)
   })
 
