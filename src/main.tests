@@ -551,15 +551,17 @@ test "a closed statement is sent in the form that it had when it was closed" {
   })
 }
 
-// Closes March as the releases before the byte-order mark and invoices did.
+// Closes March as the releases before the byte-order mark and invoices did. Their lines named
+// `adopt_second_copy`'s /tmp/a even once it was gone.
 fn close_unmarked(caller: http.Staff<Text>, _: http.Request) {
   march = time.YearMonth { year: 2027, month: 3 }
   draft = Frozen.of(ledger.draft(database.state(), march))
+  lines = draft.lines.map(text => text[3..].replace("/keep/a", "/tmp/a"))
   attachments.create_many(
     rules.staff(caller),
     "(statements)",
     database.upload_folder(),
-    draft.lines.map(text => text[3..]),
+    lines.map(text => text[..]),
     database,
     (state, tx, files) => {
       closed = ledger.close(edit state, draft, files, tx.now)
@@ -1969,6 +1971,79 @@ test "a closed month's paths never change, and its line can be found among them"
           == history.text_at("holdings.{at}.path")
       }
     }
+  })
+}
+
+// Vogue has had the picture at /keep/a since 1 March, and adopts it at /tmp/a on 20 March.
+fn adopt_second_copy() -> TestClient {
+  _ = set_tariff("2027-03", flat_tariff)
+  vogue = editor_of("vogue")
+  file = upload(vogue, "/keep/a", cover()).text_at("file")
+  go_to("03-20")
+  _ = adopt(vogue, "/tmp/a", file)
+  expect line_paths("vogue", "2027-03") == ["/tmp/a"]
+  vogue
+}
+
+test "a line names a copy that was still held when its month ended" {
+  (released_on, in_march) = each(("03-20", "/keep/a"), ("04-10", "/tmp/a"))
+  with_server(() => {
+    _ = adopt_second_copy()
+    go_to(released_on)
+    _ = release(log_in_at("vogue"), "/tmp/")
+    expect line_paths("vogue", "2027-{released_on[..2]}") == ["/keep/a"]
+
+    go_to("04-30")
+    for _ in 0..2 {
+      for (month, path) in [("2027-03", in_march), ("2027-04", "/keep/a")] {
+        expect line_paths("vogue", month) == [path]
+        expect charged(read_as_boss("/statements/{month}")) == "3.10 = vogue 3.10"
+      }
+
+      expect close("2027-03").status() == 200
+    }
+  })
+}
+
+test "failing that, a line names a copy in the trash, or else the last that was put in place" {
+  (deleted, line, charge) =
+    each(("/tmp/", "/keep/a 31000 20 0 11", "3.10"), ("/", "/tmp/a 31000 20 0 0", "2.00"))
+
+  with_server(() => {
+    vogue = adopt_second_copy()
+    _ = release(vogue, "/")
+    _ = vogue.delete("/titles/vogue/trash?path={deleted}")
+    go_to("03-31")
+    expect lines_of(read_as_boss("/statements/2027-03/titles/vogue"))[0][1..6].join(" ") == line
+    expect charged(read_as_boss("/statements/2027-03")) == "{charge} = vogue {charge}"
+  })
+}
+
+test "the current month's line goes by what's held or in the trash now" {
+  with_server(() => {
+    vogue = adopt_second_copy()
+    go_to("03-21")
+    _ = release(vogue, "/tmp/")
+    go_to("03-20")
+    expect line_paths("vogue", "2027-03") == ["/keep/a"]
+
+    // /tmp/a leaves the trash at noon on 20 April.
+    go_to("03-25")
+    _ = release(vogue, "/keep/")
+    for (clock, path) in [("11:59", "/tmp/a"), ("12:01", "/keep/a")] {
+      set_clock("2027-04-20T{clock}:00Z")
+      expect line_paths("vogue", "2027-04") == [path]
+    }
+  })
+}
+
+test "a line that an old release closed still names a copy that's gone" {
+  with_either_release(() => {
+    _ = release(adopt_second_copy(), "/tmp/")
+    go_to("04-02")
+    close_march_as_old_release()
+    expect read_as_boss("/statements/2027-03/titles/vogue").body.contains(`"/tmp/a"`)
+    expect line_paths("vogue", "2027-04") == ["/keep/a"]
   })
 }
 
