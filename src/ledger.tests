@@ -71,12 +71,13 @@ fn at_hour(hour: Int) -> Moment {
 pub data Kept { number: Int, title: Title, place: Place, picture: Picture, released: Int? = none }
 
 // `seen` has a day, a picture, a title, and whether that was in the trash. `places` has each
-// copy on each of its days.
+// copy on each of its days, and `left` has those that were there as each day ended.
 pub data Model {
   hour: Int = 0,
   copies: List<Kept> = [],
   seen: Set<(Int, Picture, Title, Bool)> = Set(),
   places: Set<(Int, Kept)> = Set(),
+  left: Map<Int, List<Kept>> = Map(),
   tariffs: Map<Int, Prices> = Map(),
 }
 
@@ -95,6 +96,7 @@ fn Model.occupant(self, title: Title, place: Place) -> Picture? {
 
 pub fn Model.pass(edit self, hours: Int) {
   for _ in 0..hours {
+    if @hour % 24 == 23 { @left[@hour / 24] = @copies }
     @hour += 1
     @note()
     now = @hour
@@ -259,8 +261,15 @@ fn dollars(cost: i128) -> Text {
   "{sign}{digits[..digits.size - 12]}.{digits[digits.size - 12..]}"
 }
 
-// The rows of a title's CSV, dearest first, and in a tie by hash.
-fn Model.lines(self, bill: ModelBill, title: Title, first_day: Int) -> List<List<Text>> {
+// The rows of a title's CSV, dearest first, and in a tie by hash. `left` has the copies that were
+// there when the month ended, or are now.
+fn Model.lines(
+  self,
+  bill: ModelBill,
+  title: Title,
+  first_day: Int,
+  left: [Kept],
+) -> List<List<Text>> {
   var rows = List<(i128, List<Text>)>()
   for picture in Picture.all {
     shares = bill.shares.filter(it => it.title == title and it.picture == picture)
@@ -269,7 +278,12 @@ fn Model.lines(self, bill: ModelBill, title: Title, first_day: Int) -> List<List
       first_day <= day < first_day + bill.bytes.size and it.title == title and it.picture == picture
     })
 
-    (_, latest) = copies.keys().max_by(((_, it)) => it.number) else panic("it was seen somewhere")
+    had = copies.keys().map(((_, it)) => it)
+    remaining = left.filter(it => had.any(other => other.number == it.number))
+    latest = remaining.filter(it => it.released is none).max_by(it => it.number)
+      else remaining.max_by(it => it.number)
+      else had.max_by(it => it.number)
+      else panic("it was seen somewhere")
     cost = shares.sum(it => it.cost)
     rows.push(
       (
@@ -395,7 +409,7 @@ fn expect_statements(steps: [Step]) {
     for at, charge in made.bill.charges {
       title = Title.from_name(charge.title) else panic("that's a title")
       expect csv.rows(made.lines[at].utf8_lossy(), ',')[1..]
-        == model.lines(expected, title, first_day)
+        == model.lines(expected, title, first_day, model.left[first_day + days - 1])
     }
   }
 }
@@ -458,9 +472,32 @@ test "a month that's partly over agrees with the model" (steps: List<Step>, toda
     expect_figures(itemized.bill, expected, model.prices(month), days)
     for title in Title.all {
       text = lines_as_csv(state, title.name, last, itemized.lines.get(title.name) else [])
-      expect csv.rows(text, ',')[1..] == model.lines(expected, title, first_day)
+      expect csv.rows(text, ',')[1..]
+        == model.lines(expected, title, first_day, model.left[first_day + days - 1])
     }
   }
+}
+
+test "the current month's lines agree with the model, and lead to any picture that's held" (
+  errands: List<Errand>,
+) {
+  (state, model) = play(steps_for(errands))
+  now = time_of(state, model.hour)
+  today = time.date(now)
+  itemized = itemize(state, Prices.discounted.tariff(), today)
+  text = lines_as_csv(state, "vogue", today, itemized.lines.get("vogue") else [])
+  rows = csv.rows(text, ',')[1..]
+
+  desk = access.desk_in(state, saved_state.fake_tx("ann", now, 0), "vogue")
+  for row in rows {
+    if held_files(state).has(("vogue", row[0])) {
+      expect library.held_at(state, desk, row[1])?.1.file == row[0]
+    }
+  }
+
+  first_day = model.hour / 24 - (today.day - 1)
+  expected = model.bill(:discounted, first_day, today.day, today.year_month().last_day().day)
+  expect rows == model.lines(expected, :vogue, first_day, model.copies)
 }
 
 test "a draft isn't saved if its month changed after it was made" {
