@@ -106,10 +106,13 @@
   and a correction is billed in that later month.
 - A title's CSV begins with a UTF-8 byte-order mark, for Excel. A month that was closed without one
   stays as it was.
-- A statement line shows one path for a file: the one where the title last put it. A move counts
-  as putting it there from the month of the move on, and earlier months keep the old path, even if
-  they're open. A `'` goes before any part of the path that a spreadsheet could take for a formula, so
-  `/a,=b` is shown as `/a,'=b`.
+- A statement line shows one path for a file. It comes from the title's copies that were still held
+  when the month ended, or are now, for the current month. Failing those, it comes from those then in
+  its trash, and failing those, from all that it had that month. Among them it's the last put in place.
+  A move counts as putting it there from the month of the move on, and earlier months keep the old
+  path, even if they're open. A closed month keeps the lines that it was closed with.
+- A `'` goes before any part of a line's path that a spreadsheet could take for a formula, so `/a,=b`
+  is shown as `/a,'=b`.
 - A preview is for a whole month in which nothing else changes. For `monthly_charge` and
   `while_in_trash`, every title's present trash stays all month. For `lasting_charge` and
   `once_deleted` it's all gone. A preview is in whole cents, so a few small files show as 0.00, and a

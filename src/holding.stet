@@ -65,6 +65,11 @@ pub fn Holding.can_be_restored(self, now: Moment) -> Bool {
   @stage is :in_trash(release) and now < release.until
 }
 
+// This goes by its stage, so what's been released stays so if the clock is set back.
+pub fn Holding.standing_now(self, now: Moment) -> Standing {
+  if @stage is :held { :holding } else if @can_be_restored(now) { :in_trash } else { :absent }
+}
+
 // The standing that this holding gives its title on the day that begins at `start`.
 pub fn Holding.standing(self, start: Moment) -> Standing {
   // No day is billed that's over before the holding began, or begins after it left the trash.

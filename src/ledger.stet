@@ -116,7 +116,8 @@ pub fn draft(state: State, month: YearMonth) -> Draft {
   tariff = tariff_for(state, month)
   itemized = itemize(state, tariff, month.last_day())
   lines = itemized.bill.charges.map(charge => {
-    lines_as_csv(state, charge.title, month.last_day(), itemized.lines[charge.title]).into_bytes()
+    lines_as_csv(state, charge.title, month.last_day(), end_of(month), itemized.lines[charge.title])
+      .into_bytes()
   })
 
   Draft { month, revision: state.revision_through(month), tariff, bill: itemized.bill, lines }
@@ -142,7 +143,7 @@ pub fn close(edit state: State, draft: Draft, files: [attachments.File], now: Mo
     tariff: draft.tariff,
     figures: figures_for(state, draft.month, draft.bill),
     lines,
-    blank_lines: lines_as_csv(state, "", draft.month.last_day(), []),
+    blank_lines: lines_as_csv(state, "", draft.month.last_day(), now, []),
     closed_at: now,
   }
 
@@ -164,8 +165,8 @@ const columns: List<Text> = [
 const byte_order_mark = "\u{feff}"
 
 // A title's lines, dearest first.
-pub fn lines_as_csv(state: State, title: Str, last: Date, lines: [Line]) -> Text {
-  places = latest_places(state, title, last)
+pub fn lines_as_csv(state: State, title: Str, last: Date, now: Moment, lines: [Line]) -> Text {
+  places = shown_places(state, title, last, now)
   var writer = csv.Writer.for_people(',')
   writer.write_row(columns)
   for line in lines.sorted_by(line => -line.cost) {
@@ -185,10 +186,16 @@ pub fn lines_as_csv(state: State, title: Str, last: Date, lines: [Line]) -> Text
 }
 
 // `id` is that of the holding or the move that put a file at `path`. Later ids sort after it.
-data Placement { id: Text, path: Text }
+data Placement { id: Text, path: Text, standing: Standing }
 
-// A line is for a file, which may be in several folders. It shows the one that got it last.
-fn latest_places(state: State, title: Str, last: Date) -> Map<Text, Placement> {
+fn Placement.beats(self, other: Placement) -> Bool {
+  (@standing.rank, @id[..]) > (other.standing.rank, other.id[..])
+}
+
+// A line is for a file, which may be in several folders. It shows a copy that was held when the
+// month ended, or else one in the trash, or else any. Of those, it's the last put in place.
+fn shown_places(state: State, title: Str, last: Date, now: Moment) -> Map<Text, Placement> {
+  month_end = end_of(last.year_month())
   var places = Map<Text, Placement>()
   for row in state.holdings.all_with_key(it => it.title, title) {
     holding = row.value()
@@ -199,8 +206,17 @@ fn latest_places(state: State, title: Str, last: Date) -> Map<Text, Placement> {
       state.last_move_through(row.key(), last.year_month())
     }
 
-    place = Placement { id: move?.id else row.key(), path: move?.to else holding.first_path }
-    if places.get(holding.file) is some(other) and other.id > place.id { continue }
+    place = Placement {
+      id: move?.id else row.key(),
+      path: move?.to else holding.first_path,
+      standing: if now < month_end {
+        holding.standing_now(now)
+      } else {
+        holding.standing(month_end)
+      },
+    }
+
+    if places.get(holding.file) is some(other) and other.beats(place) { continue }
     places.put(holding.file, place)
   }
 

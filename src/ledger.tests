@@ -471,7 +471,8 @@ test "a month that's partly over agrees with the model" (steps: List<Step>, toda
     expected = model.bill(model.prices(month), first_day, last.day, days)
     expect_figures(itemized.bill, expected, model.prices(month), days)
     for title in Title.all {
-      text = lines_as_csv(state, title.name, last, itemized.lines.get(title.name) else [])
+      lines = itemized.lines.get(title.name) else []
+      text = lines_as_csv(state, title.name, last, at_hour(model.hour), lines)
       expect csv.rows(text, ',')[1..]
         == model.lines(expected, title, first_day, model.left[first_day + days - 1])
     }
@@ -485,7 +486,7 @@ test "the current month's lines agree with the model, and lead to any picture th
   now = time_of(state, model.hour)
   today = time.date(now)
   itemized = itemize(state, Prices.discounted.tariff(), today)
-  text = lines_as_csv(state, "vogue", today, itemized.lines.get("vogue") else [])
+  text = lines_as_csv(state, "vogue", today, now, itemized.lines.get("vogue") else [])
   rows = csv.rows(text, ',')[1..]
 
   desk = access.desk_in(state, saved_state.fake_tx("ann", now, 0), "vogue")

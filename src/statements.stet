@@ -124,7 +124,7 @@ fn show_lines(
   month: YearMonth,
   title: Str,
 ) {
-  today = time.date(Clock.now())
+  now = Clock.now()
   lines = database.read(request, state => {
     access.require_auditor(state, caller, title)
     if state.statements.get(month) is some(closed) {
@@ -132,9 +132,9 @@ fn show_lines(
       return Lines.text(closed.blank_lines)
     }
 
-    last = last_billed_day(month, today)
+    last = last_billed_day(month, time.date(now))
     itemized = ledger.itemize(state, ledger.tariff_for(state, month), last)
-    Lines.text(ledger.lines_as_csv(state, title, last, itemized.lines.get(title) else []))
+    Lines.text(ledger.lines_as_csv(state, title, last, now, itemized.lines.get(title) else []))
   })
 
   name = "{title}-{month}.csv"
