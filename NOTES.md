@@ -1,9 +1,9 @@
 # Notes
 
 ## Open questions about the spec
-- Should a move work on a full disk? The ticket says that it should just go through, but its new
-  paths have to be saved, and the only room left is the small reserve that releasing and deleting
-  need to free space. For now it gets 507, and moves nothing.
+- Should an upload that's repeated under its `idempotency-key`, after the file was moved or released,
+  count as a new upload? That would repair the picture, but a late retry would also put it back at its
+  old path. For now it gets the first reply, with `x-already-done`, and holds and repairs nothing.
 
 ## Rules that must always hold
 1. The titles' charges add up to the total bill, to the cent.
@@ -66,9 +66,7 @@
   released. Putting the same one there again begins no holding.
 - Every upload replaces the stored copy, damaged or not. A download that's under way carries on, but
   the `ETag` changes, so one that's resumed afterward starts from the beginning.
-- An upload to a path that has a file ignores its `idempotency-key`, so a repeat gets 200. If the file
-  has been moved or released meanwhile, a repeat isn't a new upload: it gets the first reply, with
-  `x-already-done`, and neither holds nor repairs anything.
+- An upload to a path that has a file ignores its `idempotency-key`, so a repeat gets 200.
 - A path is case-sensitive, has at most 1,024 bytes, and has no empty, `.` or `..` part and no
   control character. Nor may a new one have `.` or `..` set off by a backslash or a semicolon, as in
   `/a\..\b` or `/..;b`. In a URL, write those two characters as `%5C` and `%3B`.
@@ -87,6 +85,7 @@
 - A file that's only in the trash can't be adopted or downloaded, but can be uploaded again.
 - On a full disk, a release of up to 100 files still works, and so does deleting from the trash if
   that frees a file, until the store's small reserve runs out. Other changes to holdings get 507.
+- A move on a full disk gets 507 and moves nothing, since it frees no space.
 - A restore is all or nothing, and starts a new holding, unless the title holds that file at that
   path again.
 - A title may begin 100,000 holdings in a calendar month (UTC), or as many as an administrator sets.
