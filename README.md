@@ -100,12 +100,13 @@ path, `&`, `+` and `#` must be escaped, as `%26`, `%2B` and `%23`.
 
 \* And administrators. † Up to 1,000 files at a time, so repeat it until `remaining` is 0.
 
-If a picture's stored copy is damaged or missing, downloading it gets 503. Uploading it again, at any
-path, repairs it for every title that holds it or has it in the trash. Adopting it repairs nothing.
+If a picture's stored copy is damaged or missing, downloading it fails. Uploading it again, at any path,
+repairs it for every title that holds it or has it in the trash. Adopting it repairs nothing, and nor
+does repeating an upload under its `idempotency-key` once the file has left that path.
 
 An upload waits while the server is deleting files that its title was the last to upload, as when a
 large trash expires or is emptied, whoever's it is. If that takes over 20 seconds, which it can with
-100,000 files, the upload gets 503 with `Retry-After`, and nothing is stored.
+150,000 files, the upload gets 503 with `Retry-After`, and nothing is stored.
 
 ## What's proved, and what isn't
 
