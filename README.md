@@ -174,7 +174,8 @@ Working out when a month ends, which one is current and which is the latest clos
 
 The proofs take the store's word for how it keeps rows and files, so they don't cover damage on disk.
 It's proved, in src/library.stet, that an upload's own bytes become the file's stored copy. That the
-picture then downloads whole, whatever the damage was, is only tested.
+picture then downloads whole, whatever the damage was, is only tested. A power cut in the middle of an
+upload can leave an unused file in `DATA/blobs`, which no title is billed for.
 
 **Only checked on every change,** which is refused if it fails: only an administrator changes titles,
 editors, allowances, tariffs, statements and invoices; whoever changes a role is still an

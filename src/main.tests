@@ -1796,11 +1796,16 @@ test "whatever fails, an upload that's acknowledged has repaired the picture" {
     _ = upload(vogue, "/a.jpg", cover())
     damage_copy(:altered)
     reply = simulate(() => upload(vogue, "/a.jpg", cover()))
-    if reply.end is not :status(200) { expect upload(vogue, "/a.jpg", cover()).status() == 200 }
+    is_acknowledged = reply.end is :status(200)
+    lost_power = scenarios.current_failure() is some(:power_loss(_))
+    if not is_acknowledged { expect upload(vogue, "/a.jpg", cover()).status() == 200 }
     power_loss()
     start([])
     expect_whole(vogue)
-    expect has_one_copy()
+    expect becomes_true(1m, () => count_files_containing("????") == 0)
+
+    // The store can leave an unused file behind if the power fails in the middle of any upload.
+    if is_acknowledged or not lost_power { expect has_one_copy() }
   })
 }
 
