@@ -38,10 +38,12 @@ another month has been closed, or without moves, once a file has been moved.
 1. **A day's cost** is the tariff's price for all the bytes stored that day, over the number of days
    in the month. A price is in dollars for 10^9 bytes for a month, and each tier prices only the
    bytes that fall in it. The month's total is the sum of its days, with half a cent rounded up.
-2. **A file's part** of that goes by its size, so everyone shares the volume discount.
+2. **A file's part** of that goes by its size, so everyone shares the volume discount, and one title's
+   deletions can raise the others' price.
 3. **Its holders pay equal shares.** A title that held it at any moment of the day (UTC) counts once,
-   in however many folders. If there were none, the titles that had it in their trash pay. Each
-   share is rounded down to 10^-12 dollars, and a title's shares add up to its `usage`.
+   in however many folders and whoever uploaded it. If there were none, the titles that had it in their
+   trash pay instead, equally and at the usual price. Each share is rounded down to 10^-12 dollars, and
+   a title's shares add up to its `usage`.
 4. **The total is divided in proportion to usage,** and rounded down to cents. Leftover cents go to
    the largest remainders, and in a tie to the first title by id. `rounding` shows the difference.
 
@@ -50,8 +52,9 @@ bytes are deleted once no title holds it or has it in the trash.
 
 ## What each title really owes
 
-Those charges are at the tariff's prices. Once a month is over, an administrator can enter the
-supplier's invoice for it, and the latest entry counts.
+Those charges are at the tariff's prices, as are the lines and the previews. Once a month is over, an
+administrator can enter the supplier's invoice for it, and the latest entry counts. They close each
+month by hand, so the tariff and the invoice can be put right first.
 
 - **A title's share** is the invoice divided as in step 4. With no invoice, it's the title's charge.
 - **If the month is closed,** the entry is a correction, which is billed in the current month. A
@@ -66,9 +69,11 @@ corrected.
 ## Routes
 
 A `path` is a file, such as `/spring/cover.jpg`. Where it selects files, it can also be a folder,
-which ends in a slash. A `file` is the SHA-256 of the contents. A month is written `2027-03`. Lists
-of files and holdings take `limit`, and `from`, which is the previous page's `next`. In a query's
-path, `&`, `+` and `#` must be escaped, as `%26`, `%2B` and `%23`.
+which ends in a slash. In a query's path, `&`, `+` and `#` must be escaped, as `%26`, `%2B` and `%23`.
+A `file` is the SHA-256 of the contents. A month is written `2027-03`.
+
+Lists of files and holdings take `limit`, and `from`, which is the previous page's `next`. A page can
+end before `limit`, so follow `next` until a page has none.
 
 | Route | For | What it does |
 |-|-|-|
@@ -77,7 +82,7 @@ path, `&`, `+` and `#` must be escaped, as `%26`, `%2B` and `%23`.
 | `DELETE /administrators/:name` | Administrators | Makes another administrator an ordinary member |
 | `POST /titles` | Administrators | Adds `{id, name}` |
 | `PUT`, `DELETE /titles/:title/editors/:member` | Administrators | Appoints or removes an editor, by id |
-| `PUT /titles/:title/allowance` | Administrators | Sets `{holdings_per_month}`, from 0 to 10,000,000, and answers as the `GET` does |
+| `PUT /titles/:title/allowance` | Administrators | Sets `{holdings_per_month}`, from 0 to 10,000,000 in place of the default 100,000, and answers as the `GET` does |
 | `PUT /tariffs/:month` | Administrators | Sets `{tiers}` from that month until the next tariff |
 | `POST /statements/:month/close` | Administrators | Closes a month that's over |
 | `PUT /invoices/:month` | Administrators | Enters `{amount, reference}` as the whole cost of a month that's over, and answers as the `GET` does |
@@ -98,11 +103,13 @@ path, `&`, `+` and `#` must be escaped, as `%26`, `%2B` and `%23`.
 | `POST /titles/:title/restores` | Its editors | Restores `{holdings}`, a list of up to 1,000 ids from the trash |
 | `DELETE /titles/:title/trash?path=` | Its editors | Deletes from the trash†. A query with anything but the one `path` gets 400 |
 
-\* And administrators. † Up to 1,000 files at a time, so repeat it until `remaining` is 0.
+\* Administrators may use these too. For a route that isn't marked, they have to be one of its editors.
+
+† These take up to 1,000 files at a time, so repeat the request until `remaining` is 0.
 
 If a picture's stored copy is damaged or missing, downloading it fails. Uploading it again, at any path,
 repairs it for every title that holds it or has it in the trash. Adopting it repairs nothing, and nor
-does repeating an upload under its `idempotency-key` once the file has left that path.
+does an upload that's refused.
 
 An upload waits while the server is deleting files that its title was the last to upload, as when a
 large trash expires or is emptied, whoever's it is. If that takes over 20 seconds, which it can with
@@ -208,6 +215,9 @@ The history is kept in memory, and an open statement or a preview goes through a
 200,000 files and 370,000 holdings, those and closing a month each took 1 to 3 seconds, and the
 server used about 600 MB. slow/large_library.sh runs a library of that size. Closing a month in
 which 1,000 titles shared 300 files took 2 seconds.
+
+**Statements and previews run out of memory before uploads do.** With `STET_MEMORY=400M`, the open
+statement got 503 from 180,000 files, while uploads went on to 236,000.
 
 An open month's invoice goes through the history too, and a correction doesn't. With 1,000 titles,
 the 800th correction to a month took under 0.1 seconds. Closing a month saves its corrections in one
