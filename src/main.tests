@@ -24,8 +24,11 @@ fn with_server(scene: fn()) {
   scenarios.run(main, settings: ["ADMIN_NAME=boss", "ADMIN_PASSWORD=boss password"], scene)
 }
 
-fn send_login(path: Str, name: Str) -> Reply {
-  anonymous().post(path, "name={name}&password={name}+password", :form)
+// `path` is /join or /login. A member's password is their name and " password", unless one is
+// given.
+fn send_login(path: Str, name: Str, password: Text? = none) -> Reply {
+  body = json.object().put("name", name).put("password", password else "{name} password").finish()
+  anonymous().post(path, body)
 }
 
 fn sign_up(name: Str) -> TestClient { as_user(name).with_login(send_login("/join", name)) }
@@ -74,12 +77,22 @@ test "an account gives no access until an administrator makes it an editor" {
   })
 }
 
-fn change_password(member: TestClient, from: Str, to: Str) -> Reply {
-  member.post("/password", json.object().put("old_password", from).put("new_password", to).finish())
+test "a member can join and log in with a form" {
+  with_server(() => {
+    (joined, logged_in) = (
+      anonymous().post("/join", "name=ann&password=ann+password", :form),
+      anonymous().post("/login", "name=ann&password=ann+password", :form),
+    )
+
+    expect logged_in.text_at("id") == joined.text_at("id")
+    for reply in [joined, logged_in] {
+      expect as_user("ann").with_login(reply).post("/logout", "").status() == 204
+    }
+  })
 }
 
-fn send_password(path: Str, name: Str, password: Str) -> Reply {
-  anonymous().post(path, json.object().put("name", name).put("password", password).finish())
+fn change_password(member: TestClient, from: Str, to: Str) -> Reply {
+  member.post("/password", json.object().put("old_password", from).put("new_password", to).finish())
 }
 
 fn holdings_status(member: TestClient) -> Int { member.get("/titles/vogue/holdings").status() }
@@ -97,7 +110,7 @@ test "a new password ends all of a member's tokens, and outlasts a power cut" {
       expect holdings_status(as_user("vogue").with_login(changed)) == 200
       for token in tokens { expect holdings_status(token) == 401 }
       expect send_login("/login", "vogue-editor").status() == 401
-      expect send_password("/login", "vogue-editor", "a fresh secret").status() == 200
+      expect send_login("/login", "vogue-editor", "a fresh secret").status() == 200
       expect boss.get("/titles").status() == 200
       power_loss()
       start([])
@@ -119,13 +132,13 @@ test "a new password is refused just if sign-up would refuse it, and then nothin
 
   name = "émilie-straße"
   with_server(() => {
-    expect send_password("/join", name, password).status() == status
+    expect send_login("/join", name, password).status() == status
   })
 
   with_server(() => {
-    member = as_user("emilie").with_login(send_password("/join", name, "the first secret"))
+    member = as_user("emilie").with_login(send_login("/join", name, "the first secret"))
     expect change_password(member, "the first secret", password).status() == status
-    expect (send_password("/login", name, "the first secret").status() == 200) == (status == 400)
+    expect (send_login("/login", name, "the first secret").status() == 200) == (status == 400)
     expect (member.post("/logout", "").status() == 401) == (status == 200)
   })
 }
@@ -185,7 +198,7 @@ test "an administrator can be dismissed whatever their name" {
     name = each("chief@example.com", "Rédactrice en chef", `a;b\c`)
     restart_with_administrator(name)
     expect log_in("boss").delete("/administrators/{name.percent_encode()}").status() == 204
-    expect send_password("/login", name, "{name} password").int_at("role") == 0
+    expect send_login("/login", name).int_at("role") == 0
   })
 }
 
@@ -208,8 +221,7 @@ fn upload(editor: TestClient, path: Str, contents: Str) -> Reply {
 }
 
 fn held_paths(editor: TestClient, selection: Str = "/") -> List<Text> {
-  reply = editor.get("/titles/{editor.name}/holdings?path={selection}")
-  List.filled_by(reply.int_at("holdings.size"), i => reply.text_at("holdings.{i}.path"))
+  listed(editor.get("/titles/{editor.name}/holdings?path={selection}"), "holdings", ["path"])
 }
 
 test "the same bytes are stored once, whoever uploads them" {
@@ -385,20 +397,25 @@ test "a file that's adopted or uploaded while its last holder deletes it isn't l
   })
 }
 
-// At this price, a picture costs a cent a day in a month of 31 days.
+// At this price, 10,000 bytes cost 1.00 a month, and 3,100 cost a cent a day in March.
 const flat_tariff = `{"tiers":[{"from_bytes":0,"price":100000}]}`
 
-fn picture(letter: Str) -> Text { letter.repeat(3_100) }
+// A file's contents, which are its name over and over.
+fn picture(name: Str, bytes: Size = 10_000) -> Text {
+  "{name} ".repeat(bytes.ceil_div(name.size + 1))[..bytes]
+}
+
+const cover = picture("a cover!", 31_000)
 
 fn set_tariff(month: Str, tariff: Str) -> Reply { log_in("boss").put("/tariffs/{month}", tariff) }
 
-fn charged(statement: Reply) -> Text {
-  charges = List.filled_by(statement.int_at("charges.size"), i => {
-    " {statement.text_at("charges.{i}.title")} {statement.json_at("charges.{i}.amount")}"
-  })
-
-  "{statement.json_at("total")} =" + charges.join(",")
+// Writes a statement's sum and each title's part of it, as in "0.08 = vogue 0.05, wired 0.03".
+fn as_sum(statement: Reply, total: Str, list: Str, part: Str) -> Text {
+  parts = listed(statement, list, ["title", part]).map(it => " {it}")
+  "{statement.json_at(total)} =" + parts.join(",")
 }
+
+fn charged(statement: Reply) -> Text { as_sum(statement, "total", "charges", "amount") }
 
 // The rows of a statement's CSV, after its byte-order mark and its header.
 fn lines_of(reply: Reply) -> List<List<Text>> {
@@ -412,9 +429,9 @@ test "a statement follows a file through sharing and the trash" {
   with_server(() => {
     (vogue, wired) = (editor_of("vogue"), editor_of("wired"))
     _ = set_tariff("2027-01", flat_tariff)
-    file = upload(vogue, "/fox", picture("f")).text_at("file")
+    file = upload(vogue, "/fox", picture("fox", 3_100)).text_at("file")
     wait(2 * day)
-    for path in ["/a/fox", "/b/fox,%22red%22"] { _ = upload(wired, path, picture("f")) }
+    for path in ["/a/fox", "/b/fox,%22red%22"] { _ = upload(wired, path, picture("fox", 3_100)) }
     wait(2 * day)
     _ = release(vogue, "/")
     wait(day)
@@ -438,7 +455,7 @@ test "a statement follows a file through sharing and the trash" {
 test "a month uses the latest tariff that had begun" {
   with_server(() => {
     vogue = editor_of("vogue")
-    _ = upload(vogue, "/fox", picture("f"))
+    _ = upload(vogue, "/fox", picture("fox", 3_100))
     expect vogue.put("/tariffs/2027-03", flat_tariff).status() == 403
     expect set_tariff("2027-04", flat_tariff).status() == 200
     expect vogue.get("/statements/2027-03").text_at("error") == "no_tariff"
@@ -461,7 +478,7 @@ fn close(month: Str) -> Reply { log_in("boss").post("/statements/{month}/close",
 // Has Vogue hold a picture for all of March, and stops on 1 April.
 fn pass_march() -> TestClient {
   _ = set_tariff("2027-01", flat_tariff)
-  _ = upload(editor_of("vogue"), "/fox", picture("f"))
+  _ = upload(editor_of("vogue"), "/fox", picture("fox", 3_100))
   expect close("2027-03").text_at("error") == "not_over"
   wait(31 * day)
   log_in_at("vogue")
@@ -479,7 +496,7 @@ test "a closed statement outlasts new tariffs, deletions, a clock that's set bac
     expect set_tariff("2027-03", free).status() == 409
     expect set_tariff("2027-02", free).status() == 200
     move_clock(-10 * day)
-    expect upload(editor_of("wired"), "/fox", picture("f")).text_at("since")
+    expect upload(editor_of("wired"), "/fox", picture("fox", 3_100)).text_at("since")
       == "2027-04-01T00:00:00.000Z"
     expect release(vogue, "/").int_at("done") == 1 and empty_trash(vogue).int_at("done") == 1
     power_loss()
@@ -519,7 +536,7 @@ test "a closed statement is sent in the form that it had when it was closed" {
     tariff =
       `{"tiers":[{"from_bytes":0,"price":100000.000000},{"from_bytes":2000,"price":50000.000000}]}`
     _ = set_tariff("2027-03", tariff)
-    for editor in [vogue, wired] { _ = upload(editor, "/fox", picture("f")) }
+    for editor in [vogue, wired] { _ = upload(editor, "/fox", picture("fox", 3_100)) }
     for editor in [vogue, wired] { _ = release(editor, "/") }
     _ = empty_trash(wired)
     wait(31 * day)
@@ -612,7 +629,7 @@ test "lines have a byte-order mark, unless their month was closed without one" {
   with_either_release(() => {
     (vogue, _) = (editor_of("vogue"), editor_of("elle"))
     _ = set_tariff("2027-03", flat_tariff)
-    _ = upload(vogue, "/%C3%A9t%C3%A9/caf%C3%A9.jpg", picture("f"))
+    _ = upload(vogue, "/%C3%A9t%C3%A9/caf%C3%A9.jpg", picture("fox", 3_100))
     wait(31 * day)
     boss = log_in("boss")
     unmarked = ["vogue", "elle"].map(title => {
@@ -684,10 +701,10 @@ test "a preview says what's saved and what shifts, and the next statements bear 
       "2027-03",
       `{"tiers":[{"from_bytes":0,"price":100000},{"from_bytes":4000,"price":50000}]}`,
     )
-    for path in ["/old/twice", "/twice"] { _ = upload(vogue, path, "t".repeat(2_000)) }
-    _ = upload(vogue, "/old/shared", "s".repeat(2_000))
-    _ = upload(vogue, "/old/alone", "a".repeat(4_000))
-    _ = upload(wired, "/shared", "s".repeat(2_000))
+    for path in ["/old/twice", "/twice"] { _ = upload(vogue, path, picture("twice", 2_000)) }
+    _ = upload(vogue, "/old/shared", picture("shared", 2_000))
+    _ = upload(vogue, "/old/alone", picture("alone", 4_000))
+    _ = upload(wired, "/shared", picture("shared", 2_000))
 
     expected = preview(vogue, "/old/")
     expect expected.int_at("holdings") == 3 and expected.json_at("monthly_charge") == "0.53"
@@ -710,10 +727,8 @@ test "a preview says what's saved and what shifts, and the next statements bear 
 }
 
 test "a preview of a folder that was just moved says what releasing it saves" {
-  with_server(() => {
-    vogue = editor_of("vogue")
-    _ = set_tariff("2027-03", flat_tariff)
-    file = upload(vogue, "/inbox/fox", picture("f")).text_at("file")
+  with_vogue(vogue => {
+    file = upload(vogue, "/inbox/fox", picture("fox", 3_100)).text_at("file")
     _ = adopt(vogue, "/archive/fox", file)
     _ = release(vogue, "/inbox/")
 
@@ -728,10 +743,9 @@ test "a preview of a folder that was just moved says what releasing it saves" {
 }
 
 test "a preview doesn't shift a cost to trash that's about to expire" {
-  with_server(() => {
-    (vogue, elle) = (editor_of("vogue"), editor_of("elle"))
-    _ = set_tariff("2027-03", flat_tariff)
-    file = upload(vogue, "/a/1", "f".repeat(31_000)).text_at("file")
+  with_vogue(vogue => {
+    elle = editor_of("elle")
+    file = upload(vogue, "/a/1", cover).text_at("file")
     _ = adopt(elle, "/fox", file)
     _ = release(elle, "/")
     wait(30 * day - hour)
@@ -748,10 +762,9 @@ fn previewed_charges(shown: Reply) -> Text {
 }
 
 test "a cost shifts for good to a title that holds the file, but not to one that released it" {
-  with_server(() => {
-    (vogue, elle) = (editor_of("vogue"), editor_of("elle"))
-    _ = set_tariff("2027-03", flat_tariff)
-    _ = adopt(elle, "/fox", upload(vogue, "/a/1", "f".repeat(31_000)).text_at("file"))
+  with_vogue(vogue => {
+    elle = editor_of("elle")
+    _ = adopt(elle, "/fox", upload(vogue, "/a/1", cover).text_at("file"))
     half_shifts = `{"saves":1.55,"shifted":1.55,"bill_falls_by":0.00,"shifts":[{"title":"elle","pays_more":1.55}]}`
     both_hold = preview(vogue, "/a/")
     expect previewed_charges(both_hold) == "1.55 now, 1.55 lasting"
@@ -773,8 +786,8 @@ test "a discount that another title's trash earns doesn't last" {
       "2027-03",
       `{"tiers":[{"from_bytes":0,"price":100000},{"from_bytes":10000,"price":50000}]}`,
     )
-    _ = upload(vogue, "/fox", "f".repeat(10_000))
-    _ = upload(elle, "/owl", "o".repeat(10_000))
+    _ = upload(vogue, "/fox", picture("fox"))
+    _ = upload(elle, "/owl", picture("owl"))
     _ = release(elle, "/")
     shown = preview(vogue, "/")
     expect previewed_charges(shown) == "0.75 now, 1.00 lasting"
@@ -832,10 +845,6 @@ fn allowance(editor: TestClient) -> Reply { editor.get("/titles/{editor.name}/al
 
 fn used(editor: TestClient) -> Int { allowance(editor).int_at("used") }
 
-fn is_over_allowance(reply: Reply) -> Bool {
-  reply.status() == 409 and reply.text_at("error") == "allowance_used"
-}
-
 fn set_clock(to: Str) {
   moment = time.parse(to) else panic("that's a time")
   move_clock(moment - Moment.from_ms(checkpoint().at))
@@ -851,11 +860,11 @@ test "every new holding uses the month's allowance, and nothing gives it back" {
     _ = release(vogue, "/a/")
     expect used(vogue) == 2
 
-    expect is_over_allowance(restore(vogue, ids))
+    expect is_refused(restore(vogue, ids), "allowance_used")
     expect vogue.get("/titles/vogue/trash").int_at("holdings.size") == 2 and used(vogue) == 2
     expect restore(vogue, ids[..1]).status() == 200 and used(vogue) == 3
     expect upload(vogue, "/a/1", "a red fox").status() == 200
-    expect is_over_allowance(upload(vogue, "/b", "a barn owl"))
+    expect is_refused(upload(vogue, "/b", "a barn owl"), "allowance_used")
     expect vogue.get("/files").int_at("files.size") == 1
     expect becomes_true(1m, () => count_files_containing("a barn owl") == 0)
     expect upload(elle, "/b", "a barn owl").status() == 201
@@ -863,7 +872,7 @@ test "every new holding uses the month's allowance, and nothing gives it back" {
     kill()
     start([])
     set_clock("2027-03-31T23:59:59Z")
-    expect used(vogue) == 3 and is_over_allowance(restore(vogue, ids[1..]))
+    expect used(vogue) == 3 and is_refused(restore(vogue, ids[1..]), "allowance_used")
     set_clock("2027-04-01T00:00:00Z")
     expect allowance(vogue).body == `{"holdings_per_month":3,"used":0}`
     expect restore(vogue, ids[1..]).status() == 200
@@ -887,7 +896,7 @@ test "only an administrator sets an allowance, and a low one takes nothing away"
     file = upload(vogue, "/fox", "fox").text_at("file")
     _ = upload(vogue, "/owl", "owl")
     expect set_allowance("vogue", 0).body == `{"holdings_per_month":0,"used":2}`
-    expect is_over_allowance(adopt(vogue, "/new", file))
+    expect is_refused(adopt(vogue, "/new", file), "allowance_used")
     for name in ["fox", "owl"] { expect vogue.get("/titles/vogue/files/{name}").body == name }
     expect release(vogue, "/").int_at("done") == 2 and empty_trash(vogue).int_at("done") == 2
     expect used(vogue) == 2
@@ -917,7 +926,7 @@ test "a clock that's set back into a closed month doesn't bring back its allowan
     _ = set_allowance("vogue", 2)
     for path in ["/1", "/2"] { expect upload(vogue, path, "x").status() == 201 }
     move_clock(-10 * day)
-    expect used(vogue) == 2 and is_over_allowance(upload(vogue, "/3", "x"))
+    expect used(vogue) == 2 and is_refused(upload(vogue, "/3", "x"), "allowance_used")
   })
 }
 
@@ -935,7 +944,7 @@ test "simultaneous requests get just the holdings that are left" {
     }))
 
     expect replies.count(reply => reply.status() < 300) == 2
-    expect replies.count(reply => is_over_allowance(reply)) == 2
+    expect replies.count(reply => is_refused(reply, "allowance_used")) == 2
     expect used(vogue) == 4 and held_paths(vogue).size == 3
   })
 }
@@ -951,7 +960,7 @@ fn enter_invoice(month: Str, amount: Str, reference: Str = "INV") -> Reply {
 // Gives each item of a list in a reply as those of its fields, with spaces between them.
 fn listed(reply: Reply, list: Str, fields: [Str]) -> List<Text> {
   List.filled_by(reply.int_at("{list}.size"), i => {
-    fields.map(field => reply.json_at("{list}.{i}.{field}").replace(`"`, "")).join(" ")
+    fields.map(field => reply.text_at("{list}.{i}.{field}")).join(" ")
   })
 }
 
@@ -978,14 +987,11 @@ fn with_three_titles(sizes: [Int], scene: fn()) {
 fn add_three_titles(sizes: [Int]) {
   _ = set_tariff("2027-03", flat_tariff)
   for at, title in ["elle", "vogue", "wired"] {
-    expect upload(editor_of(title), "/cover", title[..1].repeat(sizes[at])).status() == 201
+    expect upload(editor_of(title), "/cover", picture(title, sizes[at])).status() == 201
   }
 }
 
-fn dues(statement: Reply) -> Text {
-  each_due = listed(statement, "dues", ["title", "due"])
-  "{statement.json_at("total_due")} = {each_due.join(", ")}"
-}
+fn dues(statement: Reply) -> Text { as_sum(statement, "total_due", "dues", "due") }
 
 fn corrections(statement: Reply) -> List<Text> {
   var shown = listed(statement, "corrections", ["month", "reference", "amount"])
@@ -1190,7 +1196,7 @@ test "a credit goes to a title that has left, and not to one that came later" {
     wired = log_in_at("wired")
     expect release(wired, "/").int_at("done") == 1 and empty_trash(wired).int_at("done") == 1
     go_to("04-01")
-    _ = upload(editor_of("gq"), "/cover", "g".repeat(10_000))
+    _ = upload(editor_of("gq"), "/cover", picture("gq"))
     _ = close("2027-03")
     go_to("04-10")
     _ = enter_invoice("2027-03", "0.00")
@@ -1339,18 +1345,18 @@ fn line_paths(title: Str, month: Str) -> List<Text> {
   lines_of(read_as_boss("/statements/{month}/titles/{title}")).map(line => line[1])
 }
 
-// A file of 10,000 bytes, which costs 1.00 a month.
-fn first_uploaded_at(path: Str) -> Text { path.pad_end(10_000) }
-
-// Vogue has a different file at each path.
-fn with_files(paths: [Text], scene: fn(TestClient)) {
+// The flat price applies from March, and the scene gets Vogue's editor.
+fn with_vogue(scene: fn(TestClient)) {
   with_server(() => {
     _ = set_tariff("2027-03", flat_tariff)
-    vogue = editor_of("vogue")
-    for path in paths {
-      expect upload(vogue, path, first_uploaded_at(path)).status() == 201
-    }
+    scene(editor_of("vogue"))
+  })
+}
 
+// The same, and Vogue has `picture(path)` at each path.
+fn with_files(paths: [Text], scene: fn(TestClient)) {
+  with_vogue(vogue => {
+    for path in paths { expect upload(vogue, path, picture(path)).status() == 201 }
     scene(vogue)
   })
 }
@@ -1363,7 +1369,7 @@ test "a folder moves with its subfolders, and leaves nothing behind" {
     for _ in 0..2 {
       expect held_paths(vogue)
         == ["/2027/spring/a.jpg", "/2027/spring/raw/b.jpg", "/springer/c.jpg"]
-      expect download(vogue, "/2027/spring/a.jpg").body == first_uploaded_at("/spring/a.jpg")
+      expect download(vogue, "/2027/spring/a.jpg").body == picture("/spring/a.jpg")
       expect download(vogue, "/spring/a.jpg").status() == 404 and trashed_paths(vogue).is_empty()
       expect progress(move(vogue, "/spring/", "/2027/spring/")) == (0, 0)
       expect held_paths(wired) == ["/spring/a.jpg"]
@@ -1394,8 +1400,8 @@ test "a line shows a moved file's new path from that month on, and nobody's char
 }
 
 test "a moved folder is previewed and released at its new path, and no copy keeps it on the bill" {
-  with_files([], vogue => {
-    _ = upload(vogue, "/in/a.jpg", "a".repeat(31_000))
+  with_vogue(vogue => {
+    _ = upload(vogue, "/in/a.jpg", cover)
     _ = move(vogue, "/in/", "/out/")
     expect preview(vogue, "/in/").json_at("once_deleted.saves") == "0.00"
     expect preview(vogue, "/out/").json_at("once_deleted.saves") == "3.10"
@@ -1452,7 +1458,7 @@ test "only an editor moves a title's files, and only to paths that an upload wou
     expect held_paths(vogue) == ["/a/x", "/a/yy"]
     longest = folder_of_size(1_022)
     expect progress(move(vogue, "/a/", longest)) == (2, 0)
-    expect download(vogue, "{longest}yy").body == first_uploaded_at("/a/yy")
+    expect download(vogue, "{longest}yy").body == picture("/a/yy")
   })
 }
 
@@ -1476,10 +1482,8 @@ test "a path that's taken refuses the whole move, but one that's too long is ref
 test "two copies of a file become one, unless another file is in the way" {
   is_in_the_way = each(false, true)
   with_files(["/in/x.jpg", "/in/y.jpg"], vogue => {
-    _ = upload(vogue, "/out/x.jpg", first_uploaded_at("/in/x.jpg"))
-    if is_in_the_way {
-      _ = upload(vogue, "/out/y.jpg", first_uploaded_at("/out/y.jpg"))
-    }
+    _ = upload(vogue, "/out/x.jpg", picture("/in/x.jpg"))
+    if is_in_the_way { _ = upload(vogue, "/out/y.jpg", picture("/out/y.jpg")) }
 
     before = vogue.get("/titles/vogue/holdings")
     reply = move(vogue, "/in/", "/out/")
@@ -1491,14 +1495,14 @@ test "two copies of a file become one, unless another file is in the way" {
     }
 
     expect progress(reply) == (2, 0) and held_paths(vogue) == ["/out/x.jpg", "/out/y.jpg"]
-    expect download(vogue, "/out/x.jpg").body == first_uploaded_at("/in/x.jpg")
+    expect download(vogue, "/out/x.jpg").body == picture("/in/x.jpg")
     expect line_paths("vogue", "2027-03").sorted() == ["/out/x.jpg", "/out/y.jpg"]
 
     // No spare copy keeps the file, or its cost.
     expect release(vogue, "/").int_at("done") == 2 and empty_trash(vogue).int_at("done") == 2
     go_to("03-31")
     expect charged(read_as_boss("/statements/2027-03")) == "0.06 = vogue 0.06"
-    expect becomes_true(1m, () => count_files_containing("/in/x.jpg".pad_end(100)) == 0)
+    expect becomes_true(1m, () => count_files_containing(picture("/in/x.jpg", 100)) == 0)
   })
 }
 
@@ -1506,7 +1510,7 @@ test "merging two copies with the clock set back leaves no day unbilled" {
   (from, to) = each(("/early", "/late"), ("/late", "/early"))
   with_files(["/early"], vogue => {
     go_to("03-20")
-    _ = upload(vogue, "/late", first_uploaded_at("/early"))
+    _ = upload(vogue, "/late", picture("/early"))
     go_to("03-05")
     expect progress(move(vogue, from, to)) == (1, 0) and held_paths(vogue) == [to]
     go_to("04-02")
@@ -1588,7 +1592,7 @@ test "a large folder moves 1,000 files at a time, and a refusal leaves the earli
 // A test counts CPU time in steps, so a request that took more each month would soon be stopped.
 test "1,000 of the longest paths can be moved month after month" {
   set_time_limit(120s)
-  with_files([], vogue => {
+  with_vogue(vogue => {
     file = upload(vogue, "/fox", "a red fox").text_at("file")
     for n in 0..1_000 { _ = adopt(vogue, "/0/{n}".pad_end(1_024, 'x'), file) }
     for n in 0..10 {
@@ -1601,7 +1605,7 @@ test "1,000 of the longest paths can be moved month after month" {
 test "whatever fails, a request's files are all at their old paths or all at their new ones" {
   set_time_limit(120s)
   with_files(["/in/x", "/in/y", "/in/z"], vogue => {
-    _ = upload(vogue, "/out/y", first_uploaded_at("/in/y"))
+    _ = upload(vogue, "/out/y", picture("/in/y"))
     before = held_paths(vogue)
     reply = simulate(() => move(vogue, "/in/", "/out/"))
     has_moved = held_paths(vogue) != before
@@ -1610,19 +1614,19 @@ test "whatever fails, a request's files are all at their old paths or all at the
 
     expect progress(move(vogue, "/in/", "/out/")) == (if has_moved { 0 } else { 3 }, 0)
     for name in ["x", "y", "z"] {
-      expect download(vogue, "/out/{name}").body == first_uploaded_at("/in/{name}")
+      expect download(vogue, "/out/{name}").body == picture("/in/{name}")
     }
   })
 }
 
 test "two copies that are moved onto each other at once leave one" {
   with_files(["/a"], vogue => {
-    _ = upload(vogue, "/b", first_uploaded_at("/a"))
+    _ = upload(vogue, "/b", picture("/a"))
     trips = [("/a", "/b"), ("/b", "/a")]
     replies = simulate(only: [], () => tasks.map(trips, ((from, to)) => move(vogue, from, to)))
     expect replies.all(reply => progress(reply) == (1, 0))
     left = held_paths(vogue)
-    expect left.size == 1 and download(vogue, left[0]).body == first_uploaded_at("/a")
+    expect left.size == 1 and download(vogue, left[0]).body == picture("/a")
   })
 }
 
@@ -1638,7 +1642,7 @@ test "a move that races an upload, a release and another move loses nothing" {
     went_out = not is_refused(replies[0], "path_taken") and replies[0].int_at("done") > 0
     (folder, is_released) =
       (if went_out { "/out/" } else { "/other/" }, replies[3].int_at("done") == 1)
-    expect download(vogue, "{folder}y").body == first_uploaded_at("/in/y")
+    expect download(vogue, "{folder}y").body == picture("/in/y")
     expect held_paths(vogue, "/in/").is_empty()
       and held_paths(vogue).has("{folder}x") != is_released
     expect trashed_paths(vogue).has("/in/x") == is_released
@@ -1667,9 +1671,6 @@ test "a move that's dated in a month as it closes is on that month's lines" {
   })
 }
 
-// 31,000 bytes, which cost 3.10 a month.
-fn cover() -> Text { "a cover!".repeat(3_875) }
-
 type Damage = cut_short | removed | altered
 
 // Damages the stored copy of the only picture, if that's still on the disk.
@@ -1695,19 +1696,19 @@ fn has_one_copy() -> Bool {
 
 test "an upload repairs a damaged picture for every title, and changes no charge" {
   damage = each(Damage.all)
-  with_files([], vogue => {
+  with_vogue(vogue => {
     (elle, wired) = (editor_of("elle"), editor_of("wired"))
-    file = upload(vogue, "/a.jpg", cover()).text_at("file")
+    file = upload(vogue, "/a.jpg", cover).text_at("file")
     _ = adopt(elle, "/e.jpg", file)
     damage_copy(damage)
     expect download(vogue, "/a.jpg").status() == 503
-    expect upload(wired, "/w.jpg", cover()).status() == 201
+    expect upload(wired, "/w.jpg", cover).status() == 201
     for _ in 0..2 {
       for (editor, path) in [(vogue, "/a.jpg"), (elle, "/e.jpg"), (wired, "/w.jpg")] {
-        expect download(editor, path).status() == 200 and download(editor, path).body == cover()
+        expect download(editor, path).status() == 200 and download(editor, path).body == cover
       }
 
-      expect elle.get("/files/{file}").body == cover() and has_one_copy()
+      expect elle.get("/files/{file}").body == cover and has_one_copy()
       kill()
       start([])
     }
@@ -1719,19 +1720,19 @@ test "an upload repairs a damaged picture for every title, and changes no charge
 }
 
 test "an upload at a path that has the picture repairs it, even in the trash, and begins no holding" {
-  with_files([], vogue => {
+  with_vogue(vogue => {
     elle = editor_of("elle")
     _ = set_allowance("vogue", 1)
-    first = upload(vogue, "/a.jpg", cover())
+    first = upload(vogue, "/a.jpg", cover)
     trashed = adopt(elle, "/e.jpg", first.text_at("file")).text_at("id")
     _ = release(elle, "/")
     damage_copy(:altered)
 
-    again = upload(vogue, "/a.jpg", cover())
+    again = upload(vogue, "/a.jpg", cover)
     expect again.status() == 200 and again.body == first.body and used(vogue) == 1
     expect restore(elle, [trashed]).status() == 200
     for reply in [download(vogue, "/a.jpg"), download(elle, "/e.jpg")] {
-      expect reply.status() == 200 and reply.body == cover()
+      expect reply.status() == 200 and reply.body == cover
     }
   })
 }
@@ -1749,7 +1750,7 @@ type Incidents = List<Incident> where it.size <= 8
 fn expect_whole(editor: TestClient) {
   for path in held_paths(editor) {
     reply = download(editor, path)
-    expect reply.status() == 200 and reply.body == cover()
+    expect reply.status() == 200 and reply.body == cover
   }
 }
 
@@ -1758,14 +1759,14 @@ test "whatever came before an upload, every title's copy then downloads whole" (
   last_is_elle: Bool,
 ) {
   set_time_limit(120s)
-  with_files([], vogue => {
+  with_vogue(vogue => {
     editors = Map.of_pairs([(false, vogue), (true, editor_of("elle"))])
-    file = upload(vogue, "/a.jpg", cover()).text_at("file")
+    file = upload(vogue, "/a.jpg", cover).text_at("file")
     var is_whole = true
     for incident in incidents + [Incident.upload(last_is_elle), Incident.power_loss] {
       match incident {
         :upload(at_elle) => {
-          expect upload(editors[at_elle], "/a.jpg", cover()).status() is 200 | 201
+          expect upload(editors[at_elle], "/a.jpg", cover).status() is 200 | 201
           is_whole = true
         }
         :adopt(at_elle) => _ = adopt(editors[at_elle], "/b.jpg", file)
@@ -1792,13 +1793,13 @@ test "whatever came before an upload, every title's copy then downloads whole" (
 
 test "whatever fails, an upload that's acknowledged has repaired the picture" {
   set_time_limit(120s)
-  with_files([], vogue => {
-    _ = upload(vogue, "/a.jpg", cover())
+  with_vogue(vogue => {
+    _ = upload(vogue, "/a.jpg", cover)
     damage_copy(:altered)
-    reply = simulate(() => upload(vogue, "/a.jpg", cover()))
+    reply = simulate(() => upload(vogue, "/a.jpg", cover))
     is_acknowledged = reply.end is :status(200)
     lost_power = scenarios.current_failure() is some(:power_loss(_))
-    if not is_acknowledged { expect upload(vogue, "/a.jpg", cover()).status() == 200 }
+    if not is_acknowledged { expect upload(vogue, "/a.jpg", cover).status() == 200 }
     power_loss()
     start([])
     expect_whole(vogue)
@@ -1810,33 +1811,33 @@ test "whatever fails, an upload that's acknowledged has repaired the picture" {
 }
 
 test "an upload that's sent again under its idempotency key repairs the picture too" {
-  with_files([], vogue => {
+  with_vogue(vogue => {
     keyed = vogue.with_header("idempotency-key", "the-cover-for-march")
-    first = upload(keyed, "/a.jpg", cover())
+    first = upload(keyed, "/a.jpg", cover)
     damage_copy(:removed)
-    expect upload(keyed, "/a.jpg", cover()).body == first.body
+    expect upload(keyed, "/a.jpg", cover).body == first.body
     expect_whole(vogue)
 
     // A late repeat still doesn't bring back a file that was released.
     _ = release(vogue, "/")
-    expect upload(keyed, "/a.jpg", cover()).body == first.body
+    expect upload(keyed, "/a.jpg", cover).body == first.body
     expect held_paths(vogue).is_empty() and used(vogue) == 1
   })
 }
 
 test "a picture downloads whole while other titles upload it again" {
-  with_files([], vogue => {
+  with_vogue(vogue => {
     (elle, wired) = (editor_of("elle"), editor_of("wired"))
-    file = upload(vogue, "/a.jpg", cover()).text_at("file")
+    file = upload(vogue, "/a.jpg", cover).text_at("file")
     replies = simulate(only: [], () => tasks.map_index(4, task => match task {
-      0 => upload(elle, "/e.jpg", cover())
-      1 => upload(wired, "/w.jpg", cover())
+      0 => upload(elle, "/e.jpg", cover)
+      1 => upload(wired, "/w.jpg", cover)
       2 => download(vogue, "/a.jpg")
       else => vogue.get("/files/{file}")
     }))
 
     expect replies.map(reply => reply.status()) == [201, 201, 200, 200]
-    expect replies[2..].all(reply => reply.body == cover()) and has_one_copy()
+    expect replies[2..].all(reply => reply.body == cover) and has_one_copy()
   })
 }
 
@@ -1889,8 +1890,8 @@ fn paths_of(history: Reply, holding: Int) -> List<Text> {
 }
 
 test "a file's history shows each month's path, but only to its title and administrators" {
-  with_files([], vogue => {
-    file = upload(vogue, "/march/a.jpg", cover()).text_at("file")
+  with_vogue(vogue => {
+    file = upload(vogue, "/march/a.jpg", cover).text_at("file")
     _ = adopt(editor_of("wired"), "/w.jpg", file)
     go_to("04-10")
     _ = close("2027-03")
@@ -1918,8 +1919,8 @@ test "a file's history shows each month's path, but only to its title and admini
 }
 
 test "a history keeps the first path beside that month's move, and a merged copy's own" {
-  with_files([], vogue => {
-    file = upload(vogue, "/in/a.jpg", cover()).text_at("file")
+  with_vogue(vogue => {
+    file = upload(vogue, "/in/a.jpg", cover).text_at("file")
     _ = move(vogue, "/in/a.jpg", "/march/a.jpg")
     _ = adopt(vogue, "/b.jpg", file)
     go_to("04-10")
@@ -1951,7 +1952,7 @@ test "a closed month's paths never change, and its line can be found among them"
       (path, month) = ("/{rng.below(3)}", "2027-0{3 + rng.below(2 + step / 10)}")
       match rng.below(10) {
         0 | 1 => _ = adopt(vogue, path, file)
-        2 => _ = upload(vogue, path, first_uploaded_at("/0"))
+        2 => _ = upload(vogue, path, picture("/0"))
         3 => _ = release(vogue, path)
         4 | 5 => {
           set_clock("{month}-15T12:00:00Z")
@@ -1983,7 +1984,7 @@ test "a closed month's paths never change, and its line can be found among them"
 fn adopt_second_copy() -> TestClient {
   _ = set_tariff("2027-03", flat_tariff)
   vogue = editor_of("vogue")
-  file = upload(vogue, "/keep/a", cover()).text_at("file")
+  file = upload(vogue, "/keep/a", cover).text_at("file")
   go_to("03-20")
   _ = adopt(vogue, "/tmp/a", file)
   expect line_paths("vogue", "2027-03") == ["/tmp/a"]
