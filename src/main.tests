@@ -1,53 +1,35 @@
 // These tests run the real server on a simulated network, disk and clock, from 1 March 2027.
-import csv
-import json
 import random
 import tasks
 import time
 import server/access_test { Customer }
 import server/request_search
 import server/rules
+import server/scenarios {
+  Reply, TestClient, anonymous, as_user, becomes_true, count_files_containing, day, hour, kill,
+  move_clock, power_loss, read_file_bytes, remove_file, served_routes, set_disk_fault, start, wait,
+  write_file,
+}
 import server/two_worlds
 import server/verbs { Verbs }
-import server/scenarios {
-  Reply, TestClient, anonymous, as_user, becomes_true, checkpoint, count_files_containing, day,
-  hour, kill, move_clock, power_loss, read_file_bytes, remove_file, served_routes, set_disk_fault,
-  start, wait, write_file,
-}
 import ./figures { Figures }
 import ./ledger
+import ./scenes/replies {
+  charged, dues, held_paths, is_refused, line_paths, lines_of, listed, progress, trashed_paths,
+  used,
+}
+import ./scenes/requests {
+  adopt, allowance, change_password, close, download, empty_trash, enter_invoice, log_in, log_in_at,
+  move, preview, read_as_boss, release, restore, send_invoice, send_login, set_allowance,
+  set_tariff, sign_up, upload,
+}
+import ./scenes/set_up {
+  cover, editor_of, flat_tariff, go_to, pass_march, picture, set_clock, with_files, with_server,
+  with_vogue,
+}
 import ./state { Statement }
 
 with scenarios
-
-fn with_server(scene: fn()) {
-  scenarios.run(main, settings: ["ADMIN_NAME=boss", "ADMIN_PASSWORD=boss password"], scene)
-}
-
-// `path` is /join or /login. A member's password is their name and " password", unless one is
-// given.
-fn send_login(path: Str, name: Str, password: Text? = none) -> Reply {
-  body = json.object().put("name", name).put("password", password else "{name} password").finish()
-  anonymous().post(path, body)
-}
-
-fn sign_up(name: Str) -> TestClient { as_user(name).with_login(send_login("/join", name)) }
-
-fn log_in(name: Str) -> TestClient { as_user(name).with_login(send_login("/login", name)) }
-
-fn log_in_at(title: Str) -> TestClient {
-  as_user(title).with_login(send_login("/login", "{title}-editor"))
-}
-
-// Adds a title, and returns its one editor.
-fn editor_of(title: Str) -> TestClient {
-  boss = log_in("boss")
-  expect boss.post("/titles", json.object().put("id", title).put("name", title).finish()).status()
-    == 201
-  joined = send_login("/join", "{title}-editor")
-  expect boss.put("/titles/{title}/editors/{joined.text_at("id")}", "").status() == 204
-  as_user(title).with_login(joined)
-}
 
 test "only an administrator adds a title, and it outlasts a crash" {
   with_server(() => {
@@ -89,10 +71,6 @@ test "a member can join and log in with a form" {
       expect as_user("ann").with_login(reply).post("/logout", "").status() == 204
     }
   })
-}
-
-fn change_password(member: TestClient, from: Str, to: Str) -> Reply {
-  member.post("/password", json.object().put("old_password", from).put("new_password", to).finish())
 }
 
 fn holdings_status(member: TestClient) -> Int { member.get("/titles/vogue/holdings").status() }
@@ -215,15 +193,6 @@ test "when two administrators dismiss each other at once, one remains" {
   })
 }
 
-// Uploads to the title that this editor was made for.
-fn upload(editor: TestClient, path: Str, contents: Str) -> Reply {
-  editor.put("/titles/{editor.name}/files{path}", contents, :bytes)
-}
-
-fn held_paths(editor: TestClient, selection: Str = "/") -> List<Text> {
-  listed(editor.get("/titles/{editor.name}/holdings?path={selection}"), "holdings", ["path"])
-}
-
 test "the same bytes are stored once, whoever uploads them" {
   with_server(() => {
     (vogue, wired) = (editor_of("vogue"), editor_of("wired"))
@@ -267,16 +236,6 @@ test "a folder has its subfolders, but not the names that only start like it" {
   })
 }
 
-fn release(editor: TestClient, path: Str) -> Reply {
-  editor.post("/titles/{editor.name}/releases", json.object().put("path", path).finish())
-}
-
-fn restore(editor: TestClient, ids: [Text]) -> Reply {
-  editor.post("/titles/{editor.name}/restores", json.object().put("holdings", ids).finish())
-}
-
-fn empty_trash(editor: TestClient) -> Reply { editor.delete("/titles/{editor.name}/trash?path=/") }
-
 test "a released folder can be restored, all or nothing, and only by its title" {
   with_server(() => {
     (vogue, wired) = (editor_of("vogue"), editor_of("wired"))
@@ -314,11 +273,6 @@ test "a file is deleted only once no title holds it or has it in the trash" {
     expect log_in_at("wired").get("/titles/wired/trash").int_at("holdings.size") == 0
     expect upload(log_in_at("vogue"), "/fox", "a red fox").status() == 201
   })
-}
-
-fn adopt(editor: TestClient, path: Str, file: Str) -> Reply {
-  body = json.object().put("file", file).put("path", path).finish()
-  editor.post("/titles/{editor.name}/adoptions", body)
 }
 
 test "a title adopts another's file, and the file's history outlasts it" {
@@ -397,34 +351,6 @@ test "a file that's adopted or uploaded while its last holder deletes it isn't l
   })
 }
 
-// At this price, 10,000 bytes cost 1.00 a month, and 3,100 cost a cent a day in March.
-const flat_tariff = `{"tiers":[{"from_bytes":0,"price":100000}]}`
-
-// A file's contents, which are its name over and over.
-fn picture(name: Str, bytes: Size = 10_000) -> Text {
-  "{name} ".repeat(bytes.ceil_div(name.size + 1))[..bytes]
-}
-
-const cover = picture("a cover!", 31_000)
-
-fn set_tariff(month: Str, tariff: Str) -> Reply { log_in("boss").put("/tariffs/{month}", tariff) }
-
-// Writes a statement's sum and each title's part of it, as in "0.08 = vogue 0.05, wired 0.03".
-fn as_sum(statement: Reply, total: Str, list: Str, part: Str) -> Text {
-  parts = listed(statement, list, ["title", part]).map(it => " {it}")
-  "{statement.json_at(total)} =" + parts.join(",")
-}
-
-fn charged(statement: Reply) -> Text { as_sum(statement, "total", "charges", "amount") }
-
-// The rows of a statement's CSV, after its byte-order mark and its header.
-fn lines_of(reply: Reply) -> List<List<Text>> {
-  expect reply.bytes().starts_with([0xEF, 0xBB, 0xBF]) and reply.body[3..].starts_with("file,path,")
-  rows = csv.rows(reply.body[3..], ',')
-  expect rows[0].join(",") == "file,path,size,days_alone,days_shared,days_in_trash,cost,trash_cost"
-  rows[1..]
-}
-
 test "a statement follows a file through sharing and the trash" {
   with_server(() => {
     (vogue, wired) = (editor_of("vogue"), editor_of("wired"))
@@ -471,17 +397,6 @@ test "a month uses the latest tariff that had begun" {
     expect charged(vogue.get("/statements/2027-02")) == "0.00 ="
     expect lines_of(vogue.get("/statements/2027-02/titles/vogue")).is_empty()
   })
-}
-
-fn close(month: Str) -> Reply { log_in("boss").post("/statements/{month}/close", "") }
-
-// Has Vogue hold a picture for all of March, and stops on 1 April.
-fn pass_march() -> TestClient {
-  _ = set_tariff("2027-01", flat_tariff)
-  _ = upload(editor_of("vogue"), "/fox", picture("fox", 3_100))
-  expect close("2027-03").text_at("error") == "not_over"
-  wait(31 * day)
-  log_in_at("vogue")
 }
 
 test "a closed statement outlasts new tariffs, deletions, a clock that's set back and a power cut" {
@@ -612,8 +527,7 @@ fn main_or_unmarked() -> u8 {
 }
 
 fn with_either_release(scene: fn()) {
-  settings: List<Text> = ["ADMIN_NAME=boss", "ADMIN_PASSWORD=boss password"]
-  scenarios.run(main_or_unmarked, settings: settings, scene)
+  scenarios.run(main_or_unmarked, settings: set_up.boss_settings, scene)
 }
 
 fn close_march_as_old_release() {
@@ -686,10 +600,6 @@ test "whatever fails, a month is closed whole or not at all" {
     expect charged(close("2027-03")) == "0.31 = vogue 0.31"
     expect vogue.get("/statements/2027-03/titles/vogue").body == lines
   })
-}
-
-fn preview(editor: TestClient, path: Str) -> Reply {
-  editor.get("/titles/{editor.name}/release-preview?path={path}")
 }
 
 test "a preview says what's saved and what shifts, and the next statements bear it out" {
@@ -836,20 +746,6 @@ test "a holding that's dated in a month as it closes is on that month's statemen
   })
 }
 
-fn set_allowance(title: Str, holdings: Int) -> Reply {
-  body = json.object().put("holdings_per_month", holdings).finish()
-  log_in("boss").put("/titles/{title}/allowance", body)
-}
-
-fn allowance(editor: TestClient) -> Reply { editor.get("/titles/{editor.name}/allowance") }
-
-fn used(editor: TestClient) -> Int { allowance(editor).int_at("used") }
-
-fn set_clock(to: Str) {
-  moment = time.parse(to) else panic("that's a time")
-  move_clock(moment - Moment.from_ms(checkpoint().at))
-}
-
 test "every new holding uses the month's allowance, and nothing gives it back" {
   with_server(() => {
     set_clock("2027-03-20T12:00:00Z")
@@ -949,31 +845,8 @@ test "simultaneous requests get just the holdings that are left" {
   })
 }
 
-fn send_invoice(boss: TestClient, month: Str, amount: Str, reference: Str = "INV") -> Reply {
-  boss.put("/invoices/{month}", "\{\"amount\":{amount},\"reference\":{json.quote(reference)}}")
-}
-
-fn enter_invoice(month: Str, amount: Str, reference: Str = "INV") -> Reply {
-  send_invoice(log_in("boss"), month, amount, reference)
-}
-
-// Gives each item of a list in a reply as those of its fields, with spaces between them.
-fn listed(reply: Reply, list: Str, fields: [Str]) -> List<Text> {
-  List.filled_by(reply.int_at("{list}.size"), i => {
-    fields.map(field => reply.text_at("{list}.{i}.{field}")).join(" ")
-  })
-}
-
 fn entered(reply: Reply) -> List<Text> {
   listed(reply, "entries", ["amount", "reference", "billed_in"])
-}
-
-fn go_to(date: Str) { set_clock("2027-{date}T12:00:00Z") }
-
-fn read_as_boss(path: Str) -> Reply { log_in("boss").get(path) }
-
-fn is_refused(reply: Reply, code: Str) -> Bool {
-  reply.status() == 409 and reply.text_at("error") == code
 }
 
 // From 1 March, Elle, Vogue and Wired each hold a file. At 10,000 bytes, it costs 1.00 a month.
@@ -990,8 +863,6 @@ fn add_three_titles(sizes: [Int]) {
     expect upload(editor_of(title), "/cover", picture(title, sizes[at])).status() == 201
   }
 }
-
-fn dues(statement: Reply) -> Text { as_sum(statement, "total_due", "dues", "due") }
 
 fn corrections(statement: Reply) -> List<Text> {
   var shown = listed(statement, "corrections", ["month", "reference", "amount"])
@@ -1324,40 +1195,6 @@ test "whatever fails, an acknowledged correction is kept, and a retry doesn't bi
     if reply.end is :status(200) { expect boss.get("/invoices/2027-03").body == reply.body }
     expect entered(send_invoice(boss, "2027-03", "6.00")) == ["6.00 INV 2027-04"]
     expect dues(boss.get("/statements/2027-04")) == "6.00 = elle 2.00, vogue 2.00, wired 2.00"
-  })
-}
-
-fn move(editor: TestClient, from: Str, to: Str) -> Reply {
-  editor.post("/titles/{editor.name}/moves", json.object().put("from", from).put("to", to).finish())
-}
-
-fn progress(reply: Reply) -> (Int, Int) { (reply.int_at("done"), reply.int_at("remaining")) }
-
-fn download(editor: TestClient, path: Str) -> Reply {
-  editor.get("/titles/{editor.name}/files{path}")
-}
-
-fn trashed_paths(editor: TestClient) -> List<Text> {
-  listed(editor.get("/titles/{editor.name}/trash"), "holdings", ["path"])
-}
-
-fn line_paths(title: Str, month: Str) -> List<Text> {
-  lines_of(read_as_boss("/statements/{month}/titles/{title}")).map(line => line[1])
-}
-
-// The flat price applies from March, and the scene gets Vogue's editor.
-fn with_vogue(scene: fn(TestClient)) {
-  with_server(() => {
-    _ = set_tariff("2027-03", flat_tariff)
-    scene(editor_of("vogue"))
-  })
-}
-
-// The same, and Vogue has `picture(path)` at each path.
-fn with_files(paths: [Text], scene: fn(TestClient)) {
-  with_vogue(vogue => {
-    for path in paths { expect upload(vogue, path, picture(path)).status() == 201 }
-    scene(vogue)
   })
 }
 
