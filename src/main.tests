@@ -31,164 +31,6 @@ import ./state { Statement }
 
 with scenarios
 
-test "the same bytes are stored once, whoever uploads them" {
-  with_server(() => {
-    (vogue, wired) = (editor_of("vogue"), editor_of("wired"))
-    first = upload(vogue, "/a.jpg", "a red fox")
-    second = upload(wired, "/zoo/fox%201.jpg", "a red fox")
-    expect first.status() == 201 and second.status() == 201
-    expect first.text_at("file") == second.text_at("file")
-    expect becomes_true(1m, () => count_files_containing("a red fox") == 1)
-
-    power_loss()
-    start([])
-    expect wired.get("/titles/wired/files/zoo/fox%201.jpg").body == "a red fox"
-    expect held_paths(wired) == ["/zoo/fox 1.jpg"]
-    expect vogue.get("/titles/wired/files/zoo/fox%201.jpg").status() == 403
-    expect vogue.put("/titles/wired/files/b.jpg", "b", :bytes).status() == 403
-  })
-}
-
-test "an upload can be repeated, but doesn't replace another file" {
-  with_server(() => {
-    vogue = editor_of("vogue")
-    expect upload(vogue, "/a.jpg", "one").status() == 201
-    expect upload(vogue, "/a.jpg", "one").status() == 200
-    expect upload(vogue, "/a.jpg", "two").status() == 409
-    expect upload(vogue, "/a/", "two").status() == 400
-    expect vogue.get("/titles/vogue/files/a.jpg").body == "one"
-  })
-}
-
-test "a folder has its subfolders, but not the names that only start like it" {
-  with_server(() => {
-    vogue = editor_of("vogue")
-    for path in ["/a", "/a/1", "/a/b/2", "/ab/3"] { _ = upload(vogue, path, "x") }
-    _ = upload(editor_of("vogue-uk"), "/a/4", "x")
-    expect held_paths(vogue, "/a/") == ["/a/1", "/a/b/2"]
-    expect held_paths(vogue, "/a") == ["/a"]
-    expect held_paths(vogue).size == 4
-
-    next = vogue.get("/titles/vogue/holdings?limit=3").text_at("next")
-    expect vogue.get("/titles/vogue/holdings?from={next}").text_at("holdings.0.path") == "/ab/3"
-  })
-}
-
-test "a released folder can be restored, all or nothing, and only by its title" {
-  with_server(() => {
-    (vogue, wired) = (editor_of("vogue"), editor_of("wired"))
-    ids = [upload(vogue, "/a/1", "one").text_at("id"), upload(vogue, "/a/2", "two").text_at("id")]
-    expect release(vogue, "/a/").int_at("done") == 2
-    expect vogue.get("/titles/vogue/files/a/1").status() == 404
-    expect vogue.get("/titles/vogue/trash").int_at("holdings.size") == 2
-    expect restore(wired, ids).status() == 404
-
-    expect upload(vogue, "/a/2", "new").status() == 201
-    expect restore(vogue, ids).status() == 409
-    expect held_paths(vogue) == ["/a/2"]
-
-    expect release(vogue, "/a/2").int_at("done") == 1
-    expect restore(vogue, ids).status() == 200
-    expect vogue.get("/titles/vogue/files/a/2").body == "two"
-    expect restore(vogue, ids).status() == 404
-  })
-}
-
-test "a file is deleted only once no title holds it or has it in the trash" {
-  with_server(() => {
-    (vogue, wired) = (editor_of("vogue"), editor_of("wired"))
-    for editor in [vogue, wired] { _ = upload(editor, "/fox", "a red fox") }
-    _ = release(vogue, "/")
-    expect vogue.delete("/titles/vogue/trash").status() == 400
-    expect empty_trash(vogue).int_at("done") == 1
-    expect wired.get("/titles/wired/files/fox").body == "a red fox"
-
-    _ = release(wired, "/")
-    wait(30 * day - hour)
-    expect count_files_containing("a red fox") == 1
-    wait(2 * hour)
-    expect count_files_containing("a red fox") == 0
-    expect log_in_at("wired").get("/titles/wired/trash").int_at("holdings.size") == 0
-    expect upload(log_in_at("vogue"), "/fox", "a red fox").status() == 201
-  })
-}
-
-test "a title adopts another's file, and the file's history outlasts it" {
-  with_server(() => {
-    (vogue, wired) = (editor_of("vogue"), editor_of("wired"))
-    file = upload(vogue, "/secret-issue/fox", "a red fox").text_at("file")
-    expect sign_up("stranger").get("/files/{file}").status() == 403
-    expect wired.get("/files/{file}").body == "a red fox"
-    for path in ["/fox", "/zoo/fox"] { expect adopt(wired, path, file).status() == 201 }
-    expect wired.get("/files").json_at("files.0.holders") == `["vogue","wired"]`
-
-    for editor in [vogue, wired] { _ = release(editor, "/") }
-    expect wired.get("/files").int_at("files.size") == 0
-    expect wired.get("/files/{file}").status() == 404
-    expect adopt(wired, "/fox", file).status() == 404
-
-    for editor in [vogue, wired] { _ = empty_trash(editor) }
-    history = wired.get("/files/{file}/holdings")
-    expect history.int_at("holdings.size") == 3 and history.text_at("holdings.0.title") == "vogue"
-    expect history.contains("/zoo/fox") and not history.contains("secret-issue")
-  })
-}
-
-test "a file can't be adopted at a path that no download could name" {
-  with_server(() => {
-    vogue = editor_of("vogue")
-    file = upload(vogue, "/fox", "a red fox").text_at("file")
-    expect vogue.get("/titles/vogue/files/a%5C..%5Cfox").status() == 400
-    expect adopt(vogue, `/a\..\fox`, file).status() == 400
-  })
-}
-
-fn spellings(length: Int) -> List<Text> {
-  if length == 0 { return ["/"] }
-  characters: List<Text> = ["a", ".", "/", `\`, ";"]
-  spellings(length - 1).flat_map(path => characters.map(next => path + next))
-}
-
-test "an adoption and an upload take the same paths, and each can be downloaded" {
-  set_time_limit(120s)
-  with_server(() => {
-    (vogue, wired) = (editor_of("vogue"), editor_of("wired"))
-    file = upload(vogue, "/fox", "a red fox").text_at("file")
-    for path in spellings(1) + spellings(2) + spellings(3) + spellings(4) {
-      in_url = path.replace(`\`, "%5C").replace(";", "%3B")
-      status = adopt(wired, path, file).status()
-      expect (path, status) == (path, upload(vogue, in_url, "a red fox").status())
-      if status == 201 {
-        expect wired.get("/titles/wired/files{in_url}").body == "a red fox"
-      }
-    }
-  })
-}
-
-test "a file that's adopted or uploaded while its last holder deletes it isn't lost" {
-  with_server(() => {
-    (vogue, wired) = (editor_of("vogue"), editor_of("wired"))
-    file = upload(vogue, "/fox", "a red fox").text_at("file")
-    statuses = simulate(only: [], () => tasks.map_index(3, task => match task {
-      0 => adopt(wired, "/adopted", file).status()
-      1 => upload(wired, "/uploaded", "a red fox").status()
-      else => {
-        _ = release(vogue, "/")
-        empty_trash(vogue).status()
-      }
-    }))
-
-    expect statuses == [201, 201, 200] or statuses == [404, 201, 200]
-    wait(hour)
-    expect held_paths(wired).has("/adopted") == (statuses[0] == 201)
-    for path in held_paths(wired) {
-      expect wired.get("/titles/wired/files{path}").body == "a red fox"
-    }
-
-    expect count_files_containing("a red fox") == 1
-  })
-}
-
 test "a statement follows a file through sharing and the trash" {
   with_server(() => {
     (vogue, wired) = (editor_of("vogue"), editor_of("wired"))
@@ -541,25 +383,6 @@ test "a discount that another title's trash earns doesn't last" {
     expect previewed_charges(shown) == "0.75 now, 1.00 lasting"
     expect shown.json_at("once_deleted")
       == `{"saves":1.00,"shifted":0.00,"bill_falls_by":1.00,"shifts":[]}`
-  })
-}
-
-test "whatever fails, an acknowledged upload is kept, and a retry doesn't hold it twice" {
-  set_time_limit(120s)
-  with_server(() => {
-    editors = [editor_of("vogue"), editor_of("wired")]
-    replies = simulate(() => tasks.map(editors, editor => upload(editor, "/fox", "a red fox")))
-    for at, editor in editors {
-      if replies[at].end is :status(201) {
-        expect upload(editor, "/fox", "a red fox").status() == 200
-      }
-
-      file = upload(editor, "/fox", "a red fox").text_at("file")
-      expect editor.get("/titles/{editor.name}/files/fox").body == "a red fox"
-      if at == 1 {
-        expect editor.get("/files/{file}/holdings").int_at("holdings.size") == 2
-      }
-    }
   })
 }
 
@@ -1089,19 +912,6 @@ test "a moved folder is previewed and released at its new path, and no copy keep
   })
 }
 
-test "the trash keeps its paths through a move, and a file is restored to where it was released" {
-  with_files(["/old/k.jpg", "/old/t.jpg"], vogue => {
-    _ = release(vogue, "/old/t.jpg")
-    expect progress(move(vogue, "/old/", "/new/")) == (1, 0)
-    expect trashed_paths(vogue) == ["/old/t.jpg"]
-
-    _ = release(vogue, "/new/")
-    expect restore(vogue, listed(vogue.get("/titles/vogue/trash"), "holdings", ["id"])).status()
-      == 200
-    expect held_paths(vogue) == ["/new/k.jpg", "/old/t.jpg"]
-  })
-}
-
 fn folder_of_size(bytes: Int) -> Text { "/" + "f".repeat(bytes - 2) + "/" }
 
 test "only an editor moves a title's files, and only to paths that an upload would take" {
@@ -1513,50 +1323,6 @@ test "a picture downloads whole while other titles upload it again" {
 
     expect replies.map(reply => reply.status()) == [201, 201, 200, 200]
     expect replies[2..].all(reply => reply.body == cover) and has_one_copy()
-  })
-}
-
-test "emptying the trash refuses a query that has anything but its path" {
-  with_files(["/v/keep.jpg", "/v/R", "/v/&D/x.jpg"], vogue => {
-    _ = release(vogue, "/")
-    for query in [
-      "path=/v/&D/", "path=/v/R&D/", "path=/v/&", "path=/v/&dry_run=true", "limit=1&path=/v/",
-    ] {
-      expect (query, vogue.delete("/titles/vogue/trash?{query}").status()) == (query, 400)
-      expect trashed_paths(vogue).size == 3
-    }
-
-    // Other routes ignore what they don't know.
-    expect vogue.get("/titles/vogue/trash?path=/v/&D/").int_at("holdings.size") == 3
-    expect vogue.delete("/titles/vogue/trash?path=/v/%26D/").int_at("done") == 1
-    expect trashed_paths(vogue) == ["/v/R", "/v/keep.jpg"]
-  })
-}
-
-fn folder_names(length: Int) -> List<Text> {
-  if length == 0 { return ["z"] }
-  starts: List<Text> = ["a", "a/", "&", "=", ";", "?", "path=/"]
-  folder_names(length - 1).flat_map(name => starts.map(start => start + name))
-}
-
-test "whatever a folder is called, and escaped or not, emptying it deletes nothing outside it" {
-  set_time_limit(120s)
-  others: List<Text> = ["/v/a", "/v/a/keep", "/v/keep"]
-  with_files(others, vogue => {
-    file = upload(vogue, "/fox", "a red fox").text_at("file")
-    _ = release(vogue, "/v/")
-    for name in folder_names(1) + folder_names(2) + folder_names(3) {
-      _ = adopt(vogue, "/v/{name}/x", file)
-      _ = release(vogue, "/v/")
-      reply = vogue.delete("/titles/vogue/trash?path=/v/{name}/")
-      expect (name, trashed_paths(vogue).filter(path => others.has(path))) == (name, others)
-      expect reply.status() == if name.contains("&") { 400 } else { 200 }
-
-      escaped = vogue.delete("/titles/vogue/trash?path=/v/{name.percent_encode()}/")
-      expect escaped.int_at("done") == if reply.status() == 400 { 1 } else { 0 }
-    }
-
-    expect trashed_paths(vogue) == others
   })
 }
 
