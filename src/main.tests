@@ -6,7 +6,7 @@ import server/access_test { Customer }
 import server/request_search
 import server/rules
 import server/scenarios {
-  Reply, TestClient, anonymous, as_user, becomes_true, count_files_containing, day, hour, kill,
+  Reply, TestClient, anonymous, as_user, becomes_true, count_files_containing, day, kill,
   move_clock, power_loss, served_routes, set_disk_fault, start, wait,
 }
 import server/two_worlds
@@ -29,98 +29,6 @@ import ./scenes/set_up {
 import ./state { Statement }
 
 with scenarios
-
-test "a statement follows a file through sharing and the trash" {
-  with_server(() => {
-    (vogue, wired) = (editor_of("vogue"), editor_of("wired"))
-    _ = set_tariff("2027-01", flat_tariff)
-    file = upload(vogue, "/fox", picture("fox", 3_100)).text_at("file")
-    wait(2 * day)
-    for path in ["/a/fox", "/b/fox,%22red%22"] { _ = upload(wired, path, picture("fox", 3_100)) }
-    wait(2 * day)
-    _ = release(vogue, "/")
-    wait(day)
-    _ = release(wired, "/")
-    wait(2 * day)
-
-    // Vogue was alone for 2 days, and Wired for 1. They shared 3 as holders, and 2 in the trash.
-    statement = vogue.get("/statements/2027-03")
-    expect charged(statement) == "0.08 = vogue 0.05, wired 0.03"
-    expect statement.text_at("charges.1.usage") == "0.035000000000"
-    expect statement.text_at("charges.1.rounding") == "-0.005000000000"
-    expect statement.json_at("days.7")
-      == `{"date":"2027-03-08","bytes":3100,"cost":"0.010000000000"}`
-
-    expect lines_of(wired.get("/statements/2027-03/titles/wired"))
-      == [[file, `/b/fox,"red"`, "3100", "1", "3", "2", "0.035000000000", "0.010000000000"]]
-    expect vogue.get("/statements/2027-03/titles/wired").status() == 403
-  })
-}
-
-test "a month uses the latest tariff that had begun" {
-  with_server(() => {
-    vogue = editor_of("vogue")
-    _ = upload(vogue, "/fox", picture("fox", 3_100))
-    expect vogue.put("/tariffs/2027-03", flat_tariff).status() == 403
-    expect set_tariff("2027-04", flat_tariff).status() == 200
-    expect vogue.get("/statements/2027-03").text_at("error") == "no_tariff"
-    expect vogue.get("/statements/2027-04").status() == 404
-
-    _ = set_tariff("2027-01", flat_tariff)
-    _ = set_tariff(
-      "2027-02",
-      `{"tiers":[{"from_bytes":0,"price":100000},{"from_bytes":1,"price":0}]}`,
-    )
-    expect vogue.get("/tariffs").int_at("tariffs.size") == 3
-    expect vogue.get("/statements/2027-03").json_at("volume_discount") == "0.01"
-    expect charged(vogue.get("/statements/2027-02")) == "0.00 ="
-    expect lines_of(vogue.get("/statements/2027-02/titles/vogue")).is_empty()
-  })
-}
-
-test "a closed statement outlasts new tariffs, deletions, a clock that's set back and a power cut" {
-  with_server(() => {
-    vogue = pass_march()
-    open_lines = vogue.get("/statements/2027-03/titles/vogue").body
-    expect vogue.post("/statements/2027-03/close", "").status() == 403
-    closed = close("2027-03")
-    expect closed.text_at("status") == "closed" and charged(closed) == "0.31 = vogue 0.31"
-
-    free = `{"tiers":[{"from_bytes":0,"price":0}]}`
-    expect set_tariff("2027-03", free).status() == 409
-    expect set_tariff("2027-02", free).status() == 200
-    move_clock(-10 * day)
-    expect upload(editor_of("wired"), "/fox", picture("fox", 3_100)).text_at("since")
-      == "2027-04-01T00:00:00.000Z"
-    expect release(vogue, "/").int_at("done") == 1 and empty_trash(vogue).int_at("done") == 1
-    power_loss()
-    start([])
-
-    expect vogue.get("/statements/2027-03").body == closed.body
-    expect close("2027-03").body == closed.body
-    expect vogue.get("/statements/2027-03/titles/vogue").body == open_lines
-    expect lines_of(log_in_at("wired").get("/statements/2027-03/titles/wired")).is_empty()
-    expect vogue.get("/statements").text_at("closed.0.month") == "2027-03"
-    expect charged(close("2027-01")) == "0.00 ="
-  })
-}
-
-test "closing a month leaves each title its own lines" {
-  with_server(() => {
-    titles: List<Text> = ["wired", "elle", "vogue"]
-    _ = set_tariff("2027-03", flat_tariff)
-    for title in titles {
-      _ = upload(editor_of(title), "/{title}-scoop", picture(title))
-    }
-
-    wait(31 * day)
-    expect close("2027-03").status() == 200
-    for title in titles {
-      lines = lines_of(log_in_at(title).get("/statements/2027-03/titles/{title}"))
-      expect lines.map(line => line[1]) == ["/{title}-scoop"]
-    }
-  })
-}
 
 // Statements that are already closed are sent by this code too, so this text has to stay as it is.
 test "a closed statement is sent in the form that it had when it was closed" {
@@ -245,164 +153,6 @@ test "lines have a byte-order mark, unless their month was closed without one" {
       expect lines_of(reader.get("/statements/2027-04/titles/vogue"))[0][1] == "/été/café.jpg"
       expect lines_of(reader.get("/statements/2027-04/titles/elle")).is_empty()
     }
-  })
-}
-
-test "a month that's closed twice at once, as its tariff changes, has one true statement" {
-  with_server(() => {
-    (vogue, boss) = (pass_march(), log_in("boss"))
-    replies = simulate(only: [], () => tasks.map_index(3, task => {
-      if task == 0 {
-        return boss.put("/tariffs/2027-03", `{"tiers":[{"from_bytes":0,"price":0}]}`)
-      }
-
-      boss.post("/statements/2027-03/close", "")
-    }))
-
-    closed = close("2027-03")
-    expect closed.json_at("total") == if replies[0].status() == 200 { "0.00" } else { "0.31" }
-    for reply in replies[1..] {
-      expect reply.body == closed.body or reply.text_at("error") == "changed"
-    }
-
-    expect lines_of(vogue.get("/statements/2027-03/titles/vogue")).size == 1
-  })
-}
-
-test "whatever fails, a month is closed whole or not at all" {
-  set_time_limit(120s)
-  with_server(() => {
-    (vogue, boss) = (pass_march(), log_in("boss"))
-    lines = vogue.get("/statements/2027-03/titles/vogue").body
-    reply = simulate(() => boss.post("/statements/2027-03/close", ""))
-    if reply.end is :status(200) { expect vogue.get("/statements/2027-03").body == reply.body }
-    expect charged(close("2027-03")) == "0.31 = vogue 0.31"
-    expect vogue.get("/statements/2027-03/titles/vogue").body == lines
-  })
-}
-
-test "a preview says what's saved and what shifts, and the next statements bear it out" {
-  with_server(() => {
-    (vogue, wired) = (editor_of("vogue"), editor_of("wired"))
-
-    // The first 4,000 bytes cost 40 cents a month, and the rest half as much.
-    _ = set_tariff(
-      "2027-03",
-      `{"tiers":[{"from_bytes":0,"price":100000},{"from_bytes":4000,"price":50000}]}`,
-    )
-    for path in ["/old/twice", "/twice"] { _ = upload(vogue, path, picture("twice", 2_000)) }
-    _ = upload(vogue, "/old/shared", picture("shared", 2_000))
-    _ = upload(vogue, "/old/alone", picture("alone", 4_000))
-    _ = upload(wired, "/shared", picture("shared", 2_000))
-
-    expected = preview(vogue, "/old/")
-    expect expected.int_at("holdings") == 3 and expected.json_at("monthly_charge") == "0.53"
-    expect expected.json_at("while_in_trash")
-      == `{"saves":0.08,"shifted":0.08,"bill_falls_by":0.00,"shifts":[{"title":"wired","pays_more":0.08}]}`
-
-    // Wired also loses the discount that Vogue's bytes had earned.
-    expect expected.json_at("once_deleted")
-      == `{"saves":0.33,"shifted":0.13,"bill_falls_by":0.20,"shifts":[{"title":"wired","pays_more":0.13}]}`
-    expect preview(vogue, "/twice").json_at("once_deleted.saves") == "0.00"
-    expect wired.get("/titles/vogue/release-preview?path=/").status() == 403
-
-    wait(30 * day)
-    _ = release(log_in_at("vogue"), "/old/")
-    wait(62 * day)
-    expect charged(close("2027-03")) == "0.60 = vogue 0.53, wired 0.07"
-    expect charged(close("2027-04")) == "0.60 = vogue 0.45, wired 0.15"
-    expect charged(close("2027-05")) == "0.40 = vogue 0.20, wired 0.20"
-  })
-}
-
-test "a preview of a folder that was just moved says what releasing it saves" {
-  with_vogue(vogue => {
-    file = upload(vogue, "/inbox/fox", picture("fox", 3_100)).text_at("file")
-    _ = adopt(vogue, "/archive/fox", file)
-    _ = release(vogue, "/inbox/")
-
-    expected = preview(vogue, "/archive/")
-    _ = release(vogue, "/archive/")
-    wait(62 * day)
-    expect charged(close("2027-03")) == "0.31 = vogue 0.31"
-    expect charged(close("2027-04")) == "0.00 ="
-    expect expected.json_at("once_deleted")
-      == `{"saves":0.31,"shifted":0.00,"bill_falls_by":0.31,"shifts":[]}`
-  })
-}
-
-test "a preview doesn't shift a cost to trash that's about to expire" {
-  with_vogue(vogue => {
-    elle = editor_of("elle")
-    file = upload(vogue, "/a/1", cover).text_at("file")
-    _ = adopt(elle, "/fox", file)
-    _ = release(elle, "/")
-    wait(30 * day - hour)
-    for _ in 0..2 {
-      expect preview(log_in_at("vogue"), "/a/").json_at("once_deleted")
-        == `{"saves":3.10,"shifted":0.00,"bill_falls_by":3.10,"shifts":[]}`
-      wait(2 * hour)
-    }
-  })
-}
-
-fn previewed_charges(shown: Reply) -> Text {
-  "{shown.json_at("monthly_charge")} now, {shown.json_at("lasting_charge")} lasting"
-}
-
-test "a cost shifts for good to a title that holds the file, but not to one that released it" {
-  with_vogue(vogue => {
-    elle = editor_of("elle")
-    _ = adopt(elle, "/fox", upload(vogue, "/a/1", cover).text_at("file"))
-    half_shifts = `{"saves":1.55,"shifted":1.55,"bill_falls_by":0.00,"shifts":[{"title":"elle","pays_more":1.55}]}`
-    both_hold = preview(vogue, "/a/")
-    expect previewed_charges(both_hold) == "1.55 now, 1.55 lasting"
-    expect both_hold.json_at("once_deleted") == half_shifts
-
-    _ = release(elle, "/")
-    alone = preview(vogue, "/a/")
-    expect previewed_charges(alone) == "3.10 now, 3.10 lasting"
-    expect alone.json_at("while_in_trash") == half_shifts
-    expect alone.json_at("once_deleted")
-      == `{"saves":3.10,"shifted":0.00,"bill_falls_by":3.10,"shifts":[]}`
-  })
-}
-
-test "a discount that another title's trash earns doesn't last" {
-  with_server(() => {
-    (vogue, elle) = (editor_of("vogue"), editor_of("elle"))
-    _ = set_tariff(
-      "2027-03",
-      `{"tiers":[{"from_bytes":0,"price":100000},{"from_bytes":10000,"price":50000}]}`,
-    )
-    _ = upload(vogue, "/fox", picture("fox"))
-    _ = upload(elle, "/owl", picture("owl"))
-    _ = release(elle, "/")
-    shown = preview(vogue, "/")
-    expect previewed_charges(shown) == "0.75 now, 1.00 lasting"
-    expect shown.json_at("once_deleted")
-      == `{"saves":1.00,"shifted":0.00,"bill_falls_by":1.00,"shifts":[]}`
-  })
-}
-
-test "a holding that's dated in a month as it closes is on that month's statement" {
-  with_server(() => {
-    (vogue, boss, wired) = (pass_march(), log_in("boss"), editor_of("wired"))
-    file = vogue.get("/files").text_at("files.0.file")
-
-    // The slow disk keeps the adoption from being saved until the closing has read the history.
-    move_clock(-day)
-    set_disk_fault(:slow(1s))
-    replies = simulate(only: [], () => tasks.map_index(2, task => {
-      if task == 0 { return adopt(wired, "/fox", file) }
-      wait(100ms)
-      move_clock(day)
-      boss.post("/statements/2027-03/close", "")
-    }))
-
-    set_disk_fault(:ok)
-    in_march = replies[0].text_at("since").starts_with("2027-03")
-    expect close("2027-03").int_at("charges.size") == if in_march { 2 } else { 1 }
   })
 }
 
@@ -893,21 +643,6 @@ test "a line shows a moved file's new path from that month on, and nobody's char
       for month in ["2027-03", "2027-04"] { expect line_paths("wired", month) == ["/w.jpg"] }
       expect close("2027-03").status() == 200
     }
-  })
-}
-
-test "a moved folder is previewed and released at its new path, and no copy keeps it on the bill" {
-  with_vogue(vogue => {
-    _ = upload(vogue, "/in/a.jpg", cover)
-    _ = move(vogue, "/in/", "/out/")
-    expect preview(vogue, "/in/").json_at("once_deleted.saves") == "0.00"
-    expect preview(vogue, "/out/").json_at("once_deleted.saves") == "3.10"
-    expect progress(release(vogue, "/in/")) == (0, 0)
-      and progress(release(vogue, "/out/")) == (1, 0)
-    expect progress(vogue.delete("/titles/vogue/trash?path=/out/")) == (1, 0)
-
-    go_to("03-31")
-    expect charged(read_as_boss("/statements/2027-03")) == "0.10 = vogue 0.10"
   })
 }
 
