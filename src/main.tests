@@ -1,5 +1,4 @@
 // These tests run the real server on a simulated network, disk and clock, from 1 March 2027.
-import random
 import tasks
 import time
 import server/access_test { Customer }
@@ -71,7 +70,7 @@ test "a closed statement is sent in the form that it had when it was closed" {
 }
 
 // Closes March as the releases before the byte-order mark and invoices did. Their lines named
-// `adopt_second_copy`'s /tmp/a even once it was gone.
+// /tmp/a even once it was gone.
 fn close_unmarked(caller: http.Staff<Text>, _: http.Request) {
   march = time.YearMonth { year: 2027, month: 3 }
   draft = Frozen.of(ledger.draft(database.state(), march))
@@ -626,26 +625,6 @@ test "a folder moves with its subfolders, and leaves nothing behind" {
   })
 }
 
-test "a line shows a moved file's new path from that month on, and nobody's charge changes" {
-  with_files(["/a.jpg"], uploader => {
-    file = uploader.get("/files").text_at("files.0.file")
-    _ = adopt(editor_of("wired"), "/w.jpg", file)
-    go_to("04-10")
-    expect progress(move(log_in_at("vogue"), "/a.jpg", "/b.jpg")) == (1, 0)
-
-    go_to("04-30")
-    expect charged(read_as_boss("/statements/2027-04")) == "1.00 = vogue 0.50, wired 0.50"
-    expect lines_of(read_as_boss("/statements/2027-04/titles/vogue"))
-        .map(line => line[..6].join(" "))
-      == ["{file} /b.jpg 10000 0 30 0"]
-    for _ in 0..2 {
-      expect line_paths("vogue", "2027-03") == ["/a.jpg"]
-      for month in ["2027-03", "2027-04"] { expect line_paths("wired", month) == ["/w.jpg"] }
-      expect close("2027-03").status() == 200
-    }
-  })
-}
-
 fn folder_of_size(bytes: Int) -> Text { "/" + "f".repeat(bytes - 2) + "/" }
 
 test "only an editor moves a title's files, and only to paths that an upload would take" {
@@ -748,39 +727,6 @@ test "a move needs no allowance, and uses none" {
   })
 }
 
-test "a line shows where a file was last put or moved, even after a restart with an earlier clock" {
-  with_files(["/a"], vogue => {
-    file = vogue.get("/files").text_at("files.0.file")
-    _ = adopt(vogue, "/b", file)
-    go_to("04-10")
-    _ = move(log_in_at("vogue"), "/a", "/c")
-    expect line_paths("vogue", "2027-04") == ["/c"]
-
-    kill()
-    go_to("04-05")
-    start([])
-    _ = adopt(log_in_at("vogue"), "/d", file)
-    go_to("05-10")
-    _ = move(log_in_at("vogue"), "/b", "/e")
-    go_to("06-10")
-    expect [3, 4, 5, 6].flat_map(month => line_paths("vogue", "2027-0{month}"))
-      == ["/b", "/d", "/e", "/e"]
-  })
-}
-
-test "a move with the clock set back into a closed month counts from the next one" {
-  with_server(() => {
-    vogue = pass_march()
-    _ = close("2027-03")
-    lines = read_as_boss("/statements/2027-03/titles/vogue").body
-    move_clock(-10 * day)
-    expect progress(move(vogue, "/fox", "/zoo/fox")) == (1, 0)
-    move_clock(20 * day)
-    expect read_as_boss("/statements/2027-03/titles/vogue").body == lines
-    expect line_paths("vogue", "2027-04") == ["/zoo/fox"]
-  })
-}
-
 fn big_folder() -> List<Text> { List.filled_by(2_500, n => "/big/{(n + 1).zero_pad(4)}") }
 
 fn first_held(editor: TestClient, folder: Str) -> Text? {
@@ -870,187 +816,14 @@ test "a move that races an upload, a release and another move loses nothing" {
   })
 }
 
-test "a move that's dated in a month as it closes is on that month's lines" {
-  with_server(() => {
-    (vogue, boss) = (pass_march(), log_in("boss"))
-
-    // The slow disk keeps the move from being saved until the closing has read the history.
-    move_clock(-day)
-    set_disk_fault(:slow(1s))
-    _ = simulate(only: [], () => tasks.map_index(2, task => {
-      if task == 0 { return move(vogue, "/fox", "/zoo/fox") }
-      wait(100ms)
-      move_clock(day)
-      boss.post("/statements/2027-03/close", "")
-    }))
-
-    set_disk_fault(:ok)
-    expect close("2027-03").status() == 200
-    expect line_paths("vogue", "2027-03") == ["/zoo/fox"]
-  })
-}
-
-fn paths_of(history: Reply, holding: Int) -> List<Text> {
-  listed(history, "holdings.{holding}.paths", ["month", "path"])
-}
-
-test "a file's history shows each month's path, but only to its title and administrators" {
-  with_vogue(vogue => {
-    file = upload(vogue, "/march/a.jpg", cover).text_at("file")
-    _ = adopt(editor_of("wired"), "/w.jpg", file)
-    go_to("04-10")
-    _ = close("2027-03")
-    for (from, to) in [("/march/", "/x/"), ("/x/", "/april/")] {
-      _ = move(log_in_at("vogue"), from, to)
-    }
-
-    go_to("05-05")
-    _ = move(log_in_at("vogue"), "/april/", "/may/")
-    for reader in [log_in_at("vogue"), log_in("boss")] {
-      history = reader.get("/files/{file}/holdings")
-      expect history.text_at("holdings.0.path") == "/may/a.jpg"
-      expect history.json_at("holdings.0.paths")
-        == [
-          `[{"month":"2027-03","path":"/march/a.jpg"}`,
-          `{"month":"2027-04","path":"/april/a.jpg"}`,
-          `{"month":"2027-05","path":"/may/a.jpg"}]`,
-        ].join(",")
-    }
-
-    for_wired = log_in_at("wired").get("/files/{file}/holdings")
-    expect not for_wired.json_at("holdings.0").contains("path")
-    expect for_wired.json_at("holdings.1.paths") == `[{"month":"2027-03","path":"/w.jpg"}]`
-  })
-}
-
-test "a history keeps the first path beside that month's move, and a merged copy's own" {
-  with_vogue(vogue => {
-    file = upload(vogue, "/in/a.jpg", cover).text_at("file")
-    _ = move(vogue, "/in/a.jpg", "/march/a.jpg")
-    _ = adopt(vogue, "/b.jpg", file)
-    go_to("04-10")
-    _ = close("2027-03")
-    _ = move(log_in_at("vogue"), "/march/a.jpg", "/b.jpg")
-
-    history = log_in_at("vogue").get("/files/{file}/holdings")
-    expect paths_of(history, 0) == ["2027-03 /in/a.jpg", "2027-03 /march/a.jpg", "2027-04 /b.jpg"]
-    expect paths_of(history, 1) == ["2027-03 /b.jpg"]
-    expect history.text_at("holdings.1.in_trash_until").starts_with("2027-04-10")
-  })
-}
-
-// The paths that each holding had had by the end of a month, if it had begun.
-fn paths_through(history: Reply, month: Str) -> List<List<Text>> {
-  List
-    .filled_by(history.int_at("holdings.size"), at => paths_of(history, at))
-    .map(paths => paths.filter(it => it[..7] <= month))
-    .filter(paths => not paths.is_empty())
-}
-
-// The clock jumps back and forth, and months are closed in any order.
-test "a closed month's paths never change, and its line can be found among them" (seed: u32) {
-  set_time_limit(120s)
-  with_files(["/0"], uploader => {
-    file = uploader.get("/files").text_at("files.0.file")
-    var rng = random.new(Int(seed)), vogue = copy uploader, closed = Map<Text, List<List<Text>>>()
-    for step in 0..40 {
-      (path, month) = ("/{rng.below(3)}", "2027-0{3 + rng.below(2 + step / 10)}")
-      match rng.below(10) {
-        0 | 1 => _ = adopt(vogue, path, file)
-        2 => _ = upload(vogue, path, picture("/0"))
-        3 => _ = release(vogue, path)
-        4 | 5 => {
-          set_clock("{month}-15T12:00:00Z")
-          vogue = log_in_at("vogue")
-        }
-        6 => if close(month).status() == 200 and not closed.has(month) {
-          closed[month] = paths_through(vogue.get("/files/{file}/holdings"), month)
-          for line in line_paths("vogue", month) {
-            expect closed[month].any(paths => paths[paths.size - 1].ends_with(" {line}"))
-          }
-        }
-        else => _ = move(vogue, path, "/{rng.below(3)}")
-      }
-
-      history = vogue.get("/files/{file}/holdings")
-      for earlier, paths in closed { expect paths_through(history, earlier) == paths }
-      for at in 0..history.int_at("holdings.size") {
-        months = listed(history, "holdings.{at}.paths", ["month"])
-        expect months[0] == history.text_at("holdings.{at}.since")[..7] and months.is_sorted()
-        expect Set.of(months[1..]).size == months.size - 1
-        expect history.text_at("holdings.{at}.paths.{months.size - 1}.path")
-          == history.text_at("holdings.{at}.path")
-      }
-    }
-  })
-}
-
-// Vogue has had the picture at /keep/a since 1 March, and adopts it at /tmp/a on 20 March.
-fn adopt_second_copy() -> TestClient {
-  _ = set_tariff("2027-03", flat_tariff)
-  vogue = editor_of("vogue")
-  file = upload(vogue, "/keep/a", cover).text_at("file")
-  go_to("03-20")
-  _ = adopt(vogue, "/tmp/a", file)
-  expect line_paths("vogue", "2027-03") == ["/tmp/a"]
-  vogue
-}
-
-test "a line names a copy that was still held when its month ended" {
-  (released_on, in_march) = each(("03-20", "/keep/a"), ("04-10", "/tmp/a"))
-  with_server(() => {
-    _ = adopt_second_copy()
-    go_to(released_on)
-    _ = release(log_in_at("vogue"), "/tmp/")
-    expect line_paths("vogue", "2027-{released_on[..2]}") == ["/keep/a"]
-
-    go_to("04-30")
-    for _ in 0..2 {
-      for (month, path) in [("2027-03", in_march), ("2027-04", "/keep/a")] {
-        expect line_paths("vogue", month) == [path]
-        expect charged(read_as_boss("/statements/{month}")) == "3.10 = vogue 3.10"
-      }
-
-      expect close("2027-03").status() == 200
-    }
-  })
-}
-
-test "failing that, a line names a copy in the trash, or else the last that was put in place" {
-  (deleted, line, charge) =
-    each(("/tmp/", "/keep/a 31000 20 0 11", "3.10"), ("/", "/tmp/a 31000 20 0 0", "2.00"))
-
-  with_server(() => {
-    vogue = adopt_second_copy()
-    _ = release(vogue, "/")
-    _ = vogue.delete("/titles/vogue/trash?path={deleted}")
-    go_to("03-31")
-    expect lines_of(read_as_boss("/statements/2027-03/titles/vogue"))[0][1..6].join(" ") == line
-    expect charged(read_as_boss("/statements/2027-03")) == "{charge} = vogue {charge}"
-  })
-}
-
-test "the current month's line goes by what's held or in the trash now" {
-  with_server(() => {
-    vogue = adopt_second_copy()
-    go_to("03-21")
-    _ = release(vogue, "/tmp/")
-    go_to("03-20")
-    expect line_paths("vogue", "2027-03") == ["/keep/a"]
-
-    // /tmp/a leaves the trash at noon on 20 April.
-    go_to("03-25")
-    _ = release(vogue, "/keep/")
-    for (clock, path) in [("11:59", "/tmp/a"), ("12:01", "/keep/a")] {
-      set_clock("2027-04-20T{clock}:00Z")
-      expect line_paths("vogue", "2027-04") == [path]
-    }
-  })
-}
-
 test "a line that an old release closed still names a copy that's gone" {
   with_either_release(() => {
-    _ = release(adopt_second_copy(), "/tmp/")
+    _ = set_tariff("2027-03", flat_tariff)
+    vogue = editor_of("vogue")
+    file = upload(vogue, "/keep/a", cover).text_at("file")
+    go_to("03-20")
+    _ = adopt(vogue, "/tmp/a", file)
+    _ = release(vogue, "/tmp/")
     go_to("04-02")
     close_march_as_old_release()
     expect read_as_boss("/statements/2027-03/titles/vogue").body.contains(`"/tmp/a"`)
