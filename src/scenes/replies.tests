@@ -1,7 +1,7 @@
 // Reads what the server says, in a form that a scene can compare.
 import csv
 import server/scenarios { Reply, TestClient }
-import ./requests { allowance, read_as_boss }
+import ./requests { allowance, log_in, read_as_boss }
 
 pub fn is_refused(reply: Reply, code: Str) -> Bool {
   reply.status() == 409 and reply.text_at("error") == code
@@ -46,4 +46,23 @@ pub fn lines_of(reply: Reply) -> List<List<Text>> {
 
 pub fn line_paths(title: Str, month: Str) -> List<Text> {
   lines_of(read_as_boss("/statements/{month}/titles/{title}")).map(line => line[1])
+}
+
+pub fn lines_for_march() -> List<Text> {
+  boss = log_in("boss")
+  titles: List<Text> = ["elle", "vogue", "wired"]
+  titles.map(title => boss.get("/statements/2027-03/titles/{title}").body)
+}
+
+pub fn entered(reply: Reply) -> List<Text> {
+  listed(reply, "entries", ["amount", "reference", "billed_in"])
+}
+
+pub fn corrections(statement: Reply) -> List<Text> {
+  var shown = listed(statement, "corrections", ["month", "reference", "amount"])
+  for i in 0..shown.size {
+    shown[i].add(" = " + listed(statement, "corrections.{i}.parts", ["title", "amount"]).join(", "))
+  }
+
+  shown
 }

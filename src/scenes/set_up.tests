@@ -62,3 +62,20 @@ pub fn pass_march() -> TestClient {
   wait(31 * day)
   log_in_at("vogue")
 }
+
+pub const equal_sizes = [10_000; 3]
+
+// From 1 March, Elle, Vogue and Wired each hold a file. At 10,000 bytes, it costs 1.00 a month.
+pub fn add_three_titles(sizes: [Int]) {
+  _ = set_tariff("2027-03", flat_tariff)
+  for at, title in ["elle", "vogue", "wired"] {
+    expect upload(editor_of(title), "/cover", picture(title, sizes[at])).status() == 201
+  }
+}
+
+pub fn with_three_titles(sizes: [Int], scene: fn()) {
+  with_server(() => {
+    add_three_titles(sizes)
+    scene()
+  })
+}
