@@ -1,9 +1,10 @@
 // Uploading, adopting and listing files, and the paths that they may have.
+import json
 import tasks
-import server/scenarios { becomes_true, count_files_containing, power_loss, start }
-import ./replies { held_paths }
-import ./requests { adopt, empty_trash, release, sign_up, upload }
-import ./set_up { editor_of, with_server }
+import server/scenarios { TestClient, becomes_true, count_files_containing, power_loss, start }
+import ./replies { held_paths, listed, used }
+import ./requests { adopt, empty_trash, move, release, sign_up, upload }
+import ./set_up { cover, editor_of, with_server, with_vogue }
 
 with scenarios
 
@@ -33,6 +34,19 @@ test "an upload can be repeated, but doesn't replace another file" {
     expect upload(vogue, "/a.jpg", "two").status() == 409
     expect upload(vogue, "/a/", "two").status() == 400
     expect vogue.get("/titles/vogue/files/a.jpg").body == "one"
+  })
+}
+
+test "a late repeat under an idempotency key doesn't put a moved file back" {
+  with_vogue(vogue => {
+    keyed = vogue.with_header("idempotency-key", "the-cover-for-march")
+    first = upload(keyed, "/a.jpg", cover)
+    _ = move(vogue, "/a.jpg", "/b.jpg")
+
+    again = upload(keyed, "/a.jpg", cover)
+    expect again.status() == 201 and again.body == first.body
+    expect again.header("x-already-done") == "1"
+    expect held_paths(vogue) == ["/b.jpg"] and used(vogue) == 1
   })
 }
 
@@ -90,6 +104,31 @@ test "a folder has its subfolders, but not the names that only start like it" {
   })
 }
 
+// Follows `next` to the end of a list, two at a time, and gives the files on each page.
+fn pages_of(editor: TestClient, route: Str, list: Str) -> List<List<Text>> {
+  var pages = List<List<Text>>(), from = ""
+  loop {
+    page = editor.get("{route}?limit=2&from={from}")
+    pages.push(listed(page, list, ["file"]))
+    from = json.parse(page.body).at("next").opt_text() else return pages
+  }
+}
+
+test "the trash and the library's files are listed a page at a time" {
+  with_vogue(vogue => {
+    trashed = ["one", "two", "three"].map(contents => {
+      file = upload(vogue, "/a", contents).text_at("file")
+      _ = release(vogue, "/a")
+      file
+    })
+
+    kept = ["four", "five", "six"].map(name => upload(vogue, "/{name}", name).text_at("file"))
+    expect pages_of(vogue, "/titles/vogue/trash", "holdings")
+      == [[trashed[0], trashed[1]], [trashed[2]]]
+    expect pages_of(vogue, "/files", "files") == [[kept[0], kept[1]], [kept[2]]]
+  })
+}
+
 test "a file can't be adopted at a path that no download could name" {
   with_server(() => {
     vogue = editor_of("vogue")
@@ -118,5 +157,27 @@ test "an adoption and an upload take the same paths, and each can be downloaded"
         expect wired.get("/titles/wired/files{in_url}").body == "a red fox"
       }
     }
+  })
+}
+
+test "a path can have a joiner, but not a direction mark or a line separator" {
+  (character, is_allowed) = each(
+    ("\u{200e}", false),
+    ("\u{200f}", false),
+    ("\u{61c}", false),
+    ("\u{202e}", false),
+    ("\u{2028}", false),
+    ("\u{200d}", true),
+  )
+
+  with_vogue(vogue => {
+    file = upload(vogue, "/a.jpg", cover).text_at("file")
+    statuses = [
+      upload(vogue, "/up{character.percent_encode()}loaded.jpg", cover).status(),
+      adopt(vogue, "/ad{character}opted.jpg", file).status(),
+      move(vogue, "/a.jpg", "/mo{character}ved.jpg").status(),
+    ]
+
+    expect statuses == if is_allowed { [201, 201, 200] } else { [400, 400, 400] }
   })
 }

@@ -1,12 +1,12 @@
 // Which path a statement line shows for a file.
 import tasks
 import server/scenarios { TestClient, day, kill, move_clock, set_disk_fault, start, wait }
-import ./replies { charged, line_paths, lines_of, progress }
+import ./replies { charged, held_paths, line_paths, lines_of, listed, progress }
 import ./requests {
   adopt, close, log_in, log_in_at, move, read_as_boss, release, set_tariff, upload,
 }
 import ./set_up {
-  cover, editor_of, flat_tariff, go_to, pass_march, set_clock, with_files, with_server,
+  cover, editor_of, flat_tariff, go_to, pass_march, set_clock, with_files, with_server, with_vogue,
 }
 
 with scenarios
@@ -144,5 +144,14 @@ test "a move that's dated in a month as it closes is on that month's lines" {
     set_disk_fault(:ok)
     expect close("2027-03").status() == 200
     expect line_paths("vogue", "2027-03") == ["/zoo/fox"]
+  })
+}
+
+test "only a line guards its path from a spreadsheet's formulas" {
+  with_vogue(vogue => {
+    file = upload(vogue, "/a,=b", cover).text_at("file")
+    expect line_paths("vogue", "2027-03") == ["/a,'=b"]
+    expect held_paths(vogue) == ["/a,=b"]
+    expect listed(vogue.get("/files/{file}/holdings"), "holdings.0.paths", ["path"]) == ["/a,=b"]
   })
 }

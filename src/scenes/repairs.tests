@@ -4,7 +4,7 @@ import server/scenarios {
   TestClient, becomes_true, count_files_containing, kill, power_loss, read_file_bytes, remove_file,
   start, wait, write_file,
 }
-import ./replies { charged, held_paths, used }
+import ./replies { charged, held_paths, is_refused, used }
 import ./requests {
   adopt, download, empty_trash, read_as_boss, release, restore, set_allowance, upload,
 }
@@ -14,7 +14,7 @@ with scenarios
 
 type Damage = cut_short | removed | altered
 
-// Damages the stored copy of the only picture, if that's still on the disk.
+// Damages every stored file, so most scenes store only the cover. Cutting leaves 1,000 bytes.
 fn damage_copy(damage: Damage) {
   wait(1s)
   paths = scenarios.main_host().edit_disk(disk => disk.files.keys())
@@ -82,6 +82,24 @@ test "an upload at a path that has the picture repairs it, even in the trash, an
     for reply in [download(vogue, "/a.jpg"), download(elle, "/e.jpg")] {
       expect reply.status() == 200 and reply.body == cover
     }
+  })
+}
+
+test "neither an adoption nor an upload that's refused repairs a picture" {
+  with_vogue(vogue => {
+    (elle, wired) = (editor_of("elle"), editor_of("wired"))
+    file = upload(vogue, "/a.jpg", cover).text_at("file")
+    _ = upload(wired, "/w.jpg", "a barn owl")
+    _ = set_allowance("elle", 0)
+    damage_copy(:cut_short)
+
+    expect adopt(wired, "/x.jpg", file).status() == 201
+    expect is_refused(upload(wired, "/w.jpg", cover), "path_taken")
+    expect is_refused(upload(elle, "/e.jpg", cover), "allowance_used")
+    expect download(vogue, "/a.jpg").status() == 503
+
+    expect upload(wired, "/x.jpg", cover).status() == 200
+    expect_whole(vogue)
   })
 }
 

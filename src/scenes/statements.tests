@@ -1,9 +1,11 @@
 // Open statements, their tariffs, and closing a month.
 import tasks
 import server/scenarios { day, move_clock, power_loss, set_disk_fault, start, wait }
-import ./replies { charged, lines_of }
-import ./requests { adopt, close, empty_trash, log_in, log_in_at, release, set_tariff, upload }
-import ./set_up { editor_of, flat_tariff, pass_march, picture, with_server }
+import ./replies { charged, is_refused, lines_of }
+import ./requests {
+  adopt, close, empty_trash, enter_invoice, log_in, log_in_at, preview, release, set_tariff, upload,
+}
+import ./set_up { cover, editor_of, flat_tariff, go_to, pass_march, picture, with_server }
 
 with scenarios
 
@@ -52,6 +54,24 @@ test "a month uses the latest tariff that had begun" {
     expect vogue.get("/statements/2027-03").json_at("volume_discount") == "0.01"
     expect charged(vogue.get("/statements/2027-02")) == "0.00 ="
     expect lines_of(vogue.get("/statements/2027-02/titles/vogue")).is_empty()
+  })
+}
+
+test "with no tariff nothing can be billed, but a month that isn't over is refused for that first" {
+  with_server(() => {
+    _ = upload(editor_of("vogue"), "/a.jpg", cover)
+    for (today, refusal) in [("03-01", "not_over"), ("04-02", "no_tariff")] {
+      go_to(today)
+      vogue = log_in_at("vogue")
+      expect is_refused(vogue.get("/statements/2027-03"), "no_tariff")
+      expect is_refused(vogue.get("/statements/2027-03/titles/vogue"), "no_tariff")
+      expect is_refused(preview(vogue, "/"), "no_tariff")
+      expect is_refused(close("2027-03"), refusal)
+      expect is_refused(enter_invoice("2027-03", "1.00"), refusal)
+    }
+
+    _ = set_tariff("2027-03", flat_tariff)
+    expect charged(close("2027-03")) == "3.10 = vogue 3.10"
   })
 }
 

@@ -1,9 +1,9 @@
 // Releasing files, and restoring or deleting them from the trash.
 import tasks
 import server/scenarios { count_files_containing, day, hour, wait }
-import ./replies { held_paths, listed, progress, trashed_paths }
-import ./requests { adopt, empty_trash, log_in_at, move, release, restore, upload }
-import ./set_up { editor_of, with_files, with_server }
+import ./replies { held_paths, is_refused, listed, progress, trashed_paths }
+import ./requests { adopt, empty_trash, log_in_at, move, release, restore, set_allowance, upload }
+import ./set_up { cover, editor_of, go_to, with_files, with_server, with_vogue }
 
 with scenarios
 
@@ -37,6 +37,20 @@ test "the trash keeps its paths through a move, and a file is restored to where 
     expect restore(vogue, listed(vogue.get("/titles/vogue/trash"), "holdings", ["id"])).status()
       == 200
     expect held_paths(vogue) == ["/new/k.jpg", "/old/t.jpg"]
+  })
+}
+
+test "trash expires while a used allowance blocks its restore, unless that's raised in time" {
+  is_raised = each(false, true)
+  with_vogue(vogue => {
+    _ = set_allowance("vogue", 1)
+    id = upload(vogue, "/a.jpg", cover).text_at("id")
+    _ = release(vogue, "/a.jpg")
+    expect is_refused(restore(vogue, [id]), "allowance_used")
+
+    go_to(if is_raised { "03-30" } else { "04-01" })
+    if is_raised { _ = set_allowance("vogue", 2) }
+    expect restore(log_in_at("vogue"), [id]).status() == if is_raised { 200 } else { 404 }
   })
 }
 
@@ -97,6 +111,19 @@ test "emptying the trash refuses a query that has anything but its path" {
     expect vogue.get("/titles/vogue/trash?path=/v/&D/").int_at("holdings.size") == 3
     expect vogue.delete("/titles/vogue/trash?path=/v/%26D/").int_at("done") == 1
     expect trashed_paths(vogue) == ["/v/R", "/v/keep.jpg"]
+  })
+}
+
+test "a plus in the path to empty is a space, unless it's escaped" {
+  with_vogue(vogue => {
+    for path in ["/v/a%2Bb/1", "/v/a%20b/1"] { _ = upload(vogue, path, cover) }
+    _ = release(vogue, "/")
+    expect trashed_paths(vogue) == ["/v/a b/1", "/v/a+b/1"]
+
+    expect vogue.delete("/titles/vogue/trash?path=/v/a+b/").int_at("done") == 1
+    expect trashed_paths(vogue) == ["/v/a+b/1"]
+    expect vogue.delete("/titles/vogue/trash?path=/v/a%2Bb/").int_at("done") == 1
+    expect trashed_paths(vogue).is_empty()
   })
 }
 
