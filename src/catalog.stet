@@ -9,6 +9,7 @@ import ./folders { PageSize }
 import ./holding { Holding }
 import ./library
 import ./paths { NewPath }
+import ./placement
 import ./state { State, database }
 
 pub fn add_routes(edit router: http.Router<Text>) {
@@ -91,26 +92,11 @@ fn past_holding(state: State, id: Str, holding: Holding, shows_details: Bool) ->
   PastHolding {
     ..shared,
     path: holding.path(),
-    paths: paths_by_month(state, id, holding),
+    paths: placement.all(state, id, holding)
+      .map(it => MonthPath { month: it.month, path: it.path }),
     added_by: holding.added_by,
     released_by: release?.by,
   }
-}
-
-// Where a holding began, and then where each month's last move left it. If the clock was set back,
-// a move may be dated before it began. That counts in its first month, as it does for a line.
-fn paths_by_month(state: State, id: Str, holding: Holding) -> List<MonthPath> {
-  first = holding.first_month()
-  var shown: List<MonthPath> = [MonthPath { month: first, path: holding.first_path }]
-  if state.last_move_through(id, first) is some(move) {
-    shown.push(MonthPath { month: first, path: move.to })
-  }
-
-  for row in state.moves.all().under(id).after((id, first)) {
-    shown.push(MonthPath { month: row.key().1, path: row.value().to })
-  }
-
-  shown
 }
 
 data Adoption is Json { file: Text, path: NewPath }

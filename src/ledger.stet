@@ -9,6 +9,7 @@ import ./billing { Bill, Itemized, Line, Period }
 import ./figures { Figures }
 import ./holding { Holding }
 import ./money
+import ./placement { Placement }
 import ./state { State, Statement, end_of }
 import ./tariff { Tariff }
 import ./usage { Calendar, DayIndex, FileUse, Standing }
@@ -172,7 +173,7 @@ pub fn lines_as_csv(state: State, title: Str, last: Date, now: Moment, lines: [L
   for line in lines.sorted_by(line => -line.cost) {
     writer.write_row([
       line.file,
-      places.get(line.file)?.path else panic("each line comes from a holding"),
+      places.get(line.file)?.placed.path else panic("each line comes from a holding"),
       "{line.size}",
       "{line.days_alone}",
       "{line.days_shared}",
@@ -185,30 +186,23 @@ pub fn lines_as_csv(state: State, title: Str, last: Date, now: Moment, lines: [L
   byte_order_mark + writer.take_text()
 }
 
-// `id` is that of the holding or the move that put a file at `path`. Later ids sort after it.
-data Placement { id: Text, path: Text, standing: Standing }
+// One of a title's copies of a file, as it was when a month ended, or is now.
+data Candidate { standing: Standing, placed: Placement }
 
-fn Placement.beats(self, other: Placement) -> Bool {
-  (@standing.rank, @id[..]) > (other.standing.rank, other.id[..])
+fn Candidate.beats(self, other: Candidate) -> Bool {
+  (@standing.rank, @placed.id[..]) > (other.standing.rank, other.placed.id[..])
 }
 
 // A line is for a file, which may be in several folders. It shows a copy that was held when the
 // month ended, or else one in the trash, or else any. Of those, it's the last put in place.
-fn shown_places(state: State, title: Str, last: Date, now: Moment) -> Map<Text, Placement> {
+fn shown_places(state: State, title: Str, last: Date, now: Moment) -> Map<Text, Candidate> {
   month_end = end_of(last.year_month())
-  var places = Map<Text, Placement>()
+  var places = Map<Text, Candidate>()
   for row in state.holdings.all_with_key(it => it.title, title) {
     holding = row.value()
     if usage.is_blank(holding.calendar_through(last)) { continue }
-    move = if holding.moved_to is none {
-      none
-    } else {
-      state.last_move_through(row.key(), last.year_month())
-    }
-
-    place = Placement {
-      id: move?.id else row.key(),
-      path: move?.to else holding.first_path,
+    place = Candidate {
+      placed: placement.in_month(state, row.key(), holding, last.year_month()),
       standing: if now < month_end {
         holding.standing_now(now)
       } else {

@@ -159,11 +159,6 @@ pub fn State.holdings_begun(self, title: Str, month: YearMonth) -> Int {
   @holdings.count_by(it => it.begun, (title, month))
 }
 
-// The move that a month's statement goes by, if the holding had been moved by then.
-pub fn State.last_move_through(self, id: Str, month: YearMonth) -> Move? {
-  @moves.all().under(id).through((id, month)).reversed().limit(1).values().first()
-}
-
 // A move counts from its month on. There are later ones only if the clock has been set back.
 pub fn State.record_move(edit self, id: Str, month: YearMonth, move: Move) {
   claim @keeps_moves_before(old self, month)

@@ -3,6 +3,7 @@
 import ./billing { Period }
 import ./invoice { InvoiceAmount }
 import ./money { Usd }
+import ./placement
 import ./settlement { Part, Split }
 import ./tariff { Tier }
 import ./usage { FileUse, calendar_of }
@@ -195,11 +196,14 @@ test "a move leaves earlier months' paths alone, whether they're closed or open"
 }
 
 fn State.paths_from_march(self, id: Str) -> List<Text> {
-  List.filled_by(4, at => @last_move_through(id, in_2027(3 + at))?.to else "/first")
+  holding = @holdings.get(id) else panic("the test holds it")
+  List.filled_by(4, at => placement.in_month(self, id, holding, in_2027(3 + at)).path)
 }
 
 test "a move counts from its month on, and only a month's last one is kept" {
   var state = State {}
+  hold(edit state, "b", "fox", april(-9))
+  change(edit state, "b", holding => { holding.first_path = "/first" })
   for neighbor in ["a", "b2"] { move_in(edit state, neighbor, 6) }
   for (month, to) in [(4, "/a"), (4, "/b"), (6, "/c"), (6, "/d")] {
     move_in(edit state, "b", month, to)
@@ -211,6 +215,19 @@ test "a move counts from its month on, and only a month's last one is kept" {
   // The clock is set back.
   move_in(edit state, "b", 5, "/e")
   expect state.paths_from_march("b") == ["/first", "/b", "/e", "/e"] and state.moves.size() == 4
+}
+
+test "moves that are dated before a holding began count as its first month's" {
+  var state = State {}
+  hold(edit state, "b", "fox", april(31))
+  for (month, to) in [(3, "/march"), (4, "/april"), (6, "/june")] {
+    move_in(edit state, "b", month, to)
+  }
+
+  holding = state.holdings.get("b") else panic("the test holds it")
+  expect placement.all(state, "b", holding).map(it => "{it.month} {it.path}")
+    == ["2027-05 /b", "2027-05 /april", "2027-06 /june"]
+  expect state.paths_from_march("b")[2..] == ["/april", "/june"]
 }
 
 test "a holding skips the trash only if the same file takes its place, with no gap" {
