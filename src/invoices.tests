@@ -1,11 +1,10 @@
 // Compares dues with a slow model that's written from the rules for invoices. It takes each month's
-// usage from the model in ledger.tests, and shares no code with the statements.
+// usage from slow_model.tests, and shares no code with the statements.
 import error
 import server/attachments
-import server/saved_state
+import ./driver { play, tariff_of, try_change }
 import ./invoice { InvoiceAmount }
-import ./ledger { Model, Month, Prices, Step, play }
-import ./state { administrator }
+import ./slow_model { Model, Month, Prices, Step, end_of_may }
 
 table Sum | amount: InvoiceAmount {
   nothing | 0
@@ -86,15 +85,10 @@ fn cents_of(amounts: [(Text, Int)], title: Str) -> Int {
   amounts.filter(it => it.0 == title).sum(it => it.1)
 }
 
-// Acts as the routes do. Every change has to pass the store's rules.
+// Acts as the routes do, and returns false if the action is refused.
 fn apply(edit state: State, action: Action, today: Int) -> Bool {
   now = in_2028(today).first_day().start_of_day()
-  var after = copy state, tx = saved_state.fake_tx("boss", now, administrator)
-  attempt(edit after, action, now) catch error.Error { status: 409, .. } { return false }
-  saved_state.run_rules(state, after, edit tx)
-  expect tx.broken_rule is none
-  state = after
-  true
+  try_change(edit state, now, (after, _) => attempt(edit after, action, now))
 }
 
 fn attempt(edit state: State, action: Action, now: Moment) {
@@ -109,7 +103,7 @@ fn attempt(edit state: State, action: Action, now: Moment) {
       _ = ledger.close(edit state, draft, draft.lines.map(_ => attachments.fake_file()), now)
     }
     :set_clock(_) => {}
-    :set_tariff(month, prices) => state.tariffs.put(in_2028(month), prices.tariff())
+    :set_tariff(month, prices) => state.tariffs.put(in_2028(month), tariff_of(prices))
   }
 }
 
@@ -166,7 +160,7 @@ test "dues agree with the model, and each title pays its share of the latest inv
 ) {
   (played, history) = play(if is_busy { busy + steps } else { steps })
   var state = played, books = Books { history }
-  books.history.pass(max(128 * 24 - history.hour, 0))
+  books.history.pass_until(end_of_may)
   for action in actions {
     expect apply(edit state, action, books.today) == books.apply(action)
   }

@@ -1,7 +1,8 @@
-// Compares previews with the model in ledger.tests, and with real releases.
+// Compares previews with the slow model, and with real releases.
 import server/attachments
 import server/saved_state
-import ./ledger { Kept, Picture, Place, Scope, Step, Title, play, time_of }
+import ./driver { new_state, play, time_of }
+import ./slow_model { Kept, Picture, Place, Scope, Step, Title }
 import ./state { Seat }
 import ./tariff { Tariff, Tier }
 
@@ -89,7 +90,7 @@ fn charges_in_march(state: State) -> List<Int> {
 // The steps are in January, so all trash has expired by March. With one price, and files that cost
 // a multiple of 6 cents, neither a discount nor rounding blurs the difference.
 test "a release changes later statements as its preview said" (uploads: List<Upload>) {
-  var state = play([]).0
+  var state = new_state()
   now = time_of(state, 0)
   var tx = saved_state.fake_tx("ann", now)
   flat = Tariff { tiers: [Tier { from_bytes: 0, price: 100_000 }] }
@@ -139,7 +140,7 @@ fn path_of(names: [Name]) -> Text { names.map(name => "/{name.text}").join("") }
 // Uploads a different file to each path, and then previews and releases each file and folder. The
 // sizes double, so no two sets of files cost the same.
 fn expect_same_selections(uploads: [(Owner, Names)]) {
-  var state = play([]).0
+  var state = new_state()
   now = time_of(state, 0)
   var tx = saved_state.fake_tx("ann", now), selections = Set<Text>()
   for owner in Owner.all { state.seats.insert(("ann", owner.id), Seat { since: now }) }
