@@ -1,10 +1,7 @@
-import ./tariff { Tier }
+import ./tariff { Tier, flat }
 import ./usage { calendar_of }
 
 const march = Period { days: 31, days_in_month: 31 }
-
-// At this price, 3,100 bytes cost a cent a day in March.
-fn flat() -> Tariff { Tariff { tiers: [Tier { from_bytes: 0, price: 100_000 }] } }
 
 fn file_of(size: Size, holdings: [(Str, Str)]) -> FileUse {
   var file = FileUse("file of {size}", size)
@@ -17,23 +14,23 @@ fn charged(tariff: Tariff, files: [FileUse]) -> Text {
   "{bill.total} =" + bill.charges.map(charge => " {charge.title} {charge.amount}").join(",")
 }
 
-expect charged(flat(), []) == "0.00 ="
-expect charged(flat(), [file_of(0, [("a", "H")])]) == "0.00 = a 0.00"
-expect charged(flat(), [file_of(1_549, [("a", "H")])]) == "0.00 = a 0.00"
-expect charged(flat(), [file_of(1_550, [("a", "H")])]) == "0.01 = a 0.01"
+expect charged(flat, []) == "0.00 ="
+expect charged(flat, [file_of(0, [("a", "H")])]) == "0.00 = a 0.00"
+expect charged(flat, [file_of(1_549, [("a", "H")])]) == "0.00 = a 0.00"
+expect charged(flat, [file_of(1_550, [("a", "H")])]) == "0.01 = a 0.01"
 
 test "each day is divided among that day's holders" {
   file = file_of(310_000, [("a", "HHHH"), ("b", "..HH"), ("c", "...HH")])
-  expect charged(flat(), [file]) == "5.00 = a 2.84, b 0.83, c 1.33"
+  expect charged(flat, [file]) == "5.00 = a 2.84, b 0.83, c 1.33"
 }
 
 test "a leftover cent goes to the first id, whoever came first" {
   file = file_of(310_000, [("c", "H"), ("b", "H"), ("a", "H")])
-  expect charged(flat(), [file]) == "1.00 = a 0.34, b 0.33, c 0.33"
+  expect charged(flat, [file]) == "1.00 = a 0.34, b 0.33, c 0.33"
 }
 
 test "the volume discount is shared by bytes, day by day" {
-  tariff = Tariff { tiers: flat().tiers + [Tier { from_bytes: 620_000, price: 50_000 }] }
+  tariff = Tariff { tiers: flat.tiers + [Tier { from_bytes: 620_000, price: 50_000 }] }
   files = [file_of(310_000, [("a", "HH")]), file_of(930_000, [("b", ".H")])]
   expect charged(tariff, files) == "4.00 = a 1.75, b 2.25"
   expect itemize(tariff, march, files).bill.list_total == 5.00
@@ -41,7 +38,7 @@ test "the volume discount is shared by bytes, day by day" {
 
 test "a line says how each day was paid for" {
   file = file_of(3_100, [("a", "HHHtttt"), ("b", ".HHH")])
-  expect itemize(flat(), march, [file]).lines["a"] == [
+  expect itemize(flat, march, [file]).lines["a"] == [
     Line {
       file: "file of 3100",
       size: 3_100,
@@ -57,7 +54,7 @@ test "a line says how each day was paid for" {
 test "a petabyte at the highest price doesn't overflow" {
   files =
     List.filled(1_000, file_of(1_000_000_000_000, [("a", "H".repeat(31)), ("b", "H".repeat(31))]))
-  expect charged(flat(), files) == "100000000000.00 = a 50000000000.00, b 50000000000.00"
+  expect charged(flat, files) == "100000000000.00 = a 50000000000.00, b 50000000000.00"
 }
 
 type SampleTitle = elle | vogue | wired
@@ -78,7 +75,7 @@ fn SampleFile.used(self) -> FileUse {
 }
 
 test "neither the order of holdings nor more folders change a bill" (samples: List<SampleFile>) {
-  tariff = Tariff { tiers: flat().tiers + [Tier { from_bytes: 5_000, price: 7_777.777777 }] }
+  tariff = Tariff { tiers: flat.tiers + [Tier { from_bytes: 5_000, price: 7_777.777777 }] }
   doubled = samples.reversed()
     .map(it => SampleFile { ..it, holdings: it.holdings.reversed() + it.holdings })
   expect itemize(tariff, march, samples.map(it => it.used())).bill

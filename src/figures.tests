@@ -1,13 +1,11 @@
 import ./billing { Period }
-import ./tariff { Tariff, Tier }
+import ./tariff { flat }
 import ./usage { FileUse, calendar_of }
 
 test "a petabyte's day at the highest price doesn't overflow" {
   var file = FileUse("a", 1_000_000_000_000)
   file.add("vogue", calendar_of("H"))
-  tariff = Tariff { tiers: [Tier { from_bytes: 0, price: 100_000 }] }
-  bill =
-    billing.itemize(tariff, Period { days: 1, days_in_month: 30 }, List.filled(1_000, file)).bill
+  bill = billing.itemize(flat, Period { days: 1, days_in_month: 30 }, List.filled(1_000, file)).bill
   expect Figures.of(bill).days[0].cost == "3333333333.333333333333"
 }
 

@@ -4,7 +4,7 @@ import server/saved_state
 import ./driver { new_state, play, time_of }
 import ./slow_model { Kept, Picture, Place, Scope, Step, Title }
 import ./state { Seat }
-import ./tariff { Tariff, Tier }
+import ./tariff { flat }
 
 fn expected_effect(title: Title, before: [Int], after: [Int]) -> Effect {
   shifts = Title.all.filter(it => it != title).map(it => {
@@ -93,7 +93,6 @@ test "a release changes later statements as its preview said" (uploads: List<Upl
   var state = new_state()
   now = time_of(state, 0)
   var tx = saved_state.fake_tx("ann", now)
-  flat = Tariff { tiers: [Tier { from_bytes: 0, price: 100_000 }] }
   state.tariffs.put(time.date(now).year_month(), flat)
   for Upload { title, place, picture, is_released } in uploads {
     desk = access.desk_in(state, tx, title.name)

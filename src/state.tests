@@ -5,13 +5,15 @@ import ./invoice { InvoiceAmount }
 import ./money { Usd }
 import ./placement
 import ./settlement { Part, Split }
-import ./tariff { Tier }
+import ./tariff { Tier, flat }
 import ./usage { FileUse, calendar_of }
 
 pub fn empty_state() -> State { State {} }
 
-const february = YearMonth { year: 2027, month: 2 }
-const march = YearMonth { year: 2027, month: 3 }
+fn in_2027(month: Int) -> YearMonth { YearMonth { year: 2027, month } }
+
+const february = in_2027(2)
+const march = in_2027(3)
 const free = Tariff { tiers: [Tier { from_bytes: 0, price: 0 }] }
 
 fn april(day: Int) -> Moment { end_of(march) + 24h * (day - 1) }
@@ -25,9 +27,8 @@ fn blank_statement(closed_at: Moment) -> Statement {
 fn shared_statement(closed_at: Moment) -> Statement {
   var file = FileUse("fox", 6_200)
   for title in ["vogue", "wired"] { file.add(title, calendar_of("H")) }
-  tariff = Tariff { tiers: [Tier { from_bytes: 0, price: 100_000 }] }
-  bill = billing.itemize(tariff, Period { days: 31, days_in_month: 31 }, [file]).bill
-  Statement { ..blank_statement(closed_at), tariff, figures: Figures.of(bill) }
+  bill = billing.itemize(flat, Period { days: 31, days_in_month: 31 }, [file]).bill
+  Statement { ..blank_statement(closed_at), tariff: flat, figures: Figures.of(bill) }
 }
 
 fn split_of(vogue: Usd, wired: Usd) -> Split {
@@ -43,7 +44,7 @@ fn march_correction(billed_in: Int, vogue: Usd = 0.50, wired: Usd = 0.50) -> Ent
     month: march,
     invoice: Invoice { amount: 1, reference: "INV" },
     entered_at: april(2),
-    billed_in: YearMonth { year: 2027, month: billed_in },
+    billed_in: in_2027(billed_in),
     correction: Correction(march, "INV", split_of(0.01, 0.01), split_of(vogue, wired)),
   }
 }
@@ -75,8 +76,6 @@ fn change(edit state: State, id: Str, f: fn(edit Holding)) {
   _ = state.holdings.update(id, holding => f(edit holding))
 }
 
-fn in_2027(month: Int) -> YearMonth { YearMonth { year: 2027, month } }
-
 fn move_in(edit state: State, id: Str, month: Int, to: FilePath = "/moved") {
   change(edit state, id, holding => { holding.moved_to = to })
   state.record_move(id, in_2027(month), Move { id: to, to })
@@ -99,7 +98,7 @@ fn broken_after(entries: [Entry], user: Str, now: Moment, make_edit: fn(edit Sta
   before.statements.insert(march, shared_statement(april(1)))
 
   // Closing an earlier month afterward mustn't reopen March's history.
-  before.statements.insert(YearMonth { year: 2027, month: 1 }, blank_statement(april(1)))
+  before.statements.insert(in_2027(1), blank_statement(april(1)))
   before.entries.insert(0, february_entry(0))
   for entry in entries { before.entries.insert(before.entries.size(), entry) }
 
@@ -115,10 +114,10 @@ test "only an administrator changes titles, editors, allowances, tariffs, statem
   broken = broken_by(user, april(40), state => match table_number {
     0 => state.titles.insert("wired", Title { name: "Wired" })
     1 => state.seats.remove(("ann", "vogue"))
-    2 => state.tariffs.put(YearMonth { year: 2027, month: 4 }, free)
+    2 => state.tariffs.put(in_2027(4), free)
     3 => state.allowances.put("vogue", 10_000_000)
     4 => state.entries.insert(1, february_entry(0))
-    else => state.statements.insert(YearMonth { year: 2027, month: 4 }, blank_statement(april(40)))
+    else => state.statements.insert(in_2027(4), blank_statement(april(40)))
   })
 
   expect if user == "boss" { broken == "" } else { broken.starts_with("only an administrator") }
@@ -251,7 +250,7 @@ test "a closed statement never changes, and is made only once its month is over"
     state => state.statements.put(march, blank_statement(april(2))),
   ) == "a closed statement never changes"
   expect broken_by("boss", april(30), state => {
-    state.statements.insert(YearMonth { year: 2027, month: 4 }, blank_statement(april(30)))
+    state.statements.insert(in_2027(4), blank_statement(april(30)))
   }) == "a month is closed only once it's over"
 }
 
@@ -272,7 +271,7 @@ test "an entry is billed in its own month, or if that's closed, in the current o
     march_correction(5),
     Entry { ..march_correction(3), correction: none },
     Entry { ..march_correction(4), correction: none },
-    Entry { ..february_entry(0), billed_in: YearMonth { year: 2027, month: 4 } },
+    Entry { ..february_entry(0), billed_in: in_2027(4) },
     Entry { ..february_entry(0), correction: march_correction(4).correction },
   )
 
@@ -281,8 +280,7 @@ test "an entry is billed in its own month, or if that's closed, in the current o
 }
 
 test "a month is closed with its invoice and all that's billed in it" {
-  (month, has_invoice, copies) =
-    (YearMonth { year: 2027, month: each(2, 4) }, each(false, true), each(0..3))
+  (month, has_invoice, copies) = (in_2027(each(2, 4)), each(false, true), each(0..3))
   invoice = if has_invoice { some(february_entry(0).invoice) } else { none }
   correction = march_correction(4).correction else panic("it's a correction")
   blank = blank_statement(april(40))

@@ -1,6 +1,9 @@
 const gigabyte = 1_000_000_000
 const dollar = 1_000_000_000_000_000
 
+// At this price, 3,100 bytes cost a cent a day in a month of 31 days.
+pub const flat = Tariff { tiers: [Tier { from_bytes: 0, price: 100_000 }] }
+
 fn example() -> Tariff {
   Tariff {
     tiers: [
