@@ -1,15 +1,13 @@
 // Turns the stored history of holdings into a month's bill.
 part ledger_spec, proofs/ledger, proofs/same_bill
 
-import csv
 import error
 import time { Date, YearMonth }
 import server/attachments
 import ./billing { Bill, Itemized, Line, Period }
 import ./figures { Figures }
 import ./holding { Holding }
-import ./money
-import ./placement { Placement }
+import ./lines_csv
 import ./state { State, Statement, end_of }
 import ./tariff { Tariff }
 import ./usage { Calendar, DayIndex, FileUse, Standing }
@@ -117,8 +115,7 @@ pub fn draft(state: State, month: YearMonth) -> Draft {
   tariff = tariff_for(state, month)
   itemized = itemize(state, tariff, month.last_day())
   lines = itemized.bill.charges.map(charge => {
-    lines_as_csv(state, charge.title, month.last_day(), end_of(month), itemized.lines[charge.title])
-      .into_bytes()
+    lines_csv.for_whole_month(state, charge.title, month, itemized.lines[charge.title]).into_bytes()
   })
 
   Draft { month, revision: state.revision_through(month), tariff, bill: itemized.bill, lines }
@@ -144,7 +141,7 @@ pub fn close(edit state: State, draft: Draft, files: [attachments.File], now: Mo
     tariff: draft.tariff,
     figures: figures_for(state, draft.month, draft.bill),
     lines,
-    blank_lines: lines_as_csv(state, "", draft.month.last_day(), now, []),
+    blank_lines: lines_csv.blank(),
     closed_at: now,
   }
 
@@ -156,63 +153,4 @@ pub fn require_over(month: YearMonth, now: Moment) {
   if now < end_of(month) {
     fail error.conflict("that month isn't over", code: "not_over")
   }
-}
-
-const columns: List<Text> = [
-  "file", "path", "size", "days_alone", "days_shared", "days_in_trash", "cost", "trash_cost",
-]
-
-// Without this, Excel doesn't read the file as UTF-8.
-const byte_order_mark = "\u{feff}"
-
-// A title's lines, dearest first.
-pub fn lines_as_csv(state: State, title: Str, last: Date, now: Moment, lines: [Line]) -> Text {
-  places = shown_places(state, title, last, now)
-  var writer = csv.Writer.for_people(',')
-  writer.write_row(columns)
-  for line in lines.sorted_by(line => -line.cost) {
-    writer.write_row([
-      line.file,
-      places.get(line.file)?.placed.path else panic("each line comes from a holding"),
-      "{line.size}",
-      "{line.days_alone}",
-      "{line.days_shared}",
-      "{line.days_in_trash}",
-      money.in_dollars(line.cost),
-      money.in_dollars(line.trash_cost),
-    ])
-  }
-
-  byte_order_mark + writer.take_text()
-}
-
-// One of a title's copies of a file, as it was when a month ended, or is now.
-data Candidate { standing: Standing, placed: Placement }
-
-fn Candidate.beats(self, other: Candidate) -> Bool {
-  (@standing.rank, @placed.id[..]) > (other.standing.rank, other.placed.id[..])
-}
-
-// A line is for a file, which may be in several folders. It shows a copy that was held when the
-// month ended, or else one in the trash, or else any. Of those, it's the last put in place.
-fn shown_places(state: State, title: Str, last: Date, now: Moment) -> Map<Text, Candidate> {
-  month_end = end_of(last.year_month())
-  var places = Map<Text, Candidate>()
-  for row in state.holdings.all_with_key(it => it.title, title) {
-    holding = row.value()
-    if usage.is_blank(holding.calendar_through(last)) { continue }
-    place = Candidate {
-      placed: placement.in_month(state, row.key(), holding, last.year_month()),
-      standing: if now < month_end {
-        holding.standing_now(now)
-      } else {
-        holding.standing(month_end)
-      },
-    }
-
-    if places.get(holding.file) is some(other) and other.beats(place) { continue }
-    places.put(holding.file, place)
-  }
-
-  places
 }

@@ -1,4 +1,5 @@
 // Compares statements with the slow model.
+import csv
 import tasks
 import server/attachments
 import server/saved_state
@@ -106,7 +107,7 @@ test "a month that's partly over agrees with the model" (steps: List<Step>, toda
     expect_figures(itemized.bill, expected, model.prices(month), days)
     for title in Title.all {
       lines = itemized.lines.get(title.name) else []
-      text = lines_as_csv(state, title.name, last, at_hour(model.hour), lines)
+      text = lines_csv.for_first_days(state, title.name, last, lines)
       expect csv.rows(text, ',')[1..]
         == model.lines(expected, title, first_day, model.left[first_day + days - 1])
     }
@@ -120,7 +121,7 @@ test "the current month's lines agree with the model, and lead to any picture th
   now = time_of(state, model.hour)
   today = time.date(now)
   itemized = itemize(state, driver.tariff_of(:discounted), today)
-  text = lines_as_csv(state, "vogue", today, now, itemized.lines.get("vogue") else [])
+  text = lines_csv.for_month_so_far(state, "vogue", now, itemized.lines.get("vogue") else [])
   rows = csv.rows(text, ',')[1..]
 
   desk = access.desk_in(state, saved_state.fake_tx("ann", now, 0), "vogue")

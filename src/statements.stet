@@ -10,9 +10,10 @@ import ./access
 import ./figures { ChargeFigures, Figures }
 import ./invoice { Invoice }
 import ./ledger
+import ./lines_csv
 import ./money { Usd }
 import ./settlement { Correction, Due }
-import ./state { Statement, database }
+import ./state { Statement, database, end_of }
 import ./tariff { Tariff }
 
 // For routes that go through the whole library.
@@ -134,7 +135,12 @@ fn show_lines(
 
     last = last_billed_day(month, time.date(now))
     itemized = ledger.itemize(state, ledger.tariff_for(state, month), last)
-    Lines.text(ledger.lines_as_csv(state, title, last, now, itemized.lines.get(title) else []))
+    own = itemized.lines.get(title) else []
+    if now < end_of(month) {
+      Lines.text(lines_csv.for_month_so_far(state, title, now, own))
+    } else {
+      Lines.text(lines_csv.for_whole_month(state, title, month, own))
+    }
   })
 
   name = "{title}-{month}.csv"

@@ -2,6 +2,8 @@
 // and those give the same days, usages and cents.
 part of ledger
 
+import ../money
+
 // The titles may be in different orders.
 spec fn is_same_use(a: FileUse, b: FileUse) -> Bool {
   a.size == b.size and every title: Text {
