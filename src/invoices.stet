@@ -11,6 +11,7 @@ import ./money { Usd }
 import ./settlement { Correction }
 import ./state { State, database }
 import ./statements { whole_library }
+import ./closing
 
 pub fn add_routes(edit router: http.Router<Text>) {
   router.with(whole_library, group => group.write("PUT /invoices/:month", set))
@@ -46,7 +47,7 @@ fn set(caller: Staff<Text>, request: Request, month: YearMonth, invoice: Invoice
 // For an open month, this takes too long to do inside a change.
 fn figures_to_divide(state: State, month: YearMonth, now: Moment) -> Figures {
   if state.statements.get(month) is some(closed) { return closed.figures }
-  ledger.require_over(month, state.time_at(now))
+  closing.require_over(month, state.time_at(now))
   Figures.of(ledger.itemize(state, ledger.tariff_for(state, month), month.last_day()).bill)
 }
 

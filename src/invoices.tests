@@ -5,6 +5,7 @@ import server/attachments
 import ./driver { play, tariff_of, try_change }
 import ./invoice { InvoiceAmount }
 import ./slow_model { Model, Month, Prices, Step, end_of_may }
+import ./closing
 
 table Sum | amount: InvoiceAmount {
   nothing | 0
@@ -99,8 +100,8 @@ fn attempt(edit state: State, action: Action, now: Moment) {
       enter(edit state, in_2028(month), invoice, figures, now)
     }
     :close(month) => {
-      draft = ledger.draft(state, in_2028(month))
-      _ = ledger.close(edit state, draft, draft.lines.map(_ => attachments.fake_file()), now)
+      draft = closing.draft(state, in_2028(month))
+      _ = closing.close(edit state, draft, draft.lines.map(_ => attachments.fake_file()), now)
     }
     :set_clock(_) => {}
     :set_tariff(month, prices) => state.tariffs.put(in_2028(month), tariff_of(prices))
@@ -109,7 +110,7 @@ fn attempt(edit state: State, action: Action, now: Moment) {
 
 fn shown_figures(state: State, month: YearMonth) -> Figures {
   state.statements.get(month)?.figures
-    else ledger.figures_for(state, month, ledger.draft(state, month).bill)
+    else ledger.figures_for(state, month, closing.draft(state, month).bill)
 }
 
 fn expect_statement(state: State, books: Books, month: Int) {

@@ -1,14 +1,14 @@
 // Compares statements with the slow model.
 import csv
-import tasks
-import server/attachments
 import server/saved_state
 import ./access
-import ./driver { apply, new_state, play, time_of }
+import ./driver { apply, play, time_of }
 import ./library
+import ./lines_csv
 import ./slow_model {
   ModelBill, Pause, Place, Prices, Scope, Step, Title, Trip, at_hour, dollars, end_of_april, months,
 }
+import ./closing
 
 fn expect_figures(bill: Bill, expected: ModelBill, prices: Prices, days_in_month: Int) {
   charges = bill.charges.map(charge => (charge.title, charge.usage, charge.amount.units))
@@ -38,7 +38,7 @@ fn expect_statements(steps: [Step]) {
   var model = played
   model.pass_until(end_of_april)
   for (month, first_day, days) in months {
-    made = draft(state, YearMonth { year: 2028, month })
+    made = closing.draft(state, YearMonth { year: 2028, month })
     expected = model.bill(model.prices(month), first_day, days, days)
     expect_figures(made.bill, expected, model.prices(month), days)
     for at, charge in made.bill.charges {
@@ -71,7 +71,9 @@ test "they agree when a title keeps moving the same pictures" (errands: List<Err
 }
 
 fn bills(state: State) -> List<Figures> {
-  months.map(((month, _, _)) => Figures.of(draft(state, YearMonth { year: 2028, month }).bill))[..]
+  months.map(
+    ((month, _, _)) => Figures.of(closing.draft(state, YearMonth { year: 2028, month }).bill)
+  )[..]
 }
 
 fn held_files(state: State) -> Set<(Text, Text)> {
@@ -134,55 +136,4 @@ test "the current month's lines agree with the model, and lead to any picture th
   first_day = model.hour / 24 - (today.day - 1)
   expected = model.bill(:discounted, first_day, today.day, today.year_month().last_day().day)
   expect rows == model.lines(expected, :vogue, first_day, model.copies)
-}
-
-test "a draft isn't saved if its month changed after it was made" {
-  var state = new_state()
-  (january, last_hour) = (YearMonth { year: 2028, month: 1 }, 7 * 24 - 1)
-  stale = draft(state, january)
-  apply(edit state, :upload(:elle, :a1, :fox), last_hour)
-  expect close(edit state, stale, [], at_hour(last_hour + 1)) fails error.Error { status: 409, .. }
-
-  fresh = draft(state, january)
-  apply(edit state, :upload(:elle, :a2, :owl), last_hour + 1)
-  expect close(edit state, fresh, [attachments.fake_file()], at_hour(last_hour + 1)).figures
-    == figures_for(state, january, draft(state, january).bill)
-}
-
-// Each title has each file in each of its folders.
-fn library_of(titles: Int, files: Int, folders: Int) -> State {
-  var state = new_state()
-  for title in 0..titles {
-    for n in 0..files * folders {
-      state.holdings.insert(state.holdings.size().zero_pad(8), Holding {
-        title: "{title}",
-        first_path: "/{n}",
-        file: "{n % files}",
-        size: 1_000,
-        since: at_hour(0),
-        added_by: "ann",
-      })
-    }
-  }
-
-  state
-}
-
-// A test counts CPU time in steps, so this passes or fails alike on any machine.
-fn draft_within(cpu: Duration, state: State) -> Draft {
-  limits = tasks.Limits { cpu: :total(cpu) }
-  tasks.isolated(limits: limits, () => draft(state, YearMonth { year: 2028, month: 1 }))
-}
-
-test "a month is drafted quickly when a thousand titles share their files" {
-  expect draft_within(150ms, library_of(1_000, 4, 1)).lines.size == 1_000
-}
-
-// The limit is about three times what one title's 4,000 files take.
-test "a draft's work goes by the number of holdings, however they're spread" {
-  (titles, folders) = (each(1, 20, 500), each(1, 8, 200))
-  if titles * folders > 4_000 { return }
-  files = 4_000 / (titles * folders)
-  made = draft_within(150ms, library_of(titles, files, folders))
-  expect made.bill.charges.map(charge => charge.files) == List.filled(titles, files)
 }

@@ -5,6 +5,7 @@ import ./driver { new_state, play, time_of }
 import ./slow_model { Kept, Picture, Place, Scope, Step, Title }
 import ./state { Seat }
 import ./tariff { flat }
+import ./closing
 
 fn expected_effect(title: Title, before: [Int], after: [Int]) -> Effect {
   shifts = Title.all.filter(it => it != title).map(it => {
@@ -83,7 +84,7 @@ test "the lasting effect never depends on what's in anyone's trash" (steps: List
 data Upload { title: Title, place: Place, picture: Picture, is_released: Bool }
 
 fn charges_in_march(state: State) -> List<Int> {
-  bill = ledger.draft(state, time.YearMonth { year: 2028, month: 3 }).bill
+  bill = closing.draft(state, time.YearMonth { year: 2028, month: 3 }).bill
   Title.all.map(title => charge_of(bill, title.name).units)
 }
 

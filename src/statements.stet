@@ -15,6 +15,7 @@ import ./money { Usd }
 import ./settlement { Correction, Due }
 import ./state { Statement, database, end_of }
 import ./tariff { Tariff }
+import ./closing
 
 // For routes that go through the whole library.
 pub const whole_library = http.Options { time_limit: 5m, cpu: 60s, memory: 4 << 30 }
@@ -157,15 +158,15 @@ const statements_owner = "(statements)"
 // Closing a month again returns the statement that it already has.
 fn close(caller: Staff<Text>, request: Request, month: YearMonth) -> StatementView {
   if database.state().statements.get(month) is some(closed) { return closed_view(month, closed) }
-  ledger.require_over(month, Clock.now())
-  draft = database.read(request, state => Frozen.of(ledger.draft(state, month)))
+  closing.require_over(month, Clock.now())
+  draft = database.read(request, state => Frozen.of(closing.draft(state, month)))
   closed = attachments.create_many(
     rules.staff(caller),
     statements_owner,
     database.upload_folder(),
     draft.lines.map(text => text[..]),
     database,
-    (state, tx, files) => ledger.close(edit state, draft, files, tx.now),
+    (state, tx, files) => closing.close(edit state, draft, files, tx.now),
   )
 
   closed_view(month, closed)

@@ -9,7 +9,6 @@ import server/saved_state
 import server/scenarios { day, kill, power_loss, start, wait }
 import server/verbs { Verbs }
 import /src/figures { Figures }
-import /src/ledger
 import /src/main as program
 import /src/state { Statement, administrator, database }
 import ./replies { corrections, entered, line_paths, lines_of, listed }
@@ -18,6 +17,7 @@ import ./requests {
   upload,
 }
 import ./set_up { add_three_titles, cover, editor_of, equal_sizes, flat_tariff, go_to, picture }
+import ../closing
 
 with scenarios
 
@@ -28,7 +28,7 @@ data OldLines is Json { by_title: Map<Text, Text> }
 // the lines that it's sent.
 fn save_old_statement(caller: Staff<Text>, _: Request, lines: OldLines) {
   march = YearMonth { year: 2027, month: 3 }
-  draft = Frozen.of(ledger.draft(database.state(), march))
+  draft = Frozen.of(closing.draft(database.state(), march))
   attachments.create_many(
     rules.staff(caller),
     "(statements)",
@@ -36,7 +36,7 @@ fn save_old_statement(caller: Staff<Text>, _: Request, lines: OldLines) {
     draft.bill.charges.map(charge => lines.by_title[charge.title].bytes[..]),
     database,
     (state, tx, files) => {
-      closed = ledger.close(edit state, draft, files, tx.now)
+      closed = closing.close(edit state, draft, files, tx.now)
       state.statements.put(march, Statement {
         ..closed,
         figures: Figures.of(draft.bill),
