@@ -77,9 +77,10 @@ fn bill_if(
   trash: Standing,
 ) -> Bill {
   files = ledger.file_uses(state, holding => {
-    standing: Standing = match holding.stage {
-      :held => if release.covers(holding) { selected } else { :holding }
-      else => if holding.can_be_restored(now) { trash } else { :absent }
+    standing: Standing = match holding.standing_now(now) {
+      :holding => if release.covers(holding) { selected } else { :holding }
+      :in_trash => trash
+      :absent => :absent
     }
 
     calendar: Calendar = [standing; 31]
