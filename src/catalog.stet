@@ -5,9 +5,11 @@ import time { YearMonth }
 import server/http { Request, Response, SignedIn }
 import server/verbs { Verbs }
 import ./access
-import ./folders { PageSize }
+import ./downloads
 import ./holding { Holding }
+import ./holding_views
 import ./library
+import ./limits { PageSize }
 import ./paths { NewPath }
 import ./placement
 import ./state { State, database }
@@ -46,7 +48,7 @@ fn download(caller: SignedIn<Text>, edit out: http.Stream, request: Request, fil
     library.contents(state, file)
   })
 
-  folders.send(request, contents, file, edit out)
+  downloads.send(request, contents, file, edit out)
 }
 
 data MonthPath is Json { month: YearMonth, path: Text }
@@ -104,6 +106,8 @@ data Adoption is Json { file: Text, path: NewPath }
 fn adopt(caller: SignedIn<Text>, request: Request, title: Str, wanted: Adoption) -> Response {
   database.write(request, caller, (state, tx) => {
     desk = access.desk_in(state, tx, title)
-    folders.placed_response(library.adopt(edit state, edit tx, desk, wanted.path, wanted.file))
+    holding_views.placed_response(
+      library.adopt(edit state, edit tx, desk, wanted.path, wanted.file)
+    )
   })
 }

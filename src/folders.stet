@@ -6,8 +6,9 @@ import server/http { Request, Response, SignedIn }
 import server/rules
 import server/verbs { Verbs }
 import ./access
-import ./holding { Holding }
-import ./library { Placed }
+import ./downloads
+import ./holding_views { Holdings, HoldingsQuery }
+import ./library
 import ./paths { NewPath, Selection }
 import ./state { database }
 
@@ -23,34 +24,6 @@ pub fn add_routes(edit router: http.Router<Text>) {
   router.stream("GET /titles/:title/files/*", download)
   router.read("GET /titles/:title/holdings", list)
   router.write("POST /titles/:title/moves", move)
-}
-
-pub data HoldingView is Json {
-  id: Text,
-  path: Text,
-  file: Text,
-  size: Int,
-  since: Moment,
-  released_at: Moment?,
-  in_trash_until: Moment?,
-}
-
-pub fn view(id: Str, holding: Holding) -> HoldingView {
-  Holding { file, size, since, .. } = holding
-  release = holding.release()
-  HoldingView {
-    id,
-    path: holding.path(),
-    file,
-    size,
-    since,
-    released_at: release?.at,
-    in_trash_until: release?.until,
-  }
-}
-
-pub fn placed_response(placed: Placed) -> Response {
-  http.json_of(if placed.is_new { 201 } else { 200 }, view(placed.id, placed.holding))
 }
 
 fn upload(
@@ -78,7 +51,7 @@ fn upload(
     (state, tx) => access.desk_in(state, tx, title).title,
     (state, tx, file) => {
       desk = access.desk_in(state, tx, title)
-      placed_response(library.upload(edit state, edit tx, desk, path, file))
+      holding_views.placed_response(library.upload(edit state, edit tx, desk, path, file))
     },
   )
 }
@@ -96,34 +69,13 @@ fn download(
     (library.contents(state, holding.file), holding.path())
   })
 
-  send(request, file, paths.file_name(path), edit out)
+  downloads.send(request, file, paths.file_name(path), edit out)
 }
 
-// An upload may replace `file` before it's opened, and then the new copy is sent.
-pub fn send(request: Request, file: attachments.File, name: Str, edit out: http.Stream) {
-  folder = database.upload_folder()
-  var stored = copy file
-  loop {
-    attachments.send(request, folder, stored, "application/octet-stream", name, edit out) catch e {
-      latest = copy (database.state().contents.get(file.sha256) else fail e)
-      if latest == stored or out.status() != 0 { fail e }
-      stored = latest
-      continue
-    }
-
-    return
-  }
-}
-
-pub type PageSize = Int where 1 <= it <= 1_000
-pub data Wanted is http.Query { path: Selection = "/", from: Text = "", limit: PageSize = 100 }
-data Holdings is Json { holdings: List<HoldingView>, next: Text? }
-
-fn list(caller: SignedIn<Text>, request: Request, title: Str, wanted: Wanted) -> Holdings {
+fn list(caller: SignedIn<Text>, request: Request, title: Str, wanted: HoldingsQuery) -> Holdings {
   database.read(request, state => {
-    held = library.held(state, access.desk(state, caller, title), wanted.path)
-    page = held.page(wanted.from, wanted.limit, (id, holding) => view(id, holding))
-    Holdings { holdings: page.items, next: page.next }
+    desk = access.desk(state, caller, title)
+    holding_views.page(library.held(state, desk, wanted.path), wanted)
   })
 }
 

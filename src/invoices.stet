@@ -7,10 +7,10 @@ import ./access
 import ./figures { Figures }
 import ./invoice { Entry, Invoice }
 import ./ledger
+import ./limits { whole_library }
 import ./money { Usd }
 import ./settlement { Correction }
 import ./state { State, database }
-import ./statements { whole_library }
 import ./closing
 
 pub fn add_routes(edit router: http.Router<Text>) {

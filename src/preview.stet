@@ -9,16 +9,14 @@ import ./billing { Bill, Period }
 import ./holding { Holding }
 import ./ledger
 import ./library
+import ./limits { whole_library }
 import ./money { Usd }
 import ./paths { Selection }
 import ./state { State, database }
-import ./statements
 import ./usage { Calendar, Standing }
 
 pub fn add_routes(edit router: http.Router<Text>) {
-  router.with(statements.whole_library, group => {
-    group.read("GET /titles/:title/release-preview", show)
-  })
+  router.with(whole_library, group => { group.read("GET /titles/:title/release-preview", show) })
 }
 
 data Shift is Json { title: Text, pays_more: Usd }

@@ -10,15 +10,13 @@ import ./access
 import ./figures { ChargeFigures, Figures }
 import ./invoice { Invoice }
 import ./ledger
+import ./limits { whole_library }
 import ./lines_csv
 import ./money { Usd }
 import ./settlement { Correction, Due }
 import ./state { Statement, database, end_of }
 import ./tariff { Tariff }
 import ./closing
-
-// For routes that go through the whole library.
-pub const whole_library = http.Options { time_limit: 5m, cpu: 60s, memory: 4 << 30 }
 
 pub fn add_routes(edit router: http.Router<Text>) {
   router.read("GET /statements", list_closed)

@@ -5,7 +5,7 @@ import server/http { Request, Response, SignedIn }
 import server/jobs
 import server/verbs { Verbs }
 import ./access
-import ./folders { HoldingView, Wanted }
+import ./holding_views { HoldingView, Holdings, HoldingsQuery }
 import ./library
 import ./paths { Selection }
 import ./state { database }
@@ -29,13 +29,10 @@ fn release(caller: SignedIn<Text>, request: Request, title: Str, wanted: ToRelea
   })
 }
 
-data Trash is Json { holdings: List<HoldingView>, next: Text? }
-
-fn list(caller: SignedIn<Text>, request: Request, title: Str, wanted: Wanted) -> Trash {
+fn list(caller: SignedIn<Text>, request: Request, title: Str, wanted: HoldingsQuery) -> Holdings {
   database.read(request, state => {
-    trash = library.trashed(state, access.desk(state, caller, title), wanted.path)
-    page = trash.page(wanted.from, wanted.limit, (id, holding) => folders.view(id, holding))
-    Trash { holdings: page.items, next: page.next }
+    desk = access.desk(state, caller, title)
+    holding_views.page(library.trashed(state, desk, wanted.path), wanted)
   })
 }
 
@@ -48,7 +45,7 @@ fn restore(caller: SignedIn<Text>, request: Request, title: Str, wanted: ToResto
   database.write(request, caller, (state, tx) => {
     desk = access.desk_in(state, tx, title)
     restored = library.restore_all(edit state, edit tx, desk, wanted.holdings)
-    holdings = restored.map(placed => folders.view(placed.id, placed.holding))
+    holdings = restored.map(placed => holding_views.view(placed.id, placed.holding))
     http.json_of(200, Restored { holdings })
   })
 }
