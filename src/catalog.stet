@@ -21,11 +21,11 @@ pub fn add_routes(edit router: http.Router<Text>) {
   router.write("POST /titles/:title/adoptions", adopt)
 }
 
-data Wanted is http.Query { from: Text = "", limit: PageSize = 100 }
-data Entry is Json { file: Text, size: Int, holders: List<Text> }
-data Catalog is Json { files: List<Entry>, next: Text? }
+data PageQuery is http.Query { from: Text = "", limit: PageSize = 100 }
+data HeldFile is Json { file: Text, size: Int, holders: List<Text> }
+data Catalog is Json { files: List<HeldFile>, next: Text? }
 
-fn list(caller: SignedIn<Text>, request: Request, wanted: Wanted) -> Catalog {
+fn list(caller: SignedIn<Text>, request: Request, wanted: PageQuery) -> Catalog {
   database.read(request, state => {
     access.require_insider(state, caller)
     page = state.contents.all().page(wanted.from, wanted.limit, (file, contents) => {
@@ -34,7 +34,7 @@ fn list(caller: SignedIn<Text>, request: Request, wanted: Wanted) -> Catalog {
         state.holdings.all_with_key(it => it.held_file, file).map(row => row.value().title)
       holders.sort()
       holders.dedup()
-      some(Entry { file, size: contents.blob.size, holders })
+      some(HeldFile { file, size: contents.blob.size, holders })
     })
 
     Catalog { files: page.items, next: page.next }
@@ -68,7 +68,7 @@ data PastHolding is Json {
 data History is Json { holdings: List<PastHolding>, next: Text? }
 
 // This works for a deleted file too, since a statement may name it.
-fn history(caller: SignedIn<Text>, request: Request, file: Str, wanted: Wanted) -> History {
+fn history(caller: SignedIn<Text>, request: Request, file: Str, wanted: PageQuery) -> History {
   database.read(request, state => {
     access.require_insider(state, caller)
     if state.holdings.count_by(it => it.file, file) == 0 { fail error.not_found() }

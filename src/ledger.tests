@@ -2,13 +2,13 @@
 import csv
 import server/saved_state
 import ./access
+import ./closing
 import ./driver { apply, play, time_of }
 import ./library
 import ./lines_csv
 import ./slow_model {
   ModelBill, Pause, Place, Prices, Scope, Step, Title, Trip, at_hour, dollars, end_of_april, months,
 }
-import ./closing
 
 fn expect_figures(bill: Bill, expected: ModelBill, prices: Prices, days_in_month: Int) {
   charges = bill.charges.map(charge => (charge.title, charge.usage, charge.amount.units))

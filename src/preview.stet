@@ -32,9 +32,9 @@ data Preview is Json {
   once_deleted: Effect,
 }
 
-data Wanted is http.Query { path: Selection }
+data PreviewQuery is http.Query { path: Selection }
 
-fn show(caller: SignedIn<Text>, request: Request, title: Str, wanted: Wanted) -> Preview {
+fn show(caller: SignedIn<Text>, request: Request, title: Str, wanted: PreviewQuery) -> Preview {
   now = Clock.now()
   database.read(request, state => {
     preview(state, access.desk(state, caller, title), wanted.path, state.time_at(now))

@@ -8,6 +8,7 @@ import server/rules
 import server/saved_state
 import server/scenarios { day, kill, power_loss, start, wait }
 import server/verbs { Verbs }
+import /src/closing
 import /src/figures { Figures }
 import /src/main as program
 import /src/state { Statement, administrator, database }
@@ -17,7 +18,6 @@ import ./requests {
   upload,
 }
 import ./set_up { add_three_titles, cover, editor_of, equal_sizes, flat_tariff, go_to, picture }
-import ../closing
 
 with scenarios
 
