@@ -11,7 +11,7 @@ from pathlib import Path
 
 PROJECT = Path(__file__).resolve().parent.parent
 sys.path.insert(0, str(PROJECT / "test"))
-from client import Refused, call, send, set_up, start, timed, until_done
+from client import Refused, Server, call, send, set_up, timed, until_done
 
 
 def build():
@@ -51,8 +51,7 @@ def keep_uploading(token, uploader):
 def expire(files, last_holder, uploaders):
     """Vogue uploads the files, but they're last in `last_holder`'s trash."""
     shutil.rmtree("data", ignore_errors=True)
-    server = start()
-    try:
+    with Server():
         boss, token = set_up(["elle", "vogue"])
         for title in ["elle", "vogue"]:
             call(boss, "PUT", f"/titles/{title}/allowance", {"holdings_per_month": 10_000_000})
@@ -74,9 +73,6 @@ def expire(files, last_holder, uploaders):
             statuses = sum(pool.map(lambda n: keep_uploading(token, n), range(uploaders)), Counter())
         print(dict(statuses))
         assert statuses[201] > 0
-    finally:
-        server.kill()
-        server.wait()
 
 
 with tempfile.TemporaryDirectory() as folder:

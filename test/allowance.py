@@ -2,7 +2,7 @@
 """Has one title release and restore 1,000 of the longest paths, until the built server refuses."""
 from collections import Counter
 
-from client import Refused, call, set_up, start, timed
+from client import Refused, Server, call, set_up, timed
 
 ALLOWANCE = 100_000
 begun = Counter()  # by month, since one may end while this runs
@@ -14,8 +14,7 @@ def count(holdings):
     return [holding["id"] for holding in holdings]
 
 
-server = start()
-try:
+with Server():
     boss, token = set_up(["elle", "vogue"])
     call(boss, "PUT", "/tariffs/2020-01", {"tiers": [{"from_bytes": 0, "price": 1}]})
     paths = [f"/{n}".ljust(1_024, "x") for n in range(1_000)]
@@ -34,5 +33,3 @@ try:
     assert ALLOWANCE - len(ids) < begun[month] == call(token, "GET", "/titles/vogue/allowance")["used"]
     call(token, "PUT", "/titles/elle/files/fox", b"a red fox")
     assert len(call(token, "GET", f"/statements/{month}")["charges"]) == 2
-finally:
-    server.kill()

@@ -11,14 +11,36 @@ class Refused(Exception):
         self.status, self.code, self.retry_after = status, json.loads(body)["error"], retry_after
 
 
-def start():
-    settings = dict(os.environ, ADMIN_NAME="boss", ADMIN_PASSWORD="a long password")
-    local.used = 0
-    server = subprocess.Popen(
-        [os.environ["PROGRAM"]], env=settings, stdout=subprocess.PIPE, stderr=open("server.log", "a")
-    )
-    assert server.stdout.readline(), "the server didn't start"
-    return server
+class Server:
+    """Runs the server for the length of a `with` block, and kills it however that ends."""
+
+    def __enter__(self):
+        self.start()
+        return self
+
+    def __exit__(self, *failure):
+        self.kill()
+
+    def start(self):
+        settings = dict(os.environ, ADMIN_NAME="boss", ADMIN_PASSWORD="a long password")
+        local.used = 0
+        self.process = subprocess.Popen(
+            [os.environ["PROGRAM"]], env=settings, stdout=subprocess.PIPE, stderr=open("server.log", "a")
+        )
+        assert self.process.stdout.readline(), "the server didn't start"
+
+    def kill(self):
+        self.process.kill()
+        self.process.wait()
+
+    def kill_and_restart(self):
+        self.kill()
+        self.start()
+
+    def stop(self):
+        """Asks it to stop, and returns its exit code."""
+        self.process.terminate()
+        return self.process.wait(30)
 
 
 def send(token, method, path, body=None, headers={}):

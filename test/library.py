@@ -8,14 +8,12 @@ import csv, hashlib, io, sys, time
 from concurrent.futures import ThreadPoolExecutor
 from decimal import Decimal
 
-from client import call, send, set_up, start, timed, until_done
+from client import Server, call, send, set_up, timed, until_done
 
 PICTURES, LARGE_MIB = map(int, sys.argv[1:] or [2_500, 64])
 TITLES = ["elle", "vogue", "wired"]
 
-with timed("start"):
-    server = start()
-try:
+with Server() as server:
     boss, token = set_up(TITLES)
     tiers = [{"from_bytes": 0, "price": 99_999}, {"from_bytes": 1_000_000, "price": 0.023}]
     call(boss, "PUT", "/tariffs/2020-01", {"tiers": tiers})
@@ -37,10 +35,8 @@ try:
         length = {"Content-Length": str(LARGE_MIB << 20)}
         large = call(token, "PUT", "/titles/elle/files/large.tif", chunks, length)["file"]
 
-    server.kill()
-    server.wait()
-    with timed("start after a kill"):
-        server = start()
+    with timed("kill and restart"):
+        server.kill_and_restart()
     assert call(token, "GET", "/statements/2020-01") == closed
 
     with timed("download it"):
@@ -90,7 +86,4 @@ try:
     with timed("upload after that"):
         call(token, "PUT", "/titles/vogue/files/new.jpg", b"new")
 
-    server.terminate()
-    assert server.wait(30) == 0
-finally:
-    server.kill()
+    assert server.stop() == 0

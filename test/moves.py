@@ -1,6 +1,6 @@
 #!/usr/bin/env python3
 """Has the built server move and merge 1,000 of the longest paths, with no allowance left."""
-from client import call, set_up, start, timed
+from client import Server, call, set_up, timed
 
 FILES = 1_000
 
@@ -13,8 +13,7 @@ def move(old, new):
     assert call(token, "POST", "/titles/vogue/moves", {"from": old, "to": new}) == {"done": FILES, "remaining": 0}
 
 
-server = start()
-try:
+with Server() as server:
     boss, token = set_up(["vogue"])
     for path in in_folder("/a/") + in_folder("/b/"):
         call(token, "PUT", f"/titles/vogue/files{path}", b"a red fox")
@@ -27,9 +26,7 @@ try:
             move("/b/", "/c/")
             move("/c/", "/b/")
 
-    server.kill()
-    server.wait()
-    server = start()
+    server.kill_and_restart()
     page = call(token, "GET", f"/titles/vogue/holdings?limit={FILES}")
     paths = [holding["path"] for holding in page["holdings"]]
     while "next" in page:
@@ -37,5 +34,3 @@ try:
         paths += [holding["path"] for holding in page["holdings"]]
     assert paths == in_folder("/b/")
     assert call(token, "GET", "/titles/vogue/trash")["holdings"] == []
-finally:
-    server.kill()

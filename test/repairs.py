@@ -4,7 +4,7 @@ import time
 from concurrent.futures import ThreadPoolExecutor
 from pathlib import Path
 
-from client import call, send, set_up, start
+from client import Server, call, send, set_up
 
 PICTURE = b"a cover!" * 3_875
 
@@ -27,8 +27,7 @@ def keep_on(action):
         action()
 
 
-server = start()
-try:
+with Server() as server:
     boss, token = set_up(["vogue", "wired"])
     call(token, "PUT", "/titles/vogue/files/a.jpg", PICTURE)
     [stored] = copies()
@@ -39,13 +38,9 @@ try:
     with ThreadPoolExecutor(12) as pool:
         list(pool.map(keep_on, [upload] * 4 + [download] * 8))
 
-    server.kill()
-    server.wait()
-    server = start()
+    server.kill_and_restart()
     download()
     deadline = time.monotonic() + 30
     while len(copies()) != 1:
         assert time.monotonic() < deadline, copies()
         time.sleep(0.1)
-finally:
-    server.kill()
