@@ -61,6 +61,18 @@ def call(*request):
     return json.loads(send(*request).read() or "null", parse_float=Decimal)
 
 
+def call_when_ready(*request):
+    """Tries again when it gets 503 with Retry-After, for up to five minutes."""
+    deadline = time.monotonic() + 300
+    while True:
+        try:
+            return call(*request)
+        except Refused as refusal:
+            if refusal.status != 503 or refusal.retry_after is None or time.monotonic() > deadline:
+                raise
+            time.sleep(int(refusal.retry_after))
+
+
 @contextmanager
 def timed(what):
     began = time.monotonic()

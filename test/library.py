@@ -8,7 +8,7 @@ import csv, hashlib, io, sys, time
 from concurrent.futures import ThreadPoolExecutor
 from decimal import Decimal
 
-from client import Server, call, send, set_up, timed, until_done
+from client import Server, call, call_when_ready, send, set_up, timed, until_done
 
 PICTURES, LARGE_MIB = map(int, sys.argv[1:] or [2_500, 64])
 TITLES = ["elle", "vogue", "wired"]
@@ -83,7 +83,9 @@ with Server() as server:
         call(token, "POST", "/titles/vogue/restores", {"holdings": ids})
     with timed("empty the trash"):
         assert until_done(token, "DELETE", "/titles/vogue/trash?path=/") == PICTURES - 1000
+
+    # This may get 503 while the server is still deleting those files, as README.md says.
     with timed("upload after that"):
-        call(token, "PUT", "/titles/vogue/files/new.jpg", b"new")
+        call_when_ready(token, "PUT", "/titles/vogue/files/new.jpg", b"new")
 
     assert server.stop() == 0
