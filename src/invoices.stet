@@ -4,6 +4,7 @@ import time { YearMonth }
 import server/http { Request, Response, SignedIn, Staff }
 import server/verbs { Verbs }
 import ./access
+import ./closing
 import ./figures { Figures }
 import ./invoice { Entry, Invoice }
 import ./ledger
@@ -11,7 +12,6 @@ import ./limits { whole_library }
 import ./money { Usd }
 import ./settlement { Correction }
 import ./state { State, database }
-import ./closing
 
 pub fn add_routes(edit router: http.Router<Text>) {
   router.with(whole_library, group => group.write("PUT /invoices/:month", set))

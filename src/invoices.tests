@@ -2,10 +2,10 @@
 // usage from slow_model.tests, and shares no code with the statements.
 import error
 import server/attachments
+import ./closing
 import ./driver { play, tariff_of, try_change }
 import ./invoice { InvoiceAmount }
 import ./slow_model { Model, Month, Prices, Step, end_of_may }
-import ./closing
 
 table Sum | amount: InvoiceAmount {
   nothing | 0

@@ -1,11 +1,11 @@
 // Compares previews with the slow model, and with real releases.
 import server/attachments
 import server/saved_state
+import ./closing
 import ./driver { new_state, play, time_of }
 import ./slow_model { Kept, Picture, Place, Scope, Step, Title }
 import ./state { Seat }
 import ./tariff { flat }
-import ./closing
 
 fn expected_effect(title: Title, before: [Int], after: [Int]) -> Effect {
   shifts = Title.all.filter(it => it != title).map(it => {

@@ -7,6 +7,7 @@ import server/http { Request, SignedIn, Staff }
 import server/rules
 import server/verbs { Verbs }
 import ./access
+import ./closing
 import ./figures { ChargeFigures, Figures }
 import ./invoice { Invoice }
 import ./ledger
@@ -16,7 +17,6 @@ import ./money { Usd }
 import ./settlement { Correction, Due }
 import ./state { Statement, database, end_of }
 import ./tariff { Tariff }
-import ./closing
 
 pub fn add_routes(edit router: http.Router<Text>) {
   router.read("GET /statements", list_closed)
