@@ -1,37 +1,54 @@
 # Picture library
 
-An HTTP service that keeps one copy of the files that a group's magazines share, and divides the
-storage bill among them by who held each file, and when.
+A media group's magazines, which are called titles, keep many of the same pictures. This HTTP service
+stores one copy of each, and divides the storage bill among the titles by who held each file, and when.
+Editors upload, adopt, move and release files, and can preview what a release would save. Each month
+has a statement that can be traced to single files, and that never changes once it's closed.
 
 ## Running it
 
-Build it with `stet build`, and start it with a first administrator. It listens on `HOST` and `PORT`
-(127.0.0.1:8080), and keeps its data in the folder `DATA` (data).
+Build the server, and start it with a first administrator. It listens on `HOST` and `PORT`, which are
+127.0.0.1 and 8080 by default, and keeps its data in the folder that `DATA` names, or else in data.
 
+    stet build
     ADMIN_NAME=boss ADMIN_PASSWORD='a long password' tmp/main
 
-Then, in another shell:
+In this example, Vogue and Wired share a picture and split its cost. Run it in another shell, against
+a server with no data yet. It needs python3, and curl 7.82 or later.
 
     url=127.0.0.1:8080 month=$(date -u +%Y-%m)
+    api() { token=$1 route=$2; shift 2; curl -s -w '\n' --oauth2-bearer "$token" "$url$route" "$@"; }
     field() { python3 -c "import json, sys; print(json.load(sys.stdin)['$1'])"; }
-    boss="Authorization: Bearer $(curl -s $url/login --json '{"name":"boss","password":"a long password"}' | field token)"
+
+    # The administrator sets a price that's high enough for one small picture to cost something.
+    boss=$(curl -s $url/login --json '{"name":"boss","password":"a long password"}' | field token)
+    api "$boss" /tariffs/$month -X PUT --json '{"tiers":[{"from_bytes":0,"price":100000}]}'
+
+    # Ann joins, and the administrator makes her an editor of two new titles.
     joined=$(curl -s $url/join --json '{"name":"ann","password":"another long one"}')
-    ann="Authorization: Bearer $(echo "$joined" | field token)"
+    ann=$(echo "$joined" | field token)
+    api "$boss" /titles --json '{"id":"vogue","name":"Vogue"}'
+    api "$boss" /titles --json '{"id":"wired","name":"Wired"}'
+    for title in vogue wired; do
+      api "$boss" /titles/$title/editors/$(echo "$joined" | field id) -X PUT
+    done
 
-    curl -H "$boss" $url/titles --json '{"id":"vogue","name":"Vogue"}'
-    curl -H "$boss" -X PUT $url/titles/vogue/editors/$(echo "$joined" | field id)
-    curl -H "$boss" -X PUT $url/tariffs/$month --json \
-      '{"tiers":[{"from_bytes":0,"price":0.023},{"from_bytes":50000000000000,"price":0.022}]}'
+    # Vogue uploads a picture of 18,000 bytes, and Wired adopts it.
+    file=$(head -c 18000 /dev/zero | api "$ann" /titles/vogue/files/spring/fox.jpg -T - | field file)
+    api "$ann" /titles/wired/adoptions --json "{\"file\":\"$file\",\"path\":\"/fox.jpg\"}"
 
-    curl -H "$ann" -T README.md $url/titles/vogue/files/spring/notes.md
-    curl -H "$ann" "$url/titles/vogue/release-preview?path=/spring/"
-    curl -H "$ann" $url/statements/$month
-    curl -H "$ann" $url/statements/$month/titles/vogue
+    api "$ann" /statements/$month
+    api "$ann" /statements/$month/titles/vogue
+    api "$ann" "/titles/vogue/release-preview?path=/spring/"
 
-Statements that the first release closed are upgraded as they're read, and show what they always did.
-That release can't read the new form, so going back to it takes a backup. So does going back to any
-release without allowances, once one has been set, without invoices, once one has been entered or
-another month has been closed, or without moves, once a file has been moved.
+At that price the picture costs 1.80 a month, so the last three replies show this:
+- The statement runs through today, so its `total` is one day's cost, 0.06. In its `charges`, Vogue and
+  Wired each have an `amount` of 0.03.
+- Vogue's CSV has one line, for `/spring/fox.jpg`, with 1 under `days_shared`.
+- The preview gives Vogue a `monthly_charge` of 0.90. Releasing the folder `saves` all of that, but the
+  bill doesn't fall, since Wired then `pays_more` by 0.90.
+
+Once the month is over, the administrator closes it with `POST /statements/:month/close`.
 
 ## How the bill is divided
 
@@ -62,9 +79,6 @@ month by hand, so the tariff and the invoice can be put right first.
 - **A statement** shows its own `invoice`, the `corrections` that are billed in it, and each title's
   `share`, `corrections` and `due` in `dues`. A negative `due` is a credit. `total_due` is the
   invoice, or else the `total`, plus the corrections.
-
-A month that was closed before there were invoices is sent without those fields, and can still be
-corrected.
 
 ## Routes
 
@@ -113,101 +127,53 @@ does an upload that's refused.
 
 An upload waits while the server is deleting files that its title was the last to upload, as when a
 large trash expires or is emptied, whoever's it is. If that takes over 20 seconds, which it can with
-150,000 files, the upload gets 503 with `Retry-After`, and nothing is stored.
+150,000 files, the upload gets 503 with `Retry-After`, and nothing is stored. A power cut in the
+middle of an upload can leave an unused file in `DATA/blobs`, which no title is billed for.
 
-## What's proved, and what isn't
+## What's proved, and what's only tested
 
-**Proved of a bill,** from the stored holdings and a tariff to each title's lines and charge.
-src/ledger_spec.stet and src/billing_spec.stet have the exact terms.
-- It follows steps 1 to 4 exactly. Each file counts once, with all of its holdings.
-- The charges add up to the total, to the cent. None is negative, and a title with no usage pays
-  nothing.
-- The lines add up to the total, but for half a cent and 10^-12 dollars from each share. So
-  `rounding` can't hide a cost that's missing or counted twice.
-- A title has lines only for files that it held or had in its trash. It's billed as a holder on just
-  the days when it was one, and for trash only on days when the file was in its own.
-- If the same titles had the same files on the same days, the charges are the same, leftover cents
-  included, in however many folders and whatever the order. This supposes that a file's holdings
-  agree on its size, which is checked as each one is made.
-- The tiers never cost more than the list price.
-- A statement's `total` and each title's `amount` are copied from a bill unchanged.
-- In a preview, `saves` is `shifted` plus `bill_falls_by`. Each other title's part, in `shifts`, is
-  only tested.
+Something that's **proved** holds for every input, as `stet prove` shows. Something that's **checked**
+has no proof, but the server tests it as it runs, and refuses a change that would break it. The rest is
+**only tested**, by `stet test`, against slow models and on a simulated network, disk and clock.
 
-An amount that overflowed would fail its request. These are only tested: that a statement gets the
-bill for the right tariff and days, the `usage`, `trash_usage`, `rounding` and daily costs that it
-shows, and writing the CSV and the JSON.
+These are the rules that must always hold, numbered as in NOTES.md.
 
-**Proved of dues,** in src/figures.stet and src/settlement.stet:
-- An invoice is divided as in step 4, by the `usage` that the statement shows. A title with no usage
-  pays none of it. The only invoice that can't be divided is one above 0.00 when no title has usage.
-- In a correction, each title's part is its new share less its old one. The parts add up to the
-  correction's amount, which is the change in the month's cost.
-- Each title's due is its share plus its parts, and no title is left out if either comes to anything.
-  The dues add up to `total_due`, to the cent.
+| Rule | Proved | Checked | Only tested |
+|-|-|-|-|
+| 1. A statement adds up | The charges add up to `total`, and the dues to `total_due`. | | Writing them as JSON |
+| 2. The same holdings give the same charges | A bill follows steps 1 to 4 exactly, and the order of the holdings doesn't matter.‡ | A new holding has its file's size. | Choosing a statement's tariff and days |
+| 3. Folders never affect the bill | Neither more folders nor a move changes any usage or charge.‡ A move touches no tariff, invoice or closed statement, which dues also go by. | | |
+| 4. A title pays only for its own files | It has lines only for files that it held or had in its trash, and only for those days. With no usage, it pays none of the total or of an invoice. | | Reading `usage` back from a statement, and that trash lasts 30 days |
+| 5. A closed month never changes | Its saved statement stays, and showing it only copies its amounts. Who had each file in that month, and the moves recorded for it, stay too. | | That the routes send what was saved, byte for byte, and the `paths` in a file's history |
+| 6. Each invoice entry is billed once | No entry is changed or removed. In a correction, a title's part is its new share less its old one. | An entry is billed in an open month, which closes with all that's billed in it. A title's share and its parts come to its share of the latest invoice. | Finding a month's invoice and corrections, passing on the right shares, and entries that meet a crash |
+| 7. No file is lost | A file is stored once, under its hash, and isn't deleted while a title holds it or has it in the trash. An upload's own bytes become the stored copy. | | That the picture then downloads whole, after damage or a crash |
+| 8. A move loses no picture | Each title still holds every file that it held, and nothing is deleted or goes to the trash. | A move is recorded just when a path changes. A holding skips the trash only if the same file takes its place. | That files reach the right paths, and that a refusal or a crash moves all of them or none |
+| 9. A title's folders are its own | Only its editors change its holdings, apart from trash that expires. | A release, a move or a deletion picks only that title's files, and expiry only expired ones. | Who may read what, and that no reply to another title depends on its paths |
+| 10. No title exceeds its allowance | No change that begins a holding leaves its title over that month's allowance. | | Counting the month's holdings, and looking up the allowance |
+| 11. A lasting preview ignores the trash | | | All of it |
+| 12. An administrator remains | | Whoever changes a role is still an administrator afterward. | |
 
-Reading `usage` from the statement, finding a month's latest invoice and its corrections, passing the
-right shares from one of those steps to the next, and the order of the lists are only tested.
+‡ These proofs suppose that a file's holdings agree on its size, which is checked.
 
-**Proved of a move,** in src/library.stet and src/library_spec.stet:
-- Every title has the same files on the same days afterward, whatever the clock says. So each title's
-  usage and charge are the same in every month, supposing again that a file's holdings agree on its
-  size. The tariffs, invoices and closed statements, which dues also go by, aren't touched.
-- Every title still holds each file that it held. No file is deleted or goes to the trash, the trash
-  isn't changed, and no holding is begun.
+**These are proved too:**
+- No charge is negative, and the tiers never cost more than the list price. The lines add up to the
+  total, but for half a cent and 10^-12 dollars from each share, so `rounding` can't hide a cost.
+- An invoice is divided as in step 4, unless it's above 0.00 and no title has usage. A title's due is
+  its share plus its parts.
+- In a preview, `saves` is `shifted` plus `bill_falls_by`.
+- A month is closed only once it's over. A title is never changed or removed. A holding's record is
+  only added to, and no change to it is backdated.
 
-That the files arrive at the right paths, which moves are refused, and which path a statement line
-shows are only tested.
+**These are checked too:** only an administrator changes titles, editors, allowances, tariffs, statements
+and invoices, there are at most 1,000 titles, and a file is deleted once nobody needs it.
 
-**Proved of every route and job,** and also checked on every change:
-- A month is closed only once it's over, and its saved statement is then never changed or removed.
-  That has every amount that's shown, and presenting it only copies them. That the routes send the
-  saved statement, and its text, are only tested.
-- A holding is never removed, and its title, file, start and first path never change. Once it's
-  released it stays so, and no change to it is dated earlier than the server's clock.
-- Who held a file or had it in the trash, and when, never changes for a closed month.
-- The moves that are recorded for months before the current one never change. That a file's history
-  makes the right `paths` of them is only tested.
-- A file is stored once, under its hash, and the server doesn't delete it while a title holds it or
-  has it in the trash.
-- Only a title's editors change its holdings, apart from trash that expires. That a release, a move or
-  a deletion picks only that title's files, and that expiry picks only expired ones, is checked on
-  every call.
-- A title is never changed or removed, and nor is an invoice entry.
-- No change that begins a holding leaves its title over its allowance for that month. Counting the
-  month's holdings, looking up the allowance, and that a request within it is accepted are only tested.
-
-Working out when a month ends, which one is current and which is the latest closed one is only tested.
+**Anything else is at most tested.** That includes a preview's amounts, a statement's `usage`,
+`trash_usage`, `rounding` and daily costs, the CSV and its paths, passwords, that valid requests are
+accepted, and working out when a month ends, which is current and which was closed last.
 
 The proofs take the store's word for how it keeps rows and files, so they don't cover damage on disk.
-It's proved, in src/library.stet, that an upload's own bytes become the file's stored copy. That the
-picture then downloads whole, whatever the damage was, is only tested. A power cut in the middle of an
-upload can leave an unused file in `DATA/blobs`, which no title is billed for.
-
-**Only checked on every change,** which is refused if it fails: only an administrator changes titles,
-editors, allowances, tariffs, statements and invoices; whoever changes a role is still an
-administrator afterward, so one remains; there are at most 1,000 titles; a new holding has its file's
-size; a file is deleted once nobody needs it; a move is recorded just when a holding's path changes;
-a holding skips the trash only if the same file takes its place; an entry is billed in a month that's
-open; a month is closed with its invoice and all the corrections that are billed in it; and a title's
-share of a closed month, plus its parts in all the corrections to it, is its share of the latest
-invoice.
-
-**Only tested**
-- CSV lines and a preview's amounts, against a slow model on generated histories and four tariffs.
-  The model also checks statements, for whole and part months.
-- Dues and corrections, against a slow model on generated invoices, closings, tariffs and clocks.
-- That a month which was closed before there were invoices is sent as it always was.
-- That a release takes just the files that its preview priced, and at a flat price, changes every
-  title's later statements as the preview said.
-- That `once_deleted` and `lasting_charge` don't depend on anyone's trash, on generated histories.
-- That a refused move moves nothing, and that after a crash it has moved all of its files or none.
-- That a new password ends the old tokens, and that a dismissed administrator stays dismissed.
-- That a CSV has a byte-order mark, unless its month was closed without one.
-- That trash lasts 30 days, and that closing a month saves each title's own lines.
-- That an upload gets 201 or 503 while a large trash expires, by slow/expiry.py.
-- Who may read what, and that no reply to another title depends on the names of a title's folders.
-- That valid requests are accepted, and crashes, disk faults and simultaneous requests.
+An amount that overflowed would fail its request. The exact terms are in the claims, in src/*_spec.stet
+and in src/state_rules.stet.
 
 ## Size and speed
 
@@ -234,3 +200,16 @@ needs more while it runs. An upload takes no longer as the month's count grows.
 Moves use no allowance, so only a holding's last move in each month is kept. Moving 100,000 files with
 the longest paths took 5 seconds and 200 MB, and moving them again that month added next to nothing.
 Each later month in which a file is moved keeps one more path for it.
+
+## Data from earlier releases
+
+A month that an earlier release closed shows what it always did. If that was before there were
+invoices, it's sent without `invoice`, `corrections`, `dues` and `total_due`, and can still be
+corrected. Its CSV may have no byte-order mark, or name a copy that was already gone. This is only
+tested.
+
+Going back to an earlier release takes a backup in these cases:
+- It's the first release, which can't read its own statements once this one has upgraded them.
+- It has no allowances, and one has been set.
+- It has no invoices, and one has been entered or another month has been closed.
+- It has no moves, and a file has been moved.
