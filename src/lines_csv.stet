@@ -65,13 +65,14 @@ fn shown_copies(
   last: Date,
   standing_of: fn(Holding) -> Standing,
 ) -> Map<Text, FileCopy> {
+  month = last.year_month()
   var shown = Map<Text, FileCopy>()
   for row in state.holdings.all_with_key(it => it.title, title) {
     holding = row.value()
     if usage.is_blank(holding.calendar_through(last)) { continue }
     candidate = FileCopy {
       standing: standing_of(holding),
-      placed: placement.in_month(state, row.key(), holding, last.year_month()),
+      placed: placement.in_month(state, row.key(), holding, month),
     }
 
     if shown.get(holding.file) is some(other) and other.beats(candidate) { continue }
