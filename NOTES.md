@@ -73,8 +73,8 @@
   another reason, and changes nothing. An upload finds that out after its body is sent.
 - A new allowance applies at once, and until it's set again. One that's below what's been used takes
   nothing away.
-- Trash can expire while a used allowance blocks its restore. The file is then gone, unless an
-  administrator raised the allowance in time.
+- Trash can expire while a used allowance blocks its restore. To prevent that, an administrator has to
+  raise the allowance in time.
 
 ### Tariffs, statements and previews
 - A tariff's tiers start at 0 bytes, and no tier costs more than the one before it. A price has at

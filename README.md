@@ -117,7 +117,7 @@ end before `limit`, so follow `next` until a page has none.
 | `POST /titles/:title/restores` | Its editors | Restores `{holdings}`, a list of up to 1,000 ids from the trash |
 | `DELETE /titles/:title/trash?path=` | Its editors | Deletes from the trash†. A query with anything but the one `path` gets 400 |
 
-\* Administrators may use these too. For a route that isn't marked, they have to be one of its editors.
+\* Administrators may use these too. Where "Its editors" has no star, an administrator has to be one.
 
 † These take up to 1,000 files at a time, so repeat the request until `remaining` is 0.
 

@@ -134,7 +134,8 @@ fn fill_folder(editor: TestClient, folder: Str, file: Str) -> Reply {
   release(editor, "{folder}trashed")
 }
 
-// The search can't guess a password or add an administrator, so scenes above cover those routes.
+// The search can't guess a password or add an administrator, so scenes/accounts.tests covers those
+// routes.
 test "no sequence of requests breaks a rule" (seed: request_search.Seed) {
   request_search.run(with_server, seed, set_up_title, except: [
     "POST /password",
